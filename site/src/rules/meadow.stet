@@ -1,0 +1,100 @@
+// One meadow's grass: how it grows, how it's eaten, and how it comes back the next year.
+import ./thaw { Site, Snow }
+import ./weather { Snowpack, Weather }
+
+// Grass is at its best for this many days after it appears.
+pub const tender_days = 12
+const sprouting_days = 5
+const least_vigor = 40
+
+pub type Mouthfuls = Int where it >= 0
+pub type Days = Int where it >= 0
+pub type Percent = Int where 0 <= it <= 100
+
+// How much grass a meadow grows, as a percentage of what it grows in full health.
+pub type Vigor = Int where least_vigor <= it <= 100
+
+pub type Meadow {
+  pub readonly site: Site,
+  pub readonly vigor: Vigor,
+  pub readonly snow: Snow,
+  // The age of the grass, which counts only the days that it could grow on.
+  pub readonly age: Days = 0,
+  pub readonly grown: Mouthfuls = 0,
+  pub readonly eaten: Mouthfuls = 0,
+  pub readonly overgrazed_days: Days = 0,
+  peak_growth: Mouthfuls,
+}
+  // The herd can eat only what has grown.
+  claim @eaten <= @grown
+
+pub fn Meadow.new(site: Site, peak_growth: Mouthfuls, vigor: Vigor, snowpack: Snowpack) -> Meadow {
+  claim result.snow == site.winter_snow(snowpack) and result.grown == 0
+
+  Meadow { site, peak_growth, vigor, snow: site.winter_snow(snowpack) }
+}
+
+pub fn Meadow.standing(self) -> Mouthfuls { @grown - @eaten }
+
+pub fn Meadow.pass_day(edit self, weather: Weather) {
+  claim @snow == @site.snow_after(old @snow, weather) and @site == old @site
+  claim @eaten == old @eaten and @grown >= old @grown
+
+  // Nothing grows under snow or in a frost.
+  claim if @snow > 0 or @site.warmth(weather) <= 0 { @grown == old @grown }
+
+  @snow = @site.snow_after(@snow, weather)
+  if @snow == 0 and @site.warmth(weather) > 0 {
+    @age += 1
+    @grown += @peak_growth * growth_rate(@age) * @vigor / 10_000
+  }
+}
+
+// Growth quickens for a few days, holds, and then slows as the grass goes to seed.
+fn growth_rate(age: Days) -> Percent {
+  if age < sprouting_days { return age * 100 / sprouting_days }
+  max(20, 100 - 4 * max(0, age - 20))
+}
+
+// How nourishing each mouthful is.
+pub fn Meadow.quality(self) -> Percent { max(25, 100 - 3 * max(0, @age - tender_days)) }
+
+// How good a pasture this would be if nothing had grazed it. New shoots are rich but sparse.
+pub fn Meadow.richness(self) -> Percent {
+  if @age < sprouting_days { growth_rate(@age) } else { @quality() }
+}
+
+pub type Growth = snowbound | bare | sprouting | tender | ripening | coarse
+
+pub fn Meadow.growth(self) -> Growth {
+  if @age == 0 {
+    return if @snow > 0 { :snowbound } else { :bare }
+  }
+
+  if @age < sprouting_days { return :sprouting }
+  if @age <= tender_days { return :tender }
+  if @quality() >= 60 { :ripening } else { :coarse }
+}
+
+// A meadow needs to keep a third of what it has grown, to feed its roots.
+pub fn Meadow.is_overgrazed(self) -> Bool { @standing() * 3 < @grown }
+
+// Grazes for a day, and returns how much was eaten.
+pub fn Meadow.graze(edit self, appetite: Mouthfuls) -> Mouthfuls {
+  claim result == min(appetite, old @grown - old @eaten)
+  claim @eaten == old @eaten + result and @grown == old @grown and @snow == old @snow
+  claim @overgrazed_days == old @overgrazed_days + (if 3 * @eaten > 2 * @grown { 1 } else { 0 })
+
+  meal = min(appetite, @standing())
+  @eaten += meal
+  if @is_overgrazed() { @overgrazed_days += 1 }
+  meal
+}
+
+pub fn Meadow.next_vigor(self) -> Vigor {
+  claim if @overgrazed_days > 0 { result < @vigor or result == 40 }
+  claim if @overgrazed_days == 0 { result > @vigor or result == 100 }
+
+  if @overgrazed_days == 0 { return min(100, @vigor + 15) }
+  max(least_vigor, @vigor - 3 * @overgrazed_days)
+}

@@ -1,0 +1,55 @@
+// All the meadows, and the river that their snow melts into.
+import ./meadow { Meadow, Mouthfuls, Vigor }
+import ./route { Camp, Ford }
+import ./weather { Snowpack, Weather }
+
+// The deepest water that a calf can wade, in centimeters.
+pub const safe_depth = 60
+const storm_rain = 30
+
+pub type Vigors = List<Vigor> where it.size == Camp.all.size
+
+pub const full_vigor: Vigors = List.filled(Camp.all.size, 100)
+
+pub type Mountain { pub readonly meadows: List<Meadow>, flow: Int = 0 }
+  claim @meadows.size == Camp.all.size
+
+// The mountain on the first of April, after a mild week that has started the grass in the valley.
+pub fn Mountain.new(vigors: Vigors, snowpack: Snowpack) -> Mountain {
+  meadows = Camp.all.map(camp => Meadow(camp.site(), camp.peak_growth, vigors[Int(camp)], snowpack))
+  var mountain = Mountain { meadows }
+  for _ in 0..7 { mountain.pass_day(Weather { temperature: 20, sky: :cloudy }) }
+  mountain
+}
+
+pub fn Mountain.meadow(self, camp: Camp) -> Meadow { @meadows[Int(camp)] }
+
+pub fn Mountain.pass_day(edit self, weather: Weather) {
+  meltwater = @meadows.sum(meadow => meadow.site.melt(meadow.snow, weather))
+  rain = if weather.sky == :stormy { storm_rain } else { 0 }
+
+  // Two fifths of the river drains away each day, so a flood outlasts the warmth that caused it.
+  @flow = @flow * 3 / 5 + meltwater + rain
+  for edit meadow in @meadows { meadow.pass_day(weather) }
+}
+
+pub fn Mountain.depth(self, ford: Ford) -> Int { ford.low_water + @flow * ford.share / 100 }
+
+pub fn Mountain.is_safe(self, ford: Ford) -> Bool { @depth(ford) <= safe_depth }
+
+pub fn Mountain.graze(edit self, camp: Camp, appetite: Mouthfuls) -> Mouthfuls {
+  claim result == min(appetite, old @meadow(camp).standing())
+  claim @meadow(camp).eaten == old @meadow(camp).eaten + result
+  claim @eaten() == old @eaten() + result
+
+  @meadows[Int(camp)].graze(appetite)
+}
+
+pub fn Mountain.eaten(self) -> Int { @meadows.sum(meadow => meadow.eaten) }
+
+// Where the grass is richest. If several meadows tie, it's the highest of them.
+pub fn Mountain.best_camp(self) -> Camp {
+  claim every camp in Camp.all { @meadow(camp).richness() <= @meadow(result).richness() }
+
+  Camp.all.max_by(camp => (@meadow(camp).richness(), camp.height)) else panic("there are no camps")
+}

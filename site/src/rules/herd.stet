@@ -1,0 +1,94 @@
+// The herd and its calves: when it may leave a camp, and how it reaches the next.
+import ./route { Camp, Leg, leg_from }
+
+pub const grown_yaks = 10
+
+// A calf that isn't born yet is wherever its mother is.
+pub data Calf { key name: Text, birthday: Int, camp: Camp = :home }
+
+pub fn Calf.is_born(self, day: Int) -> Bool { @birthday <= day }
+
+// A calf makes the journey if it's old enough to walk it, or won't be born until it's over.
+pub fn Calf.can_make(self, leg: Leg, start: Int) -> Bool {
+  start - @birthday >= leg.calf_age or @birthday >= start + leg.days
+}
+
+// In the two stages in the middle, the herd has been told to move, and will as soon as it can.
+pub type Stage = grazing | waiting_for_calves | waiting_at_ford | walking(start: Int)
+
+pub type Herd {
+  pub readonly calves: List<Calf>,
+  // While the herd is walking, this is the camp that it has left.
+  pub readonly camp: Camp = :home,
+  pub readonly stage: Stage = :grazing,
+}
+  // No calf is ever left behind.
+  claim every calf in @calves { calf.camp == @camp }
+  // No calf is born on the trail, or walks one that it's too young for.
+  claim if @stage is :walking(start) {
+    leg_from(@camp) is some(leg) and every calf in @calves {
+      not (start - leg.calf_age < calf.birthday < start + leg.days)
+    }
+  }
+
+pub fn Herd.new(calves: [Calf]) -> Herd {
+  Herd { calves: calves.map(calf => Calf { ..calf, camp: :home }) }
+}
+
+pub fn Herd.is_waiting(self) -> Bool { @stage is :waiting_for_calves | :waiting_at_ford }
+
+// Leaves today if nothing holds the herd back, and otherwise waits.
+pub fn Herd.set_out(edit self, day: Int, is_ford_safe: Bool) {
+  claim @camp == old @camp and @calves == old @calves
+  claim if not is_ford_safe and @stage is :walking(_) { @stage == old @stage }
+
+  leg = leg_from(@camp) else return
+  if @stage is :walking(_) { return }
+  @stage = if not @calves.all(calf => calf.can_make(leg, day)) {
+    :waiting_for_calves
+  } else if not is_ford_safe {
+    :waiting_at_ford
+  } else {
+    :walking(day)
+  }
+}
+
+pub fn Herd.stay(edit self) {
+  if @is_waiting() { @stage = :grazing }
+}
+
+// Makes the next camp, if the walk is over. Each calf gets there on its own legs, and it's the
+// claims on Herd that show that they all do.
+pub fn Herd.arrive(edit self, day: Int) {
+  claim @calves.size == old @calves.size
+  claim every i, calf in old @calves { @calves[i] == Calf { ..calf, camp: @camp } }
+  claim if old @stage is :walking(start)
+      and leg_from(old @camp) is some(leg)
+      and day >= start + leg.days {
+    @camp == leg.to and @stage == :grazing
+  } else {
+    identical(self, old self)
+  }
+
+  :walking(start) = @stage else return
+  leg = leg_from(@camp) else return
+  if day < start + leg.days { return }
+  for edit calf in @calves {
+    if calf.can_make(leg, start) { calf.camp = leg.to }
+  }
+
+  @camp = leg.to
+  @stage = :grazing
+}
+
+// The first day, from this one on, when every calf can make the leg.
+pub fn Herd.ready_day(self, leg: Leg, from: Int) -> Int {
+  var day = from
+  while not @calves.all(calf => calf.can_make(leg, day)) { day += 1 }
+  day
+}
+
+// The mouthfuls that the herd wants in a day. A cow eats more once she has a calf to feed.
+pub fn Herd.appetite(self, day: Int) -> Int {
+  100 * grown_yaks + 40 * @calves.count(calf => calf.is_born(day))
+}

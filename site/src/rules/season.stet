@@ -1,0 +1,122 @@
+// One spring, a day at a time: the herd on the mountain, and a diary of how it fared.
+import ./herd { Herd, Stage }
+import ./meadow { Meadow, Mouthfuls }
+import ./mountain { Mountain, Vigors }
+import ./route { Camp, leg_from }
+import ./weather { Weather, season_days }
+import ./year { Year, calves_of, spring_of }
+
+// A day in the diary. Nourishment is a percentage of a bellyful of tender grass.
+pub data Entry {
+  camp: Camp,
+  stage: Stage,
+  eaten: Mouthfuls,
+  nourishment: Int,
+  best_camp: Camp,
+  best_nourishment: Int,
+  meadows: List<Meadow>,
+}
+
+pub type Season {
+  pub readonly year: Year,
+  pub readonly weather: List<Weather>,
+  pub readonly mountain: Mountain,
+  pub readonly herd: Herd,
+  pub readonly diary: List<Entry> = [],
+}
+  claim @diary.size <= @weather.size == season_days
+  // Every mouthful in the diary came out of a meadow, and none left a meadow in any other way.
+  claim @diary.sum(entry => entry.eaten) == @mountain.meadows.sum(meadow => meadow.eaten)
+  // On the day that the herd crosses a ford, the water is no more than 60 cm deep.
+  claim if @herd.stage is :walking(start) {
+    start <= @diary.size
+      and if start == @diary.size and leg_from(@herd.camp)?.ford is some(ford) {
+        @mountain.depth(ford) <= 60
+      }
+  }
+
+pub fn Season.new(year: Year, vigors: Vigors) -> Season {
+  spring = spring_of(year)
+  Season {
+    year,
+    weather: spring.weather(year),
+    mountain: Mountain(vigors, spring.snowpack),
+    herd: Herd(calves_of(year)),
+  }
+}
+
+pub fn Season.day(self) -> Int { @diary.size }
+
+pub fn Season.is_over(self) -> Bool { @day() == season_days }
+
+// Once the season is over, its last day's weather stays.
+pub fn Season.today(self) -> Weather { @weather[min(@day(), season_days - 1)] }
+
+// Tells the herd to move to its next camp, which it does as soon as that's safe.
+pub fn Season.move_on(edit self) {
+  // The herd never waits without a reason.
+  claim if not @is_over()
+      and old @herd.stage is not :walking(_)
+      and leg_from(@herd.camp) is some(leg) {
+    (@herd.stage == :walking(@day()))
+      == ((every calf in @herd.calves { calf.can_make(leg, @day()) })
+        and if leg.ford is some(ford) { @mountain.depth(ford) <= 60 })
+  }
+
+  if @is_over() { return }
+  ford = leg_from(@herd.camp)?.ford
+  @herd.set_out(@day(), ford.map(it => @mountain.is_safe(it)) else true)
+}
+
+pub fn Season.stay(edit self) { @herd.stay() }
+
+pub fn Season.pass_day(edit self) {
+  if @is_over() { return }
+  weather = @today()
+  @diary.push(feed(edit @mountain, @herd, @diary.size))
+  @mountain.pass_day(weather)
+  @herd.arrive(@diary.size)
+  if @herd.is_waiting() { @move_on() }
+}
+
+// There's no time to graze on the trail, and a riverbank has only the meadow's thin edge.
+table ration_percent(stage: Stage) -> Int {
+  :grazing or :waiting_for_calves => 100
+  :waiting_at_ford                => 50
+  :walking(_)                     => 0
+}
+
+fn feed(edit mountain: Mountain, herd: Herd, day: Int) -> Entry {
+  appetite = herd.appetite(day)
+  ration = appetite * ration_percent(herd.stage) / 100
+  eaten = if ration > 0 { mountain.graze(herd.camp, ration) } else { 0 }
+  nourishment = eaten * mountain.meadow(herd.camp).quality() / appetite
+  best_camp = mountain.best_camp()
+  Entry {
+    camp: herd.camp,
+    stage: herd.stage,
+    eaten,
+    nourishment,
+    best_camp,
+    best_nourishment: max(nourishment, mountain.meadow(best_camp).richness()),
+    meadows: mountain.meadows,
+  }
+}
+
+// What the herd has had so far, as a percentage of what the best grass of each day would have
+// given.
+pub fn Season.score(self) -> Int {
+  best = @diary.sum(entry => entry.best_nourishment)
+  if best == 0 { 0 } else { 100 * @diary.sum(entry => entry.nourishment) / best }
+}
+
+// The mountain today and on the days after, if nothing grazes it. It stops at the season's end.
+pub fn Season.outlook(self, days: Int) -> List<Mountain> {
+  var mountain = copy @mountain, mornings = List<Mountain>()
+  for weather in @weather[@day()..min(@day() + days, season_days)] {
+    mornings.push(mountain)
+    mountain.pass_day(weather)
+  }
+
+  mornings
+}

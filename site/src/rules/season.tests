@@ -1,0 +1,53 @@
+import ./mountain { full_vigor }
+
+type Choice = move_on | stay | wait
+
+test "a day at home feeds ten yaks on tender grass" {
+  var season = Season(1, full_vigor)
+  expect season.score() == 0
+  season.pass_day()
+  expect (season.diary[0].eaten, season.diary[0].nourishment, season.score()) == (1000, 100, 100)
+}
+
+test "a herd eats nothing on the trail, or where it has outrun the thaw" {
+  var season = Season(1, full_vigor)
+  season.pass_day()
+  season.move_on()
+  for _ in 0..3 { season.pass_day() }
+  expect season.herd.camp == :juniper and season.mountain.meadow(:juniper).snow > 0
+  expect season.diary.map(entry => entry.eaten) == [1000, 0, 0, 0]
+  expect season.score() == 25
+}
+
+test "nothing changes once the season is over" {
+  var season = Season(1, full_vigor)
+  for _ in 0..season_days { season.pass_day() }
+  finished = copy season
+  season.move_on()
+  season.pass_day()
+  expect season == finished and season.outlook(5).is_empty()
+}
+
+test "whatever the herder does, the fords follow their forecast and no deep one is crossed" (
+  year: Year,
+  choices: [Choice; 40],
+) {
+  var season = Season(year, full_vigor)
+  forecast = season.outlook(season_days)
+  for day in 0..season_days {
+    match choices[day / 3] {
+      :move_on if day % 6 == 0 => season.move_on()
+      :stay => season.stay()
+      else => {}
+    }
+
+    if leg_from(season.herd.camp)?.ford is some(ford) {
+      depth = forecast[day].depth(ford)
+      expect season.mountain.depth(ford) == depth
+      if season.herd.stage == :walking(day) { expect depth <= 60 }
+      if season.herd.stage == :waiting_at_ford { expect depth > 60 }
+    }
+
+    season.pass_day()
+  }
+}

@@ -5,7 +5,7 @@ import ./weather { Snowpack, Weather }
 
 // The deepest water that a calf can wade, in centimeters.
 pub const safe_depth = 60
-const storm_rain = 30
+const storm_rain = 20
 
 pub type Vigors = List<Vigor> where it.size == Camp.all.size
 
@@ -28,8 +28,8 @@ pub fn Mountain.pass_day(edit self, weather: Weather) {
   meltwater = @meadows.sum(meadow => meadow.site.melt(meadow.snow, weather))
   rain = if weather.sky == :stormy { storm_rain } else { 0 }
 
-  // Two fifths of the river drains away each day, so a flood outlasts the warmth that caused it.
-  @flow = @flow * 3 / 5 + meltwater + rain
+  // Half of the river drains away each day, so a flood outlasts the warmth that caused it.
+  @flow = @flow / 2 + meltwater + rain
   for edit meadow in @meadows { meadow.pass_day(weather) }
 }
 

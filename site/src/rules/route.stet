@@ -2,21 +2,21 @@
 import ./thaw { Height, Site, Slope }
 
 pub table Camp | title: Str     | height: Height | slope: Slope | peak_growth: u16 {
-  home         | "Home Fields"  | 3400           | :level       | 1700
-  juniper      | "Juniper Bank" | 3900           | :sunny       | 2000
-  birch        | "Birch Hollow" | 4000           | :shady       | 1900
-  marmot       | "Marmot Flat"  | 4400           | :level       | 1800
-  poppy        | "Poppy Slope"  | 4750           | :sunny       | 2300
-  raven        | "Raven Corrie" | 4900           | :shady       | 1900
-  sky          | "Sky Meadow"   | 5250           | :sunny       | 2500
+  home         | "Home Fields"  | 3400           | :level       | 1300
+  juniper      | "Juniper Bank" | 3950           | :sunny       | 1750
+  birch        | "Birch Hollow" | 4000           | :shady       | 1750
+  marmot       | "Marmot Flat"  | 4350           | :level       | 1850
+  poppy        | "Poppy Slope"  | 4650           | :sunny       | 1900
+  raven        | "Raven Corrie" | 4700           | :shady       | 1650
+  sky          | "Sky Meadow"   | 5050           | :sunny       | 2100
 }
 
 pub fn Camp.site(self) -> Site { Site { height: @height, slope: @slope } }
 
 // A ford's depth in centimeters is its low water, and a share of the river's flow.
-pub table Ford | title: Str     | low_water: Int | share: Int {
-  willow       | "Willow Ford"  | 25             | 50
-  glacier      | "Glacier Ford" | 28             | 50
+pub table Ford | title: Str    | low_water: Int | share: Int {
+  willow       | "Willow Ford" | 25             | 52
+  stony        | "Stony Ford"  | 28             | 42
 }
 
 // The way on from a camp. A calf has to be `calf_age` days old to walk it, and any ford is crossed
@@ -26,10 +26,10 @@ pub data Leg { to: Camp, days: Int, calf_age: Int, ford: Ford? = none }
 pub table leg_from(camp: Camp) -> Leg? {
   :home    => Leg { to: :juniper, days: 2, calf_age: 3 }
   :juniper => Leg { to: :birch, days: 1, calf_age: 3, ford: Ford.willow }
-  :birch   => Leg { to: :marmot, days: 2, calf_age: 14 }
-  :marmot  => Leg { to: :poppy, days: 2, calf_age: 3, ford: Ford.glacier }
+  :birch   => Leg { to: :marmot, days: 2, calf_age: 10 }
+  :marmot  => Leg { to: :poppy, days: 1, calf_age: 3, ford: Ford.stony }
   :poppy   => Leg { to: :raven, days: 1, calf_age: 3 }
-  :raven   => Leg { to: :sky, days: 3, calf_age: 35 }
+  :raven   => Leg { to: :sky, days: 3, calf_age: 30 }
   :sky     => none
 }
 

@@ -16,9 +16,9 @@ pub type Snowpack = Int where 0 <= it <= 200
 
 pub table Spring | title: Str              | extra_warmth: Int | snowpack: Snowpack | storm_chance: F64 {
   gentle         | "A gentle spring"       | 0                 | 100                | 0.3
-  late           | "A late, snowy spring"  | -8                | 130                | 0.35
+  late           | "A late, snowy spring"  | -5                | 125                | 0.35
   early          | "An early, warm spring" | 12                | 85                 | 0.2
-  stormy         | "A stormy spring"       | 3                 | 110                | 0.7
+  stormy         | "A stormy spring"       | 3                 | 110                | 0.55
 }
 
 // The weather comes in spells of a few days, fair and foul by turns, on top of a steady warming.
@@ -30,7 +30,7 @@ pub fn Spring.weather(self, seed: Int) -> List<Weather> {
     if day == spell_end {
       is_fair = not is_fair
       spell_end += if is_fair { rng.between(5, 9) } else { rng.between(3, 5) }
-      swing = if is_fair { rng.between(4, 18) } else { -rng.between(8, 22) }
+      swing = if is_fair { rng.between(4, 18) } else { -rng.between(14, 26) }
     }
 
     temperature = 35 + day + @extra_warmth + swing + rng.between(-5, 5)

@@ -1,0 +1,34 @@
+// The state of the game, and the clock that drives it.
+import ./rules/mountain { full_vigor }
+import ./rules/season { Season }
+
+const seconds_a_day = 1.5
+
+pub var season = Season(1, full_vigor)
+pub var is_playing = false
+
+// How much of today has gone, from 0 to 1. The rules know only whole days.
+pub var time_of_day = 0.0
+
+pub fn toggle_playing() { @is_playing = not @is_playing and not @season.is_over() }
+
+pub fn next_day() {
+  @time_of_day = 0.0
+  @season.pass_day()
+  if @season.is_over() { @is_playing = false }
+}
+
+task keep_time {
+  run while @is_playing
+
+  var last_frame = await Window.next_frame()
+  loop {
+    now = await Window.next_frame()
+
+    // A hidden tab gets no frames, and the season shouldn't run on without the player.
+    seconds = min(now - last_frame, 250.0) / 1000.0
+    last_frame = now
+    @time_of_day += seconds / seconds_a_day
+    if @time_of_day >= 1.0 { next_day() }
+  }
+}

@@ -1,0 +1,33 @@
+// The words that the page uses for what's in the rules.
+import ./rules/meadow { Growth }
+import ./rules/thaw { Slope }
+
+pub table Month | title: Str | first_day: Int {
+  april         | "April"    | 0
+  may           | "May"      | 30
+  june          | "June"     | 61
+  july          | "July"     | 91
+}
+
+pub fn date(day: Int) -> Text {
+  month = Month.all.last_where(it => it.first_day <= day) else Month.april
+  "{day - month.first_day + 1} {month.title}"
+}
+
+expect [0, 29, 30, 61, 119].map(day => date(day))
+  == ["1 April", "30 April", "1 May", "1 June", "29 July"]
+
+pub table growth(stage: Growth) -> Str {
+  :snowbound => "Under snow"
+  :bare      => "Bare earth"
+  :sprouting => "First shoots"
+  :tender    => "Tender grass"
+  :ripening  => "Ripening"
+  :coarse    => "Gone coarse"
+}
+
+pub table slope(facing: Slope) -> Str {
+  :sunny => "sunny slope"
+  :level => "level ground"
+  :shady => "shady slope"
+}

@@ -1,4 +1,6 @@
-import test_tabs { css, open_tab, wait }
+import test_tabs { BrowserTab, css, open_tab, wait }
+
+import ./playing { hurry_to_juniper, pass_days, status }
 
 with test_tabs
 
@@ -13,4 +15,65 @@ test "the days pass only while the season is playing" {
   wait(5s)
   tab.click("Next day")
   expect tab.texts(css(".date")) == ["5 April"]
+}
+
+test "a fast season runs three times as quickly" {
+  tab = open_tab("/")
+  tab.click("Fast")
+  tab.click("Play")
+  wait(3300ms)
+  expect tab.texts(css(".date")) == ["7 April"]
+}
+
+test "pressing again on the trail doesn't move the herd twice" {
+  tab = open_tab("/")
+  tab.double_click(css(".orders button"))
+  expect status(tab) == "On the trail, arriving on 3 April."
+  pass_days(tab, 4)
+  expect status(tab) == "You've outrun the thaw. There's nothing to eat yet."
+  expect tab.is_visible("Move to Birch Hollow")
+}
+
+test "the herd waits for a calf to be born and find its legs, and then leaves with it" {
+  tab = open_tab("/")
+  pass_days(tab, 8)
+  tab.click("Move to Juniper Bank")
+  expect status(tab) == "Waiting for the calves, who can go on 13 April."
+  expect (tab.count(css(".yak")), tab.count(css(".yak.calf"))) == (10, 0)
+  pass_days(tab, 4)
+  expect status(tab) == "On the trail, arriving on 15 April."
+  expect (tab.count(css(".yak")), tab.count(css(".yak.calf"))) == (11, 1)
+}
+
+// The river crosses the trail at x = 560, and Juniper Bank ends at x = 445.
+fn leader_x(tab: BrowserTab) -> F64 {
+  wait(2s)
+  transform = tab.attribute(css(".yak.leader"), "transform") else panic("the yak has no place")
+  transform.replace("translate(", "").cut(' ').0.to_float() else panic("that isn't a translation")
+}
+
+test "the herd stands on the bank of a flooded ford, and crosses when it falls" {
+  tab = open_tab("/")
+  hurry_to_juniper(tab)
+  pass_days(tab, 1)
+  tab.click("Move to Birch Hollow")
+  pass_days(tab, 1)
+  expect status(tab) == "Waiting on half rations for the river to fall."
+  expect tab.count(css(".ford-marker.unsafe")) == 1
+  expect 445.0 < leader_x(tab) < 540.0
+  pass_days(tab, 1)
+  expect status(tab) == "On the trail, arriving on 10 April."
+  expect tab.count(css(".ford-marker.unsafe")) == 0
+  pass_days(tab, 1)
+  expect leader_x(tab) > 600.0
+}
+
+test "a herd that's called back from the ford stays in camp when the river falls" {
+  tab = open_tab("/")
+  hurry_to_juniper(tab)
+  pass_days(tab, 1)
+  tab.click("Move to Birch Hollow")
+  tab.click("Go back to camp")
+  pass_days(tab, 4)
+  expect tab.is_visible("Move to Birch Hollow") and leader_x(tab) < 445.0
 }

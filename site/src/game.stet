@@ -2,13 +2,27 @@
 import ./rules/mountain { full_vigor }
 import ./rules/season { Season }
 
-const seconds_a_day = 1.5
-
 pub var season = Season(1, full_vigor)
 pub var is_playing = false
+pub var is_fast = false
 
 // How much of today has gone, from 0 to 1. The rules know only whole days.
 pub var time_of_day = 0.0
+
+// Days on the trail are drawn out, so that there's time to watch the climb.
+live seconds_a_day =
+  (if @season.herd.stage is :walking(_) { 3.0 } else { 1.5 }) / (if @is_fast { 3.0 } else { 1.0 })
+
+pub fn move_or_stay() {
+  if @season.herd.is_waiting() { return @season.stay() }
+  if @season.herd.stage != :grazing { return }
+  @season.move_on()
+
+  // A walk takes the whole of its first day, however late the order came.
+  if @season.herd.stage is :walking(_) { @time_of_day = 0.0 }
+}
+
+pub fn toggle_fast() { @is_fast = not @is_fast }
 
 pub fn toggle_playing() { @is_playing = not @is_playing and not @season.is_over() }
 
@@ -28,7 +42,7 @@ task keep_time {
     // A hidden tab gets no frames, and the season shouldn't run on without the player.
     seconds = min(now - last_frame, 250.0) / 1000.0
     last_frame = now
-    @time_of_day += seconds / seconds_a_day
+    @time_of_day += seconds / @seconds_a_day
     if @time_of_day >= 1.0 { next_day() }
   }
 }

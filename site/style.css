@@ -25,6 +25,9 @@ h1, h2, h3, p, figure { margin: 0 }
   background: var(--sheet);
 }
 
+.sheet > header { display: flex; flex-wrap: wrap; align-items: baseline; justify-content: space-between; gap: 0 0.75rem }
+.sheet > header strong { font-size: 0.84rem }
+
 .eyebrow {
   color: var(--faint-ink);
   font: 600 0.7rem/1.4 var(--font-sans);

@@ -1,6 +1,6 @@
 // The page's layout.
 import ./panel/clock { ClockControls }
-import ./panel/orders { Orders }
+import ./panel/panel { Panel }
 import ./scene/scene { Scene }
 
 view Page() {
@@ -11,7 +11,7 @@ view Page() {
     </header>
     <div class="stage"><Scene/></div>
     <div class="panel">
-      <Orders/>
+      <Panel/>
     </div>
   </main>
 }

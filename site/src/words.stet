@@ -17,6 +17,15 @@ pub fn date(day: Int) -> Text {
 expect [0, 29, 30, 61, 119].map(day => date(day))
   == ["1 April", "30 April", "1 May", "1 June", "29 July"]
 
+pub fn short_date(day: Int) -> Text {
+  (number, month) = date(day).cut(' ')
+  "{number} {(month else "").first_bytes(3)}"
+}
+
+pub fn degrees(tenths: Int) -> Text { "{(tenths + 5).floor_div(10)}°" }
+
+expect [-16, -4, 14, 15].map(tenths => degrees(tenths)) == ["-2°", "0°", "1°", "2°"]
+
 pub table growth(stage: Growth) -> Str {
   :snowbound => "Under snow"
   :bare      => "Bare earth"

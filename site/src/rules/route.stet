@@ -34,3 +34,12 @@ pub table leg_from(camp: Camp) -> Leg? {
 }
 
 pub fn Leg.is_hard(self) -> Bool { @calf_age > 7 }
+
+// The first ford on the way up from this camp.
+pub fn next_ford(camp: Camp) -> Ford? {
+  leg = try leg_from(camp)
+  if leg.ford is none { next_ford(leg.to) } else { leg.ford }
+}
+
+expect next_ford(:home) == Ford.willow and next_ford(:birch) == Ford.stony
+expect next_ford(:poppy) is none

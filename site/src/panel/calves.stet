@@ -1,0 +1,42 @@
+// This year's calves, and whether each could make the next leg if the herd left today.
+import ../game
+import ../rules/herd { Calf }
+import ../rules/route { leg_from }
+import ../rules/season { Season }
+import ../words
+
+fn age(calf: Calf, day: Int) -> Text {
+  if not calf.is_born(day) { return "due {words.short_date(calf.birthday)}" }
+  if calf.birthday == day { return "born today" }
+  "{(day - calf.birthday).with_noun("day", "days")} old"
+}
+
+// The day that this calf would keep the herd in camp until, if it would at all.
+fn holds_until(calf: Calf, season: Season) -> Int? {
+  leg = try leg_from(season.herd.camp)
+  if season.herd.stage is :walking(_) or calf.can_make(leg, season.day()) { return none }
+  calf.birthday + leg.calf_age
+}
+
+pub view Calves() {
+  live season = game.season
+
+  <section class="sheet calves">
+    <header>
+      <h2 class="eyebrow">"Calves"</h2>
+      if leg_from(@season.herd.camp) is some(leg) {
+        <strong>"Must be {leg.calf_age} days old to go on"</strong>
+      }
+    </header>
+    <ul>
+      for calf in @season.herd.calves {
+        ready_day = holds_until(calf, @season)
+        <li class.unborn={not calf.is_born(@season.day())} class.holding={ready_day is not none}>
+          <b>{calf.name}</b>
+          <span class="age">{age(calf, @season.day())}</span>
+          if ready_day is some(day) { <span class="ready">"fit {words.short_date(day)}"</span> }
+        </li>
+      }
+    </ul>
+  </section>
+}

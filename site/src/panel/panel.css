@@ -1,0 +1,3 @@
+.meadows { display: flex; flex-wrap: wrap; gap: 0.45rem 1.2rem }
+.here, .next { flex: 1 }
+.appetite { width: 100%; color: var(--faint-ink); font-size: 0.75rem }

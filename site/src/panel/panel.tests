@@ -1,0 +1,56 @@
+import test_tabs { css, open_tab }
+
+import ../playing { hurry_to_juniper, pass_days, status }
+
+with test_tabs
+
+test "the meadow cards count what has grown and what's been eaten" {
+  tab = open_tab("/")
+  expect tab.texts(css(".here dd")) == ["100%", "6,500", "100%"]
+
+  // Juniper Bank is 550 meters up, and the winter left 183 mm of snow there.
+  expect tab.texts(css(".next dd")) == ["19 cm", "0", "100%"]
+  expect tab.texts(css(".site")) == ["3,400 m, level ground", "3,950 m, sunny slope"]
+  expect tab.is_visible("The herd needs 1,000 mouthfuls a day.")
+
+  // Nine days grow 11,700 more mouthfuls, and the herd eats 9,000 of the 18,200.
+  pass_days(tab, 9)
+  expect tab.texts(css(".here dd")) == ["88%", "9,200", "49%"]
+  expect tab.texts(css(".growth")) == ["Ripening", "First shoots"]
+  expect tab.is_visible("The herd needs 1,040 mouthfuls a day.")
+  expect status(tab) == "Juniper Bank is turning green."
+}
+
+test "a herder who lingers is told of better grass, and then of overgrazing" {
+  tab = open_tab("/")
+  pass_days(tab, 14)
+  expect status(tab) == "The grass is better at Juniper Bank now."
+  expect tab.texts(css(".signpost.best")) == ["★ Juniper Bank"]
+  expect not tab.is_visible("Overgrazed")
+  pass_days(tab, 10)
+  expect status(tab) == "The herd is wearing this meadow out."
+  expect tab.is_visible("Overgrazed")
+}
+
+test "the ford's forecast comes true, and marks the days that are too deep" {
+  tab = open_tab("/")
+  hurry_to_juniper(tab)
+  expect tab.is_visible("1 day, across Willow Ford")
+  forecast = tab.texts(css(".depth"))
+  too_deep = forecast.filter(depth => (depth.to_int() else panic("that isn't a depth")) > 60)
+  expect forecast.size == 7 and too_deep.size == 2 and tab.texts(css(".depth.unsafe")) == too_deep
+  for depth in forecast {
+    expect tab.texts(css(".ford-marker"))[0].ends_with(" {depth} cm")
+    pass_days(tab, 1)
+  }
+}
+
+test "the calves' card says who's holding the herd back, and until when" {
+  tab = open_tab("/")
+  expect tab.texts(css(".age")) == ["due 10 Apr", "due 1 May", "due 19 May", "due 29 May"]
+  expect tab.count(css(".ready")) == 0
+  pass_days(tab, 9)
+  expect tab.texts(css(".holding span")) == ["born today", "fit 13 Apr"]
+  pass_days(tab, 3)
+  expect tab.texts(css(".age"))[0] == "3 days old" and tab.count(css(".ready")) == 0
+}

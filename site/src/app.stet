@@ -1,4 +1,5 @@
 // The page's layout.
+import ./chart/chart { Chart }
 import ./panel/clock { ClockControls }
 import ./panel/panel { Panel }
 import ./scene/scene { Scene }
@@ -13,5 +14,6 @@ view Page() {
     <div class="panel">
       <Panel/>
     </div>
+    <Chart/>
   </main>
 }

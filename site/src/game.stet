@@ -1,8 +1,10 @@
 // The state of the game, and the clock that drives it.
+import ./rules/grandmother
 import ./rules/mountain { full_vigor }
 import ./rules/season { Season }
 
 pub var season = Season(1, full_vigor)
+pub var rival = grandmother.herd_for(1, full_vigor)
 pub var is_playing = false
 pub var is_fast = false
 

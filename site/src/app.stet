@@ -1,7 +1,12 @@
 // The page's layout.
+import widgets/dialog
+
 import ./chart/chart { Chart }
+import ./game
 import ./panel/clock { ClockControls }
 import ./panel/panel { Panel }
+import ./panel/past_springs { PastSprings }
+import ./panel/report { Report }
 import ./scene/scene { Scene }
 
 view Page() {
@@ -12,8 +17,10 @@ view Page() {
     </header>
     <div class="stage"><Scene/></div>
     <div class="panel">
-      <Panel/>
+      if game.season.is_over() { <Report/> } else { <Panel/> }
+      <PastSprings/>
     </div>
     <Chart/>
+    <dialog.ConfirmDialog/>
   </main>
 }

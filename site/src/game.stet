@@ -1,10 +1,15 @@
 // The state of the game, and the clock that drives it.
+import storage
+
 import ./rules/grandmother
-import ./rules/mountain { full_vigor }
+import ./rules/history { History, outcome_of }
 import ./rules/season { Season }
 
-pub var season = Season(1, full_vigor)
-pub var rival = grandmother.herd_for(1, full_vigor)
+live saved = storage.slot("springs", History {})
+pub live past_years = @saved.value.years
+
+pub var season = @saved.value.next_season()
+pub var rival = grandmother.herd_for(@season.year, @season.mountain.vigors())
 pub var is_playing = false
 pub var is_fast = false
 
@@ -29,9 +34,32 @@ pub fn toggle_fast() { @is_fast = not @is_fast }
 pub fn toggle_playing() { @is_playing = not @is_playing and not @season.is_over() }
 
 pub fn next_day() {
+  if @season.is_over() { return }
   @time_of_day = 0.0
   @season.pass_day()
-  if @season.is_over() { @is_playing = false }
+  if @season.is_over() { finish() }
+}
+
+fn finish() {
+  @is_playing = false
+  (year, outcome) = (@season.year, outcome_of(@season, @rival))
+  @saved.change(it => it.record(year, outcome))
+}
+
+pub fn start_next_year() { begin(@saved.value.next_season()) }
+
+pub fn replay() { begin(Season(@season.year, @season.mountain.vigors())) }
+
+pub fn start_over() {
+  @saved.set(History {})
+  begin(History {}.next_season())
+}
+
+fn begin(take fresh: Season) {
+  @rival = grandmother.herd_for(fresh.year, fresh.mountain.vigors())
+  @season = fresh
+  @is_playing = false
+  @time_of_day = 0.0
 }
 
 task keep_time {

@@ -24,6 +24,8 @@ pub fn Mountain.new(vigors: Vigors, snowpack: Snowpack) -> Mountain {
 
 pub fn Mountain.meadow(self, camp: Camp) -> Meadow { @meadows[Int(camp)] }
 
+pub fn Mountain.vigors(self) -> Vigors { @meadows.map(meadow => meadow.vigor) }
+
 pub fn Mountain.pass_day(edit self, weather: Weather) {
   meltwater = @meadows.sum(meadow => meadow.site.melt(meadow.snow, weather))
   rain = if weather.sky == :stormy { storm_rain } else { 0 }

@@ -1,6 +1,7 @@
 // The picture of the mountain, in layers from back to front.
 import ../game
 import ../rules/route { Camp, Ford, leg_from }
+import ../rules/year { spring_of }
 import ../words
 import ./geometry { place_of }
 import ./land { Backdrop, Land }
@@ -41,6 +42,9 @@ pub view Scene() {
       for ford in Ford.all { <FordMarker ford={ford} mountain={@mountain}/> }
       <Yaks/>
     </svg>
-    <p class="date">{words.date(game.season.day())}</p>
+    <div class="calendar">
+      <p class="date">{words.date(game.season.day())}</p>
+      <p class="year">"Year {game.season.year} · {spring_of(game.season.year).title}"</p>
+    </div>
   </div>
 }

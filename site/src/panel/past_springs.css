@@ -1,0 +1,3 @@
+ol { display: flex; flex-wrap: wrap; gap: 0.3rem; margin: 0.35rem 0 0; padding: 0 }
+li { margin: 0 }
+button { font-size: 0.8rem }

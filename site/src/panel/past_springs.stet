@@ -1,0 +1,31 @@
+// The scores of the springs so far.
+import widgets/dialog
+
+import ../game
+
+pub view PastSprings() {
+  if game.past_years.is_empty() { return }
+  <section class="sheet past-springs">
+    <header>
+      <h2 class="eyebrow">"Your springs"</h2>
+      <button class="link" on.click={await ask_to_start_over()}>"Start over"</button>
+    </header>
+    <ol>
+      for i, outcome in game.past_years key i {
+        <li class="badge" class.success={outcome.score > outcome.rival_score}>
+          "Year {i + 1}: {outcome.score}%"
+        </li>
+      }
+    </ol>
+  </section>
+}
+
+fn ask_to_start_over() {
+  is_sure = await dialog.confirm(
+    "Start again from the first year?",
+    detail: "Your scores will be forgotten, and every meadow will be whole again.",
+    accept: "Forget my springs",
+    is_destructive: true,
+  )
+  if is_sure { game.start_over() }
+}

@@ -1,0 +1,12 @@
+.report { display: grid; grid-template-columns: 1fr 1fr; gap: 0.7rem 0.5rem; padding-block: 1rem; text-align: center }
+h2 { grid-column: 1 / -1; outline: none; font-size: 1.45rem }
+button { min-height: 2.6rem }
+
+.score { display: grid; color: var(--faint-ink) }
+.score b { color: var(--ink); font: 700 2.8rem/1 var(--font-heading) }
+.rival b, .worn { color: var(--madder) }
+
+.meadows { --row-background: var(--sheet); border: 1px solid var(--rule); border-radius: 12px; background: var(--sheet) }
+.meadows :global(th), .meadows :global(td) { padding-inline: 0.6rem }
+.meadows :global(th) { font-size: 0.75rem; white-space: normal }
+.meadows :global(td) { white-space: nowrap }

@@ -1,0 +1,68 @@
+// How the season went, and what it has done to the meadows.
+import fields
+import extra/data_table { column }
+
+import ../game
+import ../rules/route { Camp }
+
+data Row { meadow: Text, eaten: Int, overgrazed_days: Int, next_vigor: Int }
+pub Row is fields.Fields
+
+fn verdict(score: Int, rival_score: Int) -> Str {
+  if score > rival_score { return "You've outdone Grandmother" }
+  if score == rival_score { return "You've matched Grandmother" }
+  if score >= rival_score - 8 { return "Grandmother nods" }
+  if score >= 50 { "The spring got away from you" } else { "A lean and hungry year" }
+}
+
+expect [81, 80, 72, 71, 49].map(score => verdict(score, 80)) == [
+  "You've outdone Grandmother",
+  "You've matched Grandmother",
+  "Grandmother nods",
+  "The spring got away from you",
+  "A lean and hungry year",
+]
+
+pub view Report() {
+  live score = game.season.score()
+  live rival_score = game.rival.score()
+
+  <section class="sheet report">
+    <h2 tabindex="-1" autofocus>{verdict(@score, @rival_score)}</h2>
+    <p class="score"><b>"{@score}%"</b>"Your herd"</p>
+    <p class="score rival"><b>"{@rival_score}%"</b>"Grandmother's"</p>
+    <button on.click={game.replay()}>"Replay this spring"</button>
+    <button class="primary" on.click={game.start_next_year()}>"On to next spring"</button>
+  </section>
+  <Meadows/>
+}
+
+view Meadows() {
+  live rows = Camp.all.reversed().map(camp => {
+    meadow = game.season.mountain.meadow(camp)
+    Row {
+      meadow: camp.title,
+      eaten: meadow.eaten,
+      overgrazed_days: meadow.overgrazed_days,
+      next_vigor: meadow.next_vigor(),
+    }
+  })
+
+  live columns = [
+    column("meadow", "Meadow", sortable: false),
+    column("eaten", "Mouthfuls eaten", sortable: false, numeric: true),
+    column("overgrazed_days", "Days overgrazed", sortable: false, numeric: true),
+    column("next_vigor", "Vigor next year", sortable: false, numeric: true),
+  ]
+  live table = data_table.table(@rows, row => row.meadow, @columns)
+
+  <data_table.Table table={@table} label="The meadows" cards={false} class="meadows">
+    view cell(row, field) {
+      match field {
+        "eaten" => "{row.eaten.with_commas()}"
+        "next_vigor" => <b class.worn={row.next_vigor < 100}>"{row.next_vigor}%"</b>
+        else => "{@table.cell_text(row, field)}"
+      }
+    }
+  </data_table.Table>
+}

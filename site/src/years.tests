@@ -1,0 +1,81 @@
+import test_tabs { BrowserTab, css, open_tab, wait }
+
+import ./playing { pass_days }
+
+with test_tabs
+
+fn finish_season(tab: BrowserTab) {
+  tab.set_frame_rate(4)
+  tab.click("Play")
+  wait(4m)
+}
+
+fn after_a_year_at_home() -> BrowserTab {
+  tab = open_tab("/")
+  finish_season(tab)
+  tab
+}
+
+// Adds up the heights of the bars in one of the chart's paths.
+fn bar_total(tab: BrowserTab, selector: Str) -> Int {
+  path = tab.attribute(css(selector), "d") else panic("there are no bars")
+  path.split('V').list().filter_map(bar => bar.strip_suffix("h1")?.to_int()).sum(top => 100 - top)
+}
+
+test "the report counts the damage, and the meadow grows less the next year, even after a reload" {
+  set_time_limit(120s)
+  tab = after_a_year_at_home()
+
+  // The nourishment, the mouthfuls and the overgrazed days were worked out apart from this code.
+  expect bar_total(tab, ".herd-meals") == 2720
+  expect 100 * 2720 / bar_total(tab, ".best-meals") == 25
+  expect tab.texts(css(".score b")) == ["25%", "82%"]
+  expect tab.texts(css("tbody tr:last-child > *")) == ["Home Fields", "60,840", "101", "40%"]
+  expect tab.texts(css("tbody tr:first-child > *")) == ["Sky Meadow", "0", "0", "100%"]
+  expect (tab.attribute(css(".rival-line"), "points") else "").ends_with(" 120,6")
+  expect (tab.attribute(css(".herd-line"), "points") else "").ends_with(" 120,78")
+  expect tab.is_disabled("Next day") and tab.is_disabled("Play")
+
+  tab.click("On to next spring")
+  for _ in 0..2 {
+    expect tab.texts(css(".year")) == ["Year 2 · A late, snowy spring"]
+    expect tab.texts(css(".here dd")) == ["100%", "2,600", "40%"]
+    expect tab.texts(css(".past-springs li")) == ["Year 1: 25%"]
+    tab.reload()
+  }
+}
+
+test "a replayed spring starts from the same meadows, and replaces its score" {
+  set_time_limit(120s)
+  tab = after_a_year_at_home()
+  tab.click("Replay this spring")
+  expect tab.texts(css(".here dd")) == ["100%", "6,500", "100%"]
+  pass_days(tab, 12)
+  tab.click("Move to Juniper Bank")
+  finish_season(tab)
+  score = tab.texts(css(".score b"))[0]
+  expect score != "25%" and tab.texts(css(".past-springs li")) == ["Year 1: {score}"]
+}
+
+test "starting over asks first" {
+  tab = open_tab("/")
+  tab.store(
+    :local,
+    "springs",
+    `{"years":[{"score":70,"rival_score":81,"vigors":[55,100,100,100,100,100,100]}]}`,
+  )
+  tab.reload()
+  tab.click("Start over")
+  tab.press("escape")
+  expect tab.texts(css(".here dd"))[2] == "55%"
+  tab.click("Start over")
+  tab.click("Forget my springs")
+  expect tab.texts(css(".here dd"))[2] == "100%" and not tab.is_visible("Start over")
+}
+
+test "a damaged save starts from the first year" {
+  tab = open_tab("/")
+  tab.store(:local, "springs", `{"years":[{"score":70,"rival_score":81,"vigors":[55]}]}`)
+  tab.reload()
+  expect tab.texts(css(".year")) == ["Year 1 · A gentle spring"]
+}

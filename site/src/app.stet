@@ -3,6 +3,8 @@ import widgets/dialog
 
 import ./chart/chart { Chart }
 import ./game
+import ./help { Help, Welcome }
+import ./keys
 import ./panel/clock { ClockControls }
 import ./panel/panel { Panel }
 import ./panel/past_springs { PastSprings }
@@ -10,12 +12,15 @@ import ./panel/report { Report }
 import ./scene/scene { Scene }
 
 view Page() {
-  <main class="light">
+  <main class="light" on.keydown={keys.press(event)}>
     <header>
       <h1>"Following the Grass Uphill"</h1>
-      <ClockControls/>
+      <div class="row"><ClockControls/><Help/></div>
     </header>
-    <div class="stage"><Scene/></div>
+    <div class="stage">
+      <Scene/>
+      if not game.has_begun { <Welcome/> }
+    </div>
     <div class="panel">
       if game.season.is_over() { <Report/> } else { <Panel/> }
       <PastSprings/>

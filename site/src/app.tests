@@ -77,3 +77,31 @@ test "a herd that's called back from the ford stays in camp when the river falls
   pass_days(tab, 4)
   expect tab.is_visible("Move to Birch Hollow") and leader_x(tab) < 445.0
 }
+
+test "the welcome starts the season, and the help pauses it" {
+  tab = open_tab("/")
+  tab.click("Begin the season")
+  wait(2s)
+  tab.click("Help")
+  tab.press("m")
+  wait(10s)
+  tab.click("Back to the herd")
+  expect tab.texts(css(".date")) == ["2 April"] and tab.is_visible("Move to Juniper Bank")
+  expect not tab.is_visible("Begin the season")
+}
+
+test "the keys move the herd and the clock" {
+  tab = open_tab("/")
+  tab.press("n")
+  tab.press("m")
+  expect status(tab) == "On the trail, arriving on 4 April."
+  tab.press("f")
+  tab.press("p")
+  wait(2200ms)
+  expect tab.texts(css(".date")) == ["4 April"]
+}
+
+test "random presses never break the page" {
+  set_time_limit(120s)
+  open_tab("/").run_random_steps(60)
+}

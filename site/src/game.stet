@@ -16,6 +16,8 @@ pub var is_fast = false
 // How much of today has gone, from 0 to 1. The rules know only whole days.
 pub var time_of_day = 0.0
 
+pub live has_begun = @is_playing or @season.day() > 0 or @time_of_day > 0.0
+
 // Days on the trail are drawn out, so that there's time to watch the climb.
 live seconds_a_day =
   (if @season.herd.stage is :walking(_) { 3.0 } else { 1.5 }) / (if @is_fast { 3.0 } else { 1.0 })
@@ -28,6 +30,8 @@ pub fn move_or_stay() {
   // A walk takes the whole of its first day, however late the order came.
   if @season.herd.stage is :walking(_) { @time_of_day = 0.0 }
 }
+
+pub fn pause() { @is_playing = false }
 
 pub fn toggle_fast() { @is_fast = not @is_fast }
 

@@ -35,7 +35,7 @@ pub view Orders() {
     if leg_from(@herd.camp) is some(leg) {
       // It isn't `disabled` on the trail, since that would take the keyboard's focus from it.
       <button
-        class.primary={not @herd.is_waiting()}
+        class.primary={game.has_begun and not @herd.is_waiting()}
         aria-disabled={@is_walking}
         on.click={game.move_or_stay()}
       >

@@ -21,6 +21,7 @@ pub view PastSprings() {
 }
 
 fn ask_to_start_over() {
+  game.pause()
   is_sure = await dialog.confirm(
     "Start again from the first year?",
     detail: "Your scores will be forgotten, and every meadow will be whole again.",

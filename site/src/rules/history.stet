@@ -40,7 +40,7 @@ pub fn History.record(edit self, year: Year, outcome: Outcome) {
 test "a year from a tab that has fallen behind changes nothing" {
   var history = History {}
   for (year, score) in [(1, 10), (2, 20), (2, 21), (1, 11), (4, 40)] {
-    history.record(year, Outcome { score, rival_score: 0, vigors: full_vigor })
+    history.record(year, Outcome { score, rival_score: 0, vigors: copy full_vigor })
   }
 
   expect history.years.map(outcome => outcome.score) == [10, 21]

@@ -1,0 +1,77 @@
+// What a new player is told, and the fuller guide behind the Help button.
+import widgets/dialog
+import widgets/shortcuts
+
+import ./game
+import ./keys
+import ./rules/meadow { tender_days }
+import ./rules/mountain { safe_depth }
+import ./rules/route { Camp }
+
+pub view Welcome() {
+  live worn = Camp.all.filter(camp => game.season.mountain.meadow(camp).vigor < 100)
+
+  <section class="sheet welcome">
+    <h2>
+      if game.season.year == 1 {
+        "Spring is climbing the mountain"
+      } else {
+        "Spring has come again"
+      }
+    </h2>
+    <p>
+      if game.season.year == 1 {
+        "Young grass feeds a yak best. Move your herd up as each meadow turns green, and mind the calves and the fords."
+      } else if @worn.is_empty() {
+        "Every meadow is in full health, and there are new calves on the way."
+      } else {
+        "Still thin from overgrazing: {@worn.map(camp => "{camp.title}").join(", ")}."
+      }
+    </p>
+    <button class="primary" autofocus on.click={game.toggle_playing()}>"Begin the season"</button>
+  </section>
+}
+
+pub view Help() {
+  var is_open = false
+
+  fn open() {
+    game.pause()
+    @is_open = true
+  }
+
+  <button class="ghost" on.click={open()}>"Help"</button>
+  if @is_open {
+    <dialog.Dialog aria-label="How to herd" on.close={@is_open = false}>
+      <div class="guide">
+        <h2 tabindex="-1" autofocus>"How to herd"</h2>
+        <Advice/>
+        <shortcuts.Sheet commands={keys.commands}/>
+        <button class="primary" on.click={@is_open = false}>"Back to the herd"</button>
+      </div>
+    </dialog.Dialog>
+  }
+}
+
+view Advice() {
+  <p>
+    <b>"Follow the star. "</b>
+    "It marks the best grass. First shoots are too sparse to feed a herd, and after {tender_days} days of growth each mouthful loses goodness. The herd never goes back down."
+  </p>
+  <p>
+    <b>"Watch the water. "</b>
+    "Warm days melt snow and swell the fords. Above {safe_depth} cm, the herd waits on the bank on half rations."
+  </p>
+  <p>
+    <b>"Plan for the calves. "</b>
+    "The herd won't leave until every calf is old enough for the trail, so it can pay to climb just before a birth."
+  </p>
+  <p>
+    <b>"Leave a third. "</b>
+    "Each day that you graze a meadow past two thirds of its growth costs it vigor, and it grows less next year."
+  </p>
+  <p>
+    <b>"Outdo Grandmother. "</b>
+    "She herds the same spring, and moves when she sees better grass. She never reads the forecast."
+  </p>
+}

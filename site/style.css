@@ -15,7 +15,7 @@
   --water: #3f92b5;
 }
 
-body { background: var(--paper); color: var(--ink) }
+html, body { background: var(--paper); color: var(--ink) }
 h1, h2, h3, p, figure { margin: 0 }
 
 .sheet {

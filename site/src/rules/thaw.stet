@@ -27,6 +27,8 @@ pub fn Site.air(self, weather: Weather) -> Int {
   weather.temperature - (@height - valley_floor) * 6 / 100
 }
 
+pub fn freezing_height(weather: Weather) -> Int { valley_floor + weather.temperature * 100 / 6 }
+
 // The ground is warmer than the air if it faces the sun, and colder if it faces away.
 pub fn Site.warmth(self, weather: Weather) -> Int {
   @air(weather) + @slope.sunshine * sun_strength(weather.sky)

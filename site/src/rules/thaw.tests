@@ -16,3 +16,5 @@ test "a storm brings snow only where the air is freezing" {
 
 expect snow_next_day(:sunny, 300, :clear) == 0
 expect Site { height: 4300, slope: :level }.winter_snow(130) == 390
+
+expect freezing_height(Weather { temperature: 60, sky: :stormy }) == 4400

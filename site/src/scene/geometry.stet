@@ -39,7 +39,7 @@ pub fn snowline(mountain: Mountain, flank: [Camp]) -> Int {
 
 // The nth of a run of points that fill an ellipse evenly, however many of them are used.
 pub fn scatter(n: Int, width: F64, height: F64) -> Point {
-  angle = F64(n) * 2.4
+  angle = F64(n) * 3.58
   distance = (F64(n) * 0.755 + 0.5).floor_mod(1.0).sqrt()
   Point { x: angle.cos() * distance * width, y: angle.sin() * distance * height }
 }

@@ -53,7 +53,7 @@ pub view Land(mountain: Mountain) {
     <Flank id="sunny-flank" mountain={mountain} camps={sunny_flank}/>
     <g clip-path="url(#shade)"><Flank id="shady-flank" mountain={mountain} camps={shady_flank}/></g>
     <path d={crags} fill="#5d6273" opacity="0.5"/>
-    <g fill="#23301c" opacity="0.09">
+    <g fill="#23301c" opacity="0.05">
       <path d="M0 520Q150 470 330 484T640 476 1000 452V620H0Z"/>
       <path d="M200 384Q360 330 520 348T1000 372V420Q760 360 540 384T200 384Z"/>
       <path d="M330 620Q560 540 760 556T1000 530V620Z"/>
@@ -68,7 +68,7 @@ view Flank(id: Literal, mountain: Mountain, camps: [Camp]) {
       color = colors.grass(mountain.meadow(camp))
       <stop
         offset={y_of(camp.height) / 620.0}
-        stop-color="hsl({color.hue} {color.saturation * 2 / 3}% {color.lightness / 2 + 24}%)"
+        stop-color="hsl({color.hue * 2 / 3 + 32} {color.saturation * 3 / 4}% {color.lightness / 2 + 25}%)"
       />
     }
   </linearGradient>

@@ -1,4 +1,6 @@
-.bank { fill: #40342a; opacity: 0.35 }
+.pasture { transition: opacity 1.5s }
+.buried { opacity: 0.4 }
+.bank { fill: #2c3550; opacity: 0.2 }
 .turf { stroke: transparent; stroke-width: 3; transition: fill 1.5s linear, stroke 0.6s }
 .best .turf { stroke: var(--gold) }
 .scars { stroke: #86633f; stroke-width: 7; stroke-linecap: round; opacity: 0.8 }

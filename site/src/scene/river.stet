@@ -26,7 +26,7 @@ view Reach(course: Str, depth: Int, is_safe: Bool) {
 
 table marker_place(ford: Ford) -> Str {
   :willow => "translate(606 468)"
-  :stony  => "translate(682 352)"
+  :stony  => "translate(556 348)"
 }
 
 pub view FordMarker(ford: Ford, mountain: Mountain) {

@@ -7,6 +7,8 @@ import ./geometry { place_of }
 import ./land { Backdrop, Land }
 import ./pasture { Pasture, Signpost }
 import ./river { FordMarker, River }
+import ./scenery { Scenery }
+import ./skies { Skies }
 import ./trail
 import ./yaks { Yaks }
 
@@ -35,9 +37,11 @@ pub view Scene() {
       <polyline class="trail" points={trail.outline}/>
       <River mountain={@mountain}/>
       <polyline class="footsteps" points={trail.outline}/>
+      <Scenery is_in_leaf={@mountain.meadow(:birch).age > 0}/>
       for camp in Camp.all {
         <Pasture camp={camp} meadow={@mountain.meadow(camp)} is_best={camp == @best}/>
       }
+      <Skies weather={game.season.today()}/>
       for camp in Camp.all { <Signpost camp={camp} is_best={camp == @best}/> }
       for ford in Ford.all { <FordMarker ford={ford} mountain={@mountain}/> }
       <Yaks/>

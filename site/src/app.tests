@@ -11,7 +11,9 @@ test "the days pass only while the season is playing" {
   tab.click("Play")
   wait(5s)
   expect tab.texts(css(".date")) == ["4 April"]
+  expect not tab.is_visible("Paused")
   tab.click("Pause")
+  expect tab.is_visible("Paused")
   wait(5s)
   tab.click("Next day")
   expect tab.texts(css(".date")) == ["5 April"]
@@ -104,4 +106,10 @@ test "the keys move the herd and the clock" {
 test "random presses never break the page" {
   set_time_limit(120s)
   open_tab("/").run_random_steps(60)
+}
+
+test "the page fits a phone" {
+  tab = open_tab("/")
+  tab.resize(360, 740)
+  expect not tab.overflows_horizontally(css("html"))
 }

@@ -13,6 +13,7 @@ li {
   text-align: center;
 }
 
+p { margin-top: 0.4rem; color: var(--faint-ink); font-size: 0.75rem }
 b { font-size: 0.84rem }
 .unborn { border: 1px dashed #c9bb9f; background: none; color: var(--faint-ink) }
 .holding { background: #fae1d6 }

@@ -18,6 +18,17 @@ fn holds_until(calf: Calf, season: Season) -> Int? {
   calf.birthday + leg.calf_age
 }
 
+// When the calves next allow a move, or else how long they'll go on allowing one.
+fn advice(season: Season) -> Text? {
+  (herd, today) = (season.herd, season.day())
+  leg = try leg_from(herd.camp)
+  if herd.stage is :walking(_) { return none }
+  ready_day = herd.ready_day(leg, today)
+  if ready_day > today { return "The herd can't leave until {words.date(ready_day)}." }
+  next = try herd.calves.first_where(calf => not calf.is_born(today))
+  "Leave by {words.date(next.birthday - leg.days)}, or wait for {next.name}."
+}
+
 pub view Calves() {
   live season = game.season
 
@@ -38,5 +49,6 @@ pub view Calves() {
         </li>
       }
     </ul>
+    if advice(@season) is some(sentence) { <p>{sentence}</p> }
   </section>
 }

@@ -49,7 +49,9 @@ test "the calves' card says who's holding the herd back, and until when" {
   tab = open_tab("/")
   expect tab.texts(css(".age")) == ["due 10 Apr", "due 1 May", "due 19 May", "due 29 May"]
   expect tab.count(css(".ready")) == 0
+  expect tab.is_visible("Leave by 8 April, or wait for Dawa.")
   pass_days(tab, 9)
+  expect tab.is_visible("The herd can't leave until 13 April.")
   expect tab.texts(css(".holding span")) == ["born today", "fit 13 Apr"]
   pass_days(tab, 3)
   expect tab.texts(css(".age"))[0] == "3 days old" and tab.count(css(".ready")) == 0

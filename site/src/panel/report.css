@@ -6,7 +6,7 @@ button { min-height: 2.6rem }
 .score b { color: var(--ink); font: 700 2.8rem/1 var(--font-heading) }
 .rival b, .worn { color: var(--madder) }
 
-.meadows { --row-background: var(--sheet); border: 1px solid var(--rule); border-radius: 12px; background: var(--sheet) }
-.meadows :global(th), .meadows :global(td) { padding-inline: 0.6rem }
+.meadows { margin: 0; padding: 0.4rem 0.4rem 0; --row-background: var(--sheet); border: 1px solid var(--rule); border-radius: 12px; background: var(--sheet) }
+.meadows :global(th), .meadows :global(td) { padding-inline: 0.5rem }
 .meadows :global(th) { font-size: 0.75rem; white-space: normal }
 .meadows :global(td) { white-space: nowrap }

@@ -49,8 +49,10 @@ pub fn Season.day(self) -> Int { @diary.size }
 
 pub fn Season.is_over(self) -> Bool { @day() == season_days }
 
-// Once the season is over, its last day's weather stays.
-pub fn Season.today(self) -> Weather { @weather[min(@day(), season_days - 1)] }
+// The season ends on a fine summer's morning.
+pub fn Season.today(self) -> Weather {
+  @weather.get(@day()) else Weather { temperature: 160, sky: :clear }
+}
 
 // Tells the herd to move to its next camp, which it does as soon as that's safe.
 pub fn Season.move_on(edit self) {

@@ -7,6 +7,7 @@ import ./geometry { place_of, scatter }
 const mouthfuls_a_tuft = 400
 const most_tufts = 60
 const covering_snow = 90
+
 const terrace = "M-108 6Q-104 -8 -84 -12Q-74 -26 -36 -23Q-6 -31 28 -24Q70 -26 84 -12Q110 -6 104 5"
   + "Q92 18 62 19Q36 28 -4 24Q-44 28 -70 18Q-98 18 -108 6Z"
 
@@ -29,7 +30,12 @@ pub view Pasture(camp: Camp, meadow: Meadow, is_best: Bool) {
   at = place_of(camp)
   color = colors.grass(meadow)
 
-  <g class="pasture {camp.name}" class.buried={meadow.snow >= covering_snow} class.best={is_best} transform="translate({at.x} {at.y})">
+  <g
+    class="pasture {camp.name}"
+    class.buried={meadow.snow >= covering_snow}
+    class.best={is_best}
+    transform="translate({at.x} {at.y})"
+  >
     <path class="bank" d={terrace} transform="translate(2 6)"/>
     <path
       class="turf"
@@ -40,7 +46,11 @@ pub view Pasture(camp: Camp, meadow: Meadow, is_best: Bool) {
       class="scars"
       d={strew(min(20, meadow.overgrazed_days + (100 - meadow.vigor) / 4), "m-5 0h10")}
     />
-    <path class="drift" d={terrace} style.scale="{min(1.0, F64(meadow.snow) / F64(covering_snow)).sqrt()}"/>
+    <path
+      class="drift"
+      d={terrace}
+      style.scale="{min(1.0, F64(meadow.snow) / F64(covering_snow)).sqrt()}"
+    />
     <path
       class="tufts"
       d={tufts(meadow)}

@@ -49,6 +49,9 @@ pub view Scene() {
     <div class="calendar">
       <p class="date">{words.date(game.season.day())}</p>
       <p class="year">"Year {game.season.year} · {spring_of(game.season.year).title}"</p>
+      if game.has_begun and not game.is_playing and not game.season.is_over() {
+        <p><b>"Paused"</b></p>
+      }
     </div>
   </div>
 }

@@ -25,7 +25,9 @@ fn grove(species: Species, count: Int, x: F64, y: F64, width: F64, height: F64) 
 pub view Scenery(is_in_leaf: Bool) {
   <g class.in-leaf={is_in_leaf}>
     for i, tree in trees key i {
-      <g transform="translate({tree.at.x} {tree.at.y}) scale({tree.size})"><Plant species={tree.species}/></g>
+      <g transform="translate({tree.at.x} {tree.at.y}) scale({tree.size})">
+        <Plant species={tree.species}/>
+      </g>
     }
   </g>
   <House x={96.0} y={540.0}/>
@@ -37,7 +39,10 @@ pub view Scenery(is_in_leaf: Bool) {
 view Plant(species: Species) {
   match species {
     :fir => {
-      <path d="M0 -38-7 -24H-4L-10 -13H-6L-13 -2H-1.5V2H1.5V-2H13L6 -13H10L4 -24H7Z" fill="#35604a"/>
+      <path
+        d="M0 -38-7 -24H-4L-10 -13H-6L-13 -2H-1.5V2H1.5V-2H13L6 -13H10L4 -24H7Z"
+        fill="#35604a"
+      />
       <path d="M0 -38V-2H13L6 -13H10L4 -24H7Z" fill="#24483c"/>
     }
     :birch => {
@@ -46,7 +51,13 @@ view Plant(species: Species) {
     }
     :rhododendron => {
       <path d="M-15 0Q-18 -12 -7 -13Q0 -21 8 -13Q18 -12 15 0Z" fill="#47703f"/>
-      <path class="leaves" d="M-10 -6h.1M-4 -12h.1M1 -5h.1M5 -12h.1M11 -6h.1" stroke="#f0708f" stroke-width="5" stroke-linecap="round"/>
+      <path
+        class="leaves"
+        d="M-10 -6h.1M-4 -12h.1M1 -5h.1M5 -12h.1M11 -6h.1"
+        stroke="#f0708f"
+        stroke-width="5"
+        stroke-linecap="round"
+      />
     }
   }
 }
@@ -66,6 +77,9 @@ view PrayerFlags() {
   <path d="M660 122V76L570 118" fill="none" stroke="#5d4730" stroke-width="1.2"/>
   <path d="M650 124l3 -9h4l1 -6h5l1 6h3l4 9Z" fill="#7b7a80"/>
   for n in 0..10 {
-    <path d="M{657.0 - F64(n) * 8.4} {77.4 + F64(n) * 3.92}l-6 2.8v8l6 -2.8Z" fill={flag_colors[n % 5]}/>
+    <path
+      d="M{657.0 - F64(n) * 8.4} {77.4 + F64(n) * 3.92}l-6 2.8v8l6 -2.8Z"
+      fill={flag_colors[n % 5]}
+    />
   }
 }

@@ -27,6 +27,10 @@ pub fn Mountain.meadow(self, camp: Camp) -> Meadow { @meadows[Int(camp)] }
 pub fn Mountain.vigors(self) -> Vigors { @meadows.map(meadow => meadow.vigor) }
 
 pub fn Mountain.pass_day(edit self, weather: Weather) {
+  claim every i, meadow in old @meadows {
+    @meadows[i].snow == meadow.site.snow_after(meadow.snow, weather)
+  }
+
   meltwater = @meadows.sum(meadow => meadow.site.melt(meadow.snow, weather))
   rain = if weather.sky == :stormy { storm_rain } else { 0 }
 

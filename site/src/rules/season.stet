@@ -73,6 +73,19 @@ pub fn Season.move_on(edit self) {
 pub fn Season.stay(edit self) { @herd.stay() }
 
 pub fn Season.pass_day(edit self) {
+  claim @herd.calves.size == old @herd.calves.size
+
+  // The herd changes camp only by walking, and no walk can skip the day of its ford.
+  claim @herd.camp == old @herd.camp or old @herd.stage is :walking(_)
+  claim if @herd.stage is :walking(start) { start == @day() or @herd.stage == old @herd.stage }
+
+  // Every meadow thaws by the weather that the player was shown.
+  claim if not old @is_over() {
+    every i, meadow in old @mountain.meadows {
+      @mountain.meadows[i].snow == meadow.site.snow_after(meadow.snow, old @today())
+    }
+  }
+
   if @is_over() { return }
   weather = @today()
   @diary.push(feed(edit @mountain, @herd, @diary.size))

@@ -1,6 +1,8 @@
 import test_tabs { BrowserTab, css, open_tab, wait }
 
+import ./chart/lines { herd_line }
 import ./playing { pass_days }
+import ./rules/grandmother
 
 with test_tabs
 
@@ -78,4 +80,15 @@ test "a damaged save starts from the first year" {
   tab.store(:local, "springs", `{"years":[{"score":70,"rival_score":81,"vigors":[55]}]}`)
   tab.reload()
   expect tab.texts(css(".year")) == ["Year 1 · A gentle spring"]
+}
+
+test "in the second year, Grandmother has the same spring and the same worn meadow" {
+  set_time_limit(120s)
+  tab = after_a_year_at_home()
+  tab.click("On to next spring")
+  expect tab.is_visible("Still thin from overgrazing: Home Fields.")
+  finish_season(tab)
+  hers = grandmother.herd_for(2, [40, 100, 100, 100, 100, 100, 100])
+  expect tab.texts(css(".rival b")) == ["{hers.score()}%"]
+  expect tab.attribute(css(".rival-line"), "points") == herd_line(hers.diary)
 }

@@ -56,3 +56,13 @@ test "the calves' card says who's holding the herd back, and until when" {
   pass_days(tab, 3)
   expect tab.texts(css(".age"))[0] == "3 days old" and tab.count(css(".ready")) == 0
 }
+
+test "the forecast starts today, and gives the air at the herd's own height" {
+  tab = open_tab("/")
+  hurry_to_juniper(tab)
+
+  // The valley will have 5.6, 5.3, 4.8, 2.9, 3.1, 3.0 and 6.5 degrees, and this camp 3.3 less.
+  expect tab.texts(css(".degrees")) == ["2°", "2°", "2°", "0°", "0°", "0°", "3°"]
+  expect tab.texts(css(".outlook li:nth-child(6) small")) == ["11 Apr"]
+  expect tab.attribute(css(".outlook li:nth-child(6) .sky"), "aria-label") == "stormy"
+}

@@ -51,3 +51,14 @@ test "whatever the herder does, the fords follow their forecast and no deep one 
     season.pass_day()
   }
 }
+
+test "a herd with two calves gets half of its 1,080 mouthfuls while it waits at a ford" {
+  var season = Season(1, full_vigor)
+  for day in 0..=37 {
+    if day == 12 or day == 37 { season.move_on() }
+    season.pass_day()
+  }
+
+  expect season.diary[37].stage == :waiting_at_ford
+  expect season.diary[36..].map(entry => entry.eaten) == [1080, 540]
+}

@@ -56,6 +56,8 @@ pub fn Season.today(self) -> Weather {
 
 // Tells the herd to move to its next camp, which it does as soon as that's safe.
 pub fn Season.move_on(edit self) {
+  claim identical(self, Season { ..old self, herd: @herd })
+
   // The herd never waits without a reason.
   claim if not @is_over()
       and old @herd.stage is not :walking(_)
@@ -70,9 +72,44 @@ pub fn Season.move_on(edit self) {
   @herd.set_out(@day(), ford.map(it => @mountain.is_safe(it)) else true)
 }
 
-pub fn Season.stay(edit self) { @herd.stay() }
+pub fn Season.stay(edit self) {
+  claim identical(self, Season { ..old self, herd: @herd })
+
+  @herd.stay()
+}
+
+// Today's meal as the README gives it, in numbers that owe nothing to the code that serves it.
+spec fn meal_due(season: Season) -> Int {
+  meadow = season.mountain.meadows[Int(season.herd.camp)]
+  bellyful = 1000 + 40 * season.herd.calves.count(calf => calf.birthday <= season.diary.size)
+  ration = match season.herd.stage {
+    :grazing | :waiting_for_calves => bellyful
+    :waiting_at_ford => bellyful / 2
+    :walking(_) => 0
+  }
+
+  min(ration, meadow.grown - meadow.eaten)
+}
 
 pub fn Season.pass_day(edit self) {
+  // The diary gains one day, which says where the herd was and what it ate.
+  claim if old @diary.size == 120 {
+    identical(self, old self)
+  } else {
+    @diary.last() is some(entry)
+      and @diary == old @diary + [entry]
+      and (entry.camp, entry.stage) == (old @herd.camp, old @herd.stage)
+      and entry.eaten == meal_due(old self)
+  }
+
+  // The meal comes from the herd's own camp, and no other meadow loses a mouthful.
+  claim if not old @is_over() {
+    every i, meadow in old @mountain.meadows {
+      @mountain.meadows[i].eaten
+        == meadow.eaten + (if i == Int(old @herd.camp) { meal_due(old self) } else { 0 })
+    }
+  }
+
   claim @herd.calves.size == old @herd.calves.size
 
   // The herd changes camp only by walking, and no walk can skip the day of its ford.

@@ -62,3 +62,16 @@ test "a herd with two calves gets half of its 1,080 mouthfuls while it waits at 
   expect season.diary[37].stage == :waiting_at_ford
   expect season.diary[36..].map(entry => entry.eaten) == [1080, 540]
 }
+
+test "a herd that waits for a calf has its full ration, and takes it from its own camp" {
+  var season = Season(1, full_vigor)
+  for day in 0..=14 {
+    if day == 8 { season.move_on() }
+    season.pass_day()
+  }
+
+  // Dawa is born on day 9 and can walk on day 12, and the walk takes two days.
+  expect season.diary[8..12].all(entry => entry.stage == :waiting_for_calves)
+  expect season.diary[8..].map(entry => entry.eaten) == [1000, 1040, 1040, 1040, 0, 0, 1040]
+  expect season.mountain.meadows.map(meadow => meadow.eaten) == [12_120, 1040, 0, 0, 0, 0, 0]
+}

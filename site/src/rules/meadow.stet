@@ -40,8 +40,12 @@ pub fn Meadow.pass_day(edit self, weather: Weather) {
   claim @snow == @site.snow_after(old @snow, weather) and @site == old @site
   claim @eaten == old @eaten and @grown >= old @grown
 
-  // Nothing grows under snow or in a frost.
-  claim if @snow > 0 or @site.warmth(weather) <= 0 { @grown == old @grown }
+  // Nothing grows under snow or in a frost, and on any other day the grass gets a day older.
+  claim if @snow > 0 or @site.warmth(weather) <= 0 {
+    @grown == old @grown and @age == old @age
+  } else {
+    @age == old @age + 1
+  }
 
   @snow = @site.snow_after(@snow, weather)
   if @snow == 0 and @site.warmth(weather) > 0 {

@@ -1,6 +1,7 @@
 // All the meadows, and the river that their snow melts into.
 import ./meadow { Meadow, Mouthfuls, Vigor }
 import ./route { Camp, Ford }
+import ./thaw { Site, is_as_mild }
 import ./weather { Snowpack, Weather }
 
 // The deepest water that a calf can wade, in centimeters.
@@ -13,6 +14,16 @@ pub const full_vigor: Vigors = List.filled(Camp.all.size, 100)
 
 pub type Mountain { pub readonly meadows: List<Meadow>, flow: Int = 0 }
   claim @meadows.size == Camp.all.size
+  // Each camp's meadow has that camp's height and slope.
+  claim every camp: Camp {
+    @meadows[Int(camp)].site == Site { height: camp.height, slope: camp.slope }
+  }
+  // On every day, a lower, sunnier meadow has no more snow, and its grass is no younger.
+  claim every mild in @meadows {
+    every harsh in @meadows {
+      if is_as_mild(mild.site, harsh.site) { mild.snow <= harsh.snow and mild.age >= harsh.age }
+    }
+  }
 
 // The mountain on the first of April, after a mild week that has started the grass in the valley.
 pub fn Mountain.new(vigors: Vigors, snowpack: Snowpack) -> Mountain {
@@ -29,6 +40,11 @@ pub fn Mountain.vigors(self) -> Vigors { @meadows.map(meadow => meadow.vigor) }
 pub fn Mountain.pass_day(edit self, weather: Weather) {
   claim every i, meadow in old @meadows {
     @meadows[i].snow == meadow.site.snow_after(meadow.snow, weather)
+  }
+
+  claim every i, meadow in old @meadows {
+    is_growing = @meadows[i].snow == 0 and meadow.site.warmth(weather) > 0
+    @meadows[i].age == meadow.age + (if is_growing { 1 } else { 0 })
   }
 
   meltwater = @meadows.sum(meadow => meadow.site.melt(meadow.snow, weather))

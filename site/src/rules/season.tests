@@ -75,3 +75,22 @@ test "a herd that waits for a calf has its full ration, and takes it from its ow
   expect season.diary[8..].map(entry => entry.eaten) == [1000, 1040, 1040, 1040, 0, 0, 1040]
   expect season.mountain.meadows.map(meadow => meadow.eaten) == [12_120, 1040, 0, 0, 0, 0, 0]
 }
+
+// The day that a camp's grass first shows, or 120 if it never does.
+fn first_green_day(mornings: [Mountain], camp: Camp) -> Int {
+  mornings.count(mountain => mountain.meadow(camp).grown == 0)
+}
+
+// The claims on Mountain allow a tie, so they'd hold even if height and sun made no difference.
+test "spring climbs the real meadows in order, and a sunny slope is days ahead of a shady one" {
+  mornings = Season(each(1..=24), full_vigor).outlook(season_days)
+  climbs: List<List<Camp>> = [[:home, :juniper, :poppy, :sky], [:home, :birch, :marmot, :raven]]
+  for camps in climbs {
+    days = camps.map(camp => first_green_day(mornings, camp))
+    expect 0 == days[0] < days[1] < days[2] < days[3] < season_days
+  }
+
+  // In each of these pairs, the shady meadow is only 50 meters higher.
+  expect first_green_day(mornings, :juniper) + 7 <= first_green_day(mornings, :birch)
+  expect first_green_day(mornings, :poppy) + 7 <= first_green_day(mornings, :raven)
+}

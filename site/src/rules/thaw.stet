@@ -54,7 +54,8 @@ pub fn Site.snow_after(self, snow: Snow, weather: Weather) -> Snow {
   snow - @melt(snow, weather) + @snowfall(weather)
 }
 
-spec fn is_as_mild(mild: Site, harsh: Site) -> Bool {
+// Whether the first place is no higher and no shadier than the second.
+pub spec fn is_as_mild(mild: Site, harsh: Site) -> Bool {
   mild.height <= harsh.height
     and (mild.slope == harsh.slope or mild.slope == :sunny or harsh.slope == :shady)
 }

@@ -2,6 +2,7 @@
 import json { Json }
 
 import ./mountain { Vigors, full_vigor }
+import ./route { Camp }
 import ./season { Season }
 import ./year { Year }
 
@@ -19,7 +20,28 @@ pub fn outcome_of(season: Season, rival: Season) -> Outcome {
 }
 
 pub fn History.next_season(self) -> Season {
+  claim result.year == @years.size + 1
+
+  // Each meadow starts with the vigor that last year left it, or in full health in the first year.
+  claim every i, meadow in result.mountain.meadows {
+    meadow.vigor == if @years.last() is some(last) { last.vigors[i] } else { 100 }
+  }
+
   Season(@years.size + 1, @years.last()?.vigors else full_vigor)
+}
+
+// Once a season is in the history, the next one starts with less vigor wherever the herd
+// overgrazed, and with more everywhere else, within the limits of 40% and 100%.
+pub proof fn overgrazing_is_paid_for(history: History, played: Season, rival: Season, camp: Camp) {
+  require history.years.last() == outcome_of(played, rival)
+
+  spec before = played.mountain.meadow(camp)
+  spec after = history.next_season().mountain.meadow(camp)
+  claim if before.overgrazed_days > 0 {
+    after.vigor < before.vigor or after.vigor == 40
+  } else {
+    after.vigor > before.vigor or after.vigor == 100
+  }
 }
 
 // Adds the next year, or replaces the latest if that was played again. Any other year comes from a
@@ -44,4 +66,17 @@ test "a year from a tab that has fallen behind changes nothing" {
   }
 
   expect history.years.map(outcome => outcome.score) == [10, 21]
+}
+
+test "a meadow that's worn out in one year takes four years of rest to recover" {
+  var history = History {}, vigors_at_home = List<Int>()
+  for year in 1..=6 {
+    var season = history.next_season()
+    vigors_at_home.push(season.mountain.meadow(:home).vigor)
+    if year > 1 { season.move_on() }
+    while not season.is_over() { season.pass_day() }
+    history.record(year, outcome_of(season, season))
+  }
+
+  expect vigors_at_home == [100, 40, 55, 70, 85, 100]
 }

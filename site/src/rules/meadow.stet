@@ -30,6 +30,7 @@ pub type Meadow {
 
 pub fn Meadow.new(site: Site, peak_growth: Mouthfuls, vigor: Vigor, snowpack: Snowpack) -> Meadow {
   claim result.snow == site.winter_snow(snowpack) and result.grown == 0
+  claim result.vigor == vigor and result.overgrazed_days == 0
 
   Meadow { site, peak_growth, vigor, snow: site.winter_snow(snowpack) }
 }

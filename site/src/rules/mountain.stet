@@ -27,6 +27,10 @@ pub type Mountain { pub readonly meadows: List<Meadow>, flow: Int = 0 }
 
 // The mountain on the first of April, after a mild week that has started the grass in the valley.
 pub fn Mountain.new(vigors: Vigors, snowpack: Snowpack) -> Mountain {
+  claim every i, meadow in result.meadows {
+    meadow.vigor == vigors[i] and meadow.overgrazed_days == 0
+  }
+
   meadows = Camp.all.map(camp => Meadow(camp.site(), camp.peak_growth, vigors[Int(camp)], snowpack))
   var mountain = Mountain { meadows }
   for _ in 0..7 { mountain.pass_day(Weather { temperature: 20, sky: :cloudy }) }
@@ -35,7 +39,11 @@ pub fn Mountain.new(vigors: Vigors, snowpack: Snowpack) -> Mountain {
 
 pub fn Mountain.meadow(self, camp: Camp) -> Meadow { @meadows[Int(camp)] }
 
-pub fn Mountain.vigors(self) -> Vigors { @meadows.map(meadow => meadow.vigor) }
+pub fn Mountain.vigors(self) -> Vigors {
+  claim every i, meadow in @meadows { result[i] == meadow.vigor }
+
+  @meadows.map(meadow => meadow.vigor)
+}
 
 pub fn Mountain.pass_day(edit self, weather: Weather) {
   claim every i, meadow in old @meadows {

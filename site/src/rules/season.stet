@@ -36,6 +36,11 @@ pub type Season {
   }
 
 pub fn Season.new(year: Year, vigors: Vigors) -> Season {
+  claim result.year == year and result.diary.is_empty()
+  claim every i, meadow in result.mountain.meadows {
+    meadow.vigor == vigors[i] and meadow.overgrazed_days == 0
+  }
+
   spring = spring_of(year)
   Season {
     year,
@@ -107,6 +112,18 @@ pub fn Season.pass_day(edit self) {
     every i, meadow in old @mountain.meadows {
       @mountain.meadows[i].eaten
         == meadow.eaten + (if i == Int(old @herd.camp) { meal_due(old self) } else { 0 })
+    }
+  }
+
+  // A day counts against a meadow just when the herd grazes it and leaves less than a third. The
+  // price isn't paid until next year.
+  claim if not old @is_over() {
+    every i, meadow in old @mountain.meadows {
+      is_grazed = i == Int(old @herd.camp) and old @herd.stage is not :walking(_)
+      is_overgrazed = is_grazed and 3 * @mountain.meadows[i].eaten > 2 * meadow.grown
+      @mountain.meadows[i].vigor == meadow.vigor
+        and @mountain.meadows[i].overgrazed_days
+          == meadow.overgrazed_days + (if is_overgrazed { 1 } else { 0 })
     }
   }
 

@@ -1,5 +1,5 @@
 // One meadow's grass: how it grows, how it's eaten, and how it comes back the next year.
-import ./thaw { Site, Snow }
+import ./thaw { Site, Snow, Thaw }
 import ./weather { Snowpack, Weather }
 
 // Grass is at its best for this many days after it appears.
@@ -23,10 +23,26 @@ pub type Meadow {
   pub readonly grown: Mouthfuls = 0,
   pub readonly eaten: Mouthfuls = 0,
   pub readonly overgrazed_days: Days = 0,
-  peak_growth: Mouthfuls,
+  pub readonly peak_growth: Mouthfuls,
 }
   // The herd can eat only what has grown.
   claim @eaten <= @grown
+  // What has grown depends on the grass's age and the meadow's vigor, and not on how it's grazed.
+  claim @grown == total_growth(@peak_growth, @vigor, @age)
+
+pub spec fn total_growth(peak_growth: Mouthfuls, vigor: Vigor, age: Days) -> Int {
+  opaque
+  if age == 0 { return 0 }
+  total_growth(peak_growth, vigor, age - 1) + peak_growth * growth_rate(age) * vigor / 10_000
+}
+
+// Rounding can't hide even one point of vigor, unless a meadow is far poorer than any real one.
+pub proof fn vigor_adds_growth(peak_growth: Mouthfuls, less: Vigor, more: Vigor, age: Days) {
+  require peak_growth >= 500 and less < more and age > 0
+  claim total_growth(peak_growth, less, age) < total_growth(peak_growth, more, age)
+
+  if age > 1 { vigor_adds_growth(peak_growth, less, more, age - 1) }
+}
 
 pub fn Meadow.new(site: Site, peak_growth: Mouthfuls, vigor: Vigor, snowpack: Snowpack) -> Meadow {
   claim result.snow == site.winter_snow(snowpack) and result.grown == 0
@@ -34,6 +50,8 @@ pub fn Meadow.new(site: Site, peak_growth: Mouthfuls, vigor: Vigor, snowpack: Sn
 
   Meadow { site, peak_growth, vigor, snow: site.winter_snow(snowpack) }
 }
+
+pub spec fn Meadow.thaw(self) -> Thaw { Thaw { snow: @snow, growing_days: @age } }
 
 pub fn Meadow.standing(self) -> Mouthfuls { @grown - @eaten }
 

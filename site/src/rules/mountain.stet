@@ -1,7 +1,7 @@
 // All the meadows, and the river that their snow melts into.
 import ./meadow { Meadow, Mouthfuls, Vigor }
 import ./route { Camp, Ford }
-import ./thaw { Site, is_as_mild }
+import ./thaw { Site, is_as_mild, thaw_after }
 import ./weather { Snowpack, Weather }
 
 // The deepest water that a calf can wade, in centimeters.
@@ -14,9 +14,10 @@ pub const full_vigor: Vigors = List.filled(Camp.all.size, 100)
 
 pub type Mountain { pub readonly meadows: List<Meadow>, flow: Int = 0 }
   claim @meadows.size == Camp.all.size
-  // Each camp's meadow has that camp's height and slope.
+  // Each camp's meadow has that camp's height, slope and soil.
   claim every camp: Camp {
     @meadows[Int(camp)].site == Site { height: camp.height, slope: camp.slope }
+      and @meadows[Int(camp)].peak_growth == camp.peak_growth
   }
   // On every day, a lower, sunnier meadow has no more snow, and its grass is no younger.
   claim every mild in @meadows {
@@ -25,15 +26,22 @@ pub type Mountain { pub readonly meadows: List<Meadow>, flow: Int = 0 }
     }
   }
 
-// The mountain on the first of April, after a mild week that has started the grass in the valley.
+// The last week of March, which starts the grass in the valley.
+pub const mild_week: List<Weather> = List.filled(7, Weather { temperature: 20, sky: :cloudy })
+
+// The mountain on the first of April.
 pub fn Mountain.new(vigors: Vigors, snowpack: Snowpack) -> Mountain {
   claim every i, meadow in result.meadows {
     meadow.vigor == vigors[i] and meadow.overgrazed_days == 0
   }
 
+  claim every meadow in result.meadows {
+    meadow.thaw() == thaw_after(meadow.site, snowpack, mild_week)
+  }
+
   meadows = Camp.all.map(camp => Meadow(camp.site(), camp.peak_growth, vigors[Int(camp)], snowpack))
   var mountain = Mountain { meadows }
-  for _ in 0..7 { mountain.pass_day(Weather { temperature: 20, sky: :cloudy }) }
+  for weather in mild_week { mountain.pass_day(weather) }
   mountain
 }
 
@@ -51,8 +59,7 @@ pub fn Mountain.pass_day(edit self, weather: Weather) {
   }
 
   claim every i, meadow in old @meadows {
-    is_growing = @meadows[i].snow == 0 and meadow.site.warmth(weather) > 0
-    @meadows[i].age == meadow.age + (if is_growing { 1 } else { 0 })
+    @meadows[i].thaw() == meadow.thaw().next_day(meadow.site, weather)
   }
 
   meltwater = @meadows.sum(meadow => meadow.site.melt(meadow.snow, weather))

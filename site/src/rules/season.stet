@@ -1,8 +1,9 @@
 // One spring, a day at a time: the herd on the mountain, and a diary of how it fared.
 import ./herd { Herd, Stage }
-import ./meadow { Meadow, Mouthfuls }
-import ./mountain { Mountain, Vigors }
+import ./meadow { Meadow, Mouthfuls, vigor_adds_growth }
+import ./mountain { Mountain, Vigors, mild_week }
 import ./route { Camp, leg_from }
+import ./thaw { thaw_after }
 import ./weather { Weather, season_days }
 import ./year { Year, calves_of, spring_of }
 
@@ -27,6 +28,12 @@ pub type Season {
   claim @diary.size <= @weather.size == season_days
   // Every mouthful in the diary came out of a meadow, and none left a meadow in any other way.
   claim @diary.sum(entry => entry.eaten) == @mountain.meadows.sum(meadow => meadow.eaten)
+  // A meadow's snow and the age of its grass follow from its height, its slope and the weather so
+  // far, whatever the herd has done.
+  claim every meadow in @mountain.meadows {
+    meadow.thaw()
+      == thaw_after(meadow.site, spring_of(@year).snowpack, mild_week + @weather[..@diary.size])
+  }
   // On the day that the herd crosses a ford, the water is no more than 60 cm deep.
   claim if @herd.stage is :walking(start) {
     start <= @diary.size
@@ -144,6 +151,12 @@ pub fn Season.pass_day(edit self) {
   weather = @today()
   @diary.push(feed(edit @mountain, @herd, @diary.size))
   @mountain.pass_day(weather)
+  spec days = mild_week + @weather[..@diary.size]
+  prove days == mild_week + @weather[..old @diary.size] + [weather]
+  prove every meadow in @mountain.meadows {
+    meadow.thaw() == thaw_after(meadow.site, spring_of(@year).snowpack, days)
+  }
+
   @herd.arrive(@diary.size)
   if @herd.is_waiting() { @move_on() }
 }
@@ -156,6 +169,10 @@ table ration_percent(stage: Stage) -> Int {
 }
 
 fn feed(edit mountain: Mountain, herd: Herd, day: Int) -> Entry {
+  claim every i, meadow in old mountain.meadows {
+    mountain.meadows[i].thaw() == meadow.thaw() and mountain.meadows[i].site == meadow.site
+  }
+
   appetite = herd.appetite(day)
   ration = appetite * ration_percent(herd.stage) / 100
   eaten = if ration > 0 { mountain.graze(herd.camp, ration) } else { 0 }
@@ -188,4 +205,21 @@ pub fn Season.outlook(self, days: Int) -> List<Mountain> {
   }
 
   mornings
+}
+
+// Take the same day of the same spring, herded in any two ways. A meadow with less vigor has grown
+// no more grass, and once it's green, it has grown less.
+pub proof fn worn_meadows_grow_less(worn: Season, healthy: Season, camp: Camp) {
+  spec thin = worn.mountain.meadow(camp)
+  spec lush = healthy.mountain.meadow(camp)
+
+  require worn.year == healthy.year and worn.weather == healthy.weather
+  require worn.day() == healthy.day() and thin.vigor <= lush.vigor
+
+  claim thin.grown <= lush.grown
+  claim if thin.vigor < lush.vigor and lush.grown > 0 { thin.grown < lush.grown }
+
+  if thin.vigor < lush.vigor and thin.age > 0 {
+    vigor_adds_growth(thin.peak_growth, thin.vigor, lush.vigor, thin.age)
+  }
 }

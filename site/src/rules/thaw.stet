@@ -54,6 +54,21 @@ pub fn Site.snow_after(self, snow: Snow, weather: Weather) -> Snow {
   snow - @melt(snow, weather) + @snowfall(weather)
 }
 
+pub spec data Thaw { snow: Int, growing_days: Int }
+
+pub spec fn Thaw.next_day(self, site: Site, weather: Weather) -> Thaw {
+  opaque
+  warmth = site.warmth(weather)
+  snow = max(0, @snow - max(0, warmth)) + site.snowfall(weather)
+  Thaw { snow, growing_days: @growing_days + (if snow == 0 and warmth > 0 { 1 } else { 0 }) }
+}
+
+// Where the winter's snow and a run of days leave a place.
+pub spec fn thaw_after(site: Site, snowpack: Snowpack, days: [Weather]) -> Thaw {
+  today = days.last() else return Thaw { snow: site.winter_snow(snowpack), growing_days: 0 }
+  thaw_after(site, snowpack, days[..days.size - 1]).next_day(site, today)
+}
+
 // Whether the first place is no higher and no shadier than the second.
 pub spec fn is_as_mild(mild: Site, harsh: Site) -> Bool {
   mild.height <= harsh.height

@@ -76,10 +76,33 @@ test "starting over asks first" {
 }
 
 test "a damaged save starts from the first year" {
+  outcome = each(
+    `"score":70,"rival_score":81,"vigors":[55]`,
+    `"score":70,"rival_score":81,"vigors":[39,100,100,100,100,100,100]`,
+    `"score":-7000,"rival_score":81,"vigors":[55,100,100,100,100,100,100]`,
+    `"score":-1,"rival_score":81,"vigors":[55,100,100,100,100,100,100]`,
+    `"score":101,"rival_score":81,"vigors":[55,100,100,100,100,100,100]`,
+    `"score":70,"rival_score":-1,"vigors":[55,100,100,100,100,100,100]`,
+    `"score":70,"rival_score":101,"vigors":[55,100,100,100,100,100,100]`,
+  )
   tab = open_tab("/")
-  tab.store(:local, "springs", `{"years":[{"score":70,"rival_score":81,"vigors":[55]}]}`)
+  tab.store(:local, "springs", `{"years":[{` + outcome + "}]}")
   tab.reload()
   expect tab.texts(css(".year")) == ["Year 1 · A gentle spring"]
+  expect tab.count(css(".past-springs li")) == 0
+}
+
+test "saved scores of 0 and 100 are kept, and only a win over Grandmother is marked" {
+  tab = open_tab("/")
+  years = [(0, 100), (100, 0), (82, 82)].map(((score, hers)) => {
+    "\{\"score\":{score},\"rival_score\":{hers},\"vigors\":[100,100,100,100,100,100,100]}"
+  })
+
+  tab.store(:local, "springs", `{"years":[` + years.join(",") + "]}")
+  tab.reload()
+  expect tab.texts(css(".past-springs li")) == ["Year 1: 0%", "Year 2: 100%", "Year 3: 82%"]
+  expect tab.texts(css(".past-springs .success")) == ["Year 2: 100%"]
+  expect tab.is_visible("Every meadow is in full health, and there are new calves on the way.")
 }
 
 test "in the second year, Grandmother has the same spring and the same worn meadow" {

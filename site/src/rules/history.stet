@@ -7,13 +7,22 @@ import ./season { Season }
 import ./year { Year }
 
 // How a spring went, and the vigor that it left each meadow with for the next.
-pub data Outcome { score: Int, rival_score: Int, vigors: Vigors }
+pub type Outcome {
+  pub readonly score: Int,
+  pub readonly rival_score: Int,
+  pub readonly vigors: Vigors,
+}
+  // This is also tested as a save is read, and one that breaks it counts as damaged.
+  claim 0 <= @score <= 100 and 0 <= @rival_score <= 100
+
+pub Outcome is Json
 
 pub data History { years: List<Outcome> = [] }
 pub History is Json
 
 pub fn outcome_of(season: Season, rival: Season) -> Outcome {
   claim every i, meadow in season.mountain.meadows { result.vigors[i] == meadow.next_vigor() }
+  claim result.score == season.score() and result.rival_score == rival.score()
 
   vigors = season.mountain.meadows.map(meadow => meadow.next_vigor())
   Outcome { score: season.score(), rival_score: rival.score(), vigors }

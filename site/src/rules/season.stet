@@ -8,15 +8,21 @@ import ./weather { Weather, season_days }
 import ./year { Year, calves_of, spring_of }
 
 // A day in the diary. Nourishment is a percentage of a bellyful of tender grass.
-pub data Entry {
-  camp: Camp,
-  stage: Stage,
-  eaten: Mouthfuls,
-  nourishment: Int,
-  best_camp: Camp,
-  best_nourishment: Int,
-  meadows: List<Meadow>,
+pub type Entry {
+  pub readonly camp: Camp,
+  pub readonly stage: Stage,
+  pub readonly eaten: Mouthfuls,
+  pub readonly nourishment: Int,
+  pub readonly best_camp: Camp,
+  pub readonly best_nourishment: Int,
+  pub readonly meadows: List<Meadow>,
 }
+  claim 0 <= @nourishment <= @best_nourishment <= 100
+  // An empty belly earns nothing, and the herd is measured against the day's richest meadow.
+  claim if @eaten == 0 { @nourishment == 0 }
+  claim @meadows.size == Camp.all.size
+  claim every meadow in @meadows { meadow.richness() <= @meadows[Int(@best_camp)].richness() }
+  claim @best_nourishment == max(@nourishment, @meadows[Int(@best_camp)].richness())
 
 pub type Season {
   pub readonly year: Year,
@@ -192,6 +198,13 @@ fn feed(edit mountain: Mountain, herd: Herd, day: Int) -> Entry {
 // What the herd has had so far, as a percentage of what the best grass of each day would have
 // given.
 pub fn Season.score(self) -> Int {
+  claim 0 <= result <= 100
+
+  // It's that share exactly, rounded down.
+  spec had = @diary.sum(entry => entry.nourishment)
+  spec offered = @diary.sum(entry => entry.best_nourishment)
+  claim if offered == 0 { result == 0 } else { 0 <= 100 * had - result * offered < offered }
+
   best = @diary.sum(entry => entry.best_nourishment)
   if best == 0 { 0 } else { 100 * @diary.sum(entry => entry.nourishment) / best }
 }

@@ -1,5 +1,5 @@
 // Steps that the page tests share.
-import test_tabs { BrowserTab, css }
+import test_tabs { BrowserTab, css, open_tab }
 
 pub fn pass_days(tab: BrowserTab, days: Int) {
   for _ in 0..days { tab.click("Next day") }
@@ -12,4 +12,21 @@ pub fn hurry_to_juniper(tab: BrowserTab) {
   pass_days(tab, 3)
   tab.click("Move to Juniper Bank")
   pass_days(tab, 2)
+}
+
+// Opens the page on a later spring, with these vigors from the valley up.
+pub fn open_year(year: Int, vigors: [Int] = [100, 100, 100, 100, 100, 100, 100]) -> BrowserTab {
+  outcome = `{"score":70,"rival_score":81,"vigors":[` + vigors.map(n => "{n}").join(",") + "]}"
+  tab = open_tab("/")
+  tab.store(:local, "springs", `{"years":[` + List.filled(year - 1, outcome).join(",") + "]}")
+  tab.reload()
+  tab
+}
+
+// In the first two years, nothing stops a herd that leaves at once from getting there on 8 April.
+pub fn race_to_raven(tab: BrowserTab) {
+  for days in [2, 1, 2, 1, 1] {
+    tab.click(css(".orders button"))
+    pass_days(tab, days)
+  }
 }

@@ -11,11 +11,10 @@ fn age(calf: Calf, day: Int) -> Text {
   "{(day - calf.birthday).with_noun("day", "days")} old"
 }
 
-// The day that this calf would keep the herd in camp until, if it would at all.
 fn holds_until(calf: Calf, season: Season) -> Int? {
   leg = try leg_from(season.herd.camp)
-  if season.herd.stage is :walking(_) or calf.can_make(leg, season.day()) { return none }
-  calf.birthday + leg.calf_age
+  if season.herd.stage is :walking(_) { return none }
+  calf.fit_day(leg, season.day())
 }
 
 // When the calves next allow a move, or else how long they'll go on allowing one.
@@ -25,8 +24,8 @@ fn advice(season: Season) -> Text? {
   if herd.stage is :walking(_) { return none }
   ready_day = herd.ready_day(leg, today)
   if ready_day > today { return "The herd can't leave until {words.date(ready_day)}." }
-  next = try herd.calves.first_where(calf => not calf.is_born(today))
-  "Leave by {words.date(next.birthday - leg.days)}, or wait for {next.name}."
+  deadline = try herd.deadline(leg, today)
+  "Leave by {words.date(deadline.last_day)}, or wait for {deadline.calf.name}."
 }
 
 pub view Calves() {

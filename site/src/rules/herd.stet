@@ -8,9 +8,27 @@ pub data Calf { key name: Text, birthday: Int, camp: Camp = :home }
 
 pub fn Calf.is_born(self, day: Int) -> Bool { @birthday <= day }
 
+// Whether a walk that starts on this day would find the calf too young, or see it born on the
+// trail.
+spec fn Calf.rules_out(self, leg: Leg, start: Int) -> Bool {
+  start - leg.calf_age < @birthday < start + leg.days
+}
+
 // A calf makes the journey if it's old enough to walk it, or won't be born until it's over.
 pub fn Calf.can_make(self, leg: Leg, start: Int) -> Bool {
+  claim result == not @rules_out(leg, start)
+
   start - @birthday >= leg.calf_age or @birthday >= start + leg.days
+}
+
+// The day that this calf would keep the herd in camp until, if it would at all.
+pub fn Calf.fit_day(self, leg: Leg, today: Int) -> Int? {
+  claim (result is not none) == @rules_out(leg, today)
+  claim if result is some(fit) {
+    fit > today and not @rules_out(leg, fit) and every day in today..fit { @rules_out(leg, day) }
+  }
+
+  if @can_make(leg, today) { none } else { @birthday + leg.calf_age }
 }
 
 // In the two stages in the middle, the herd has been told to move, and will as soon as it can.
@@ -81,11 +99,37 @@ pub fn Herd.arrive(edit self, day: Int) {
   @stage = :grazing
 }
 
+spec fn Herd.calves_allow(self, leg: Leg, day: Int) -> Bool {
+  every calf in @calves { not calf.rules_out(leg, day) }
+}
+
 // The first day, from this one on, when every calf can make the leg.
 pub fn Herd.ready_day(self, leg: Leg, from: Int) -> Int {
+  claim result >= from and @calves_allow(leg, result)
+  claim every day in from..result { not @calves_allow(leg, day) }
+
   var day = from
   while not @calves.all(calf => calf.can_make(leg, day)) { day += 1 }
   day
+}
+
+pub data Deadline { last_day: Int, calf: Calf }
+
+// For a herd that could leave today: the last day that it still can, and whose birth then stops it.
+pub fn Herd.deadline(self, leg: Leg, today: Int) -> Deadline? {
+  claim if @calves_allow(leg, today) {
+    if result is some(deadline) {
+      deadline.last_day >= today
+        and (every day in today..=deadline.last_day { @calves_allow(leg, day) })
+        and @calves.has(deadline.calf)
+        and deadline.calf.rules_out(leg, deadline.last_day + 1)
+    } else {
+      every day: Int { day < today or @calves_allow(leg, day) }
+    }
+  }
+
+  calf = try @calves.filter(it => not it.is_born(today)).min_by(it => it.birthday)
+  Deadline { last_day: calf.birthday - leg.days, calf }
 }
 
 // The mouthfuls that the herd wants in a day. A cow eats more once she has a calf to feed.

@@ -39,3 +39,9 @@ test "a walk can't be restarted, called off or cut short, and the calf arrives t
 }
 
 expect [9, 10].map(day => herd_with_calf(10).appetite(day)) == [1000, 1040]
+
+test "the deadline comes from the next birth, whatever order the calves are in" {
+  herd = Herd([Calf { name: "Pema", birthday: 30 }, Calf { name: "Dawa", birthday: 10 }])
+  leg = leg_from(:home) else panic("there's a way on from home")
+  expect [0, 13, 33].map(day => herd.deadline(leg, day)?.last_day) == [8, 28, none]
+}

@@ -22,6 +22,7 @@ pub table Ford | title: Str    | low_water: Int | share: Int {
 // The way on from a camp. A calf has to be `calf_age` days old to walk it, and any ford is crossed
 // on the first day.
 pub data Leg { to: Camp, days: Int, calf_age: Int, ford: Ford? = none }
+  where days > 0 and calf_age > 0
 
 pub table leg_from(camp: Camp) -> Leg? {
   :home    => Leg { to: :juniper, days: 2, calf_age: 3 }

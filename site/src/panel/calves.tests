@@ -1,0 +1,94 @@
+// The dates here were worked out by hand from the birthdays. In the first year, Dawa is born on
+// 10 April, Pema on 1 May, Nyima on 19 May and Tashi on 29 May.
+import test_tabs { BrowserTab, css, open_tab }
+
+import ../playing { hurry_to_juniper, open_year, pass_days, race_to_raven, status }
+
+with test_tabs
+
+fn today(tab: BrowserTab) -> Text { tab.texts(css(".date")).join("") }
+
+fn advice_shown(tab: BrowserTab) -> Text { tab.texts(css(".calves p")).join("") }
+
+fn held_back(tab: BrowserTab) -> Text { tab.texts(css(".holding b, .holding .ready")).join(" ") }
+
+fn at_birch_on_29_april() -> BrowserTab {
+  tab = open_tab("/")
+  hurry_to_juniper(tab)
+  tab.click("Move to Birch Hollow")
+  pass_days(tab, 23)
+  tab
+}
+
+test "the herd can start the first hard climb on the last day that the card gives" {
+  tab = at_birch_on_29_april()
+  expect tab.is_visible("A hard climb of 2 days") and tab.is_visible("Must be 10 days old to go on")
+  expect (today(tab), advice_shown(tab)) == ("29 April", "Leave by 29 April, or wait for Pema.")
+  expect held_back(tab) == ""
+  tab.click("Move to Marmot Flat")
+  expect status(tab) == "On the trail, arriving on 1 May."
+
+  // The card has nothing to ask of a herd that's already climbing.
+  pass_days(tab, 1)
+  expect (advice_shown(tab), held_back(tab)) == ("", "")
+}
+
+test "a herd that misses that day leaves on the one that the card gives next" {
+  tab = at_birch_on_29_april()
+  pass_days(tab, 1)
+  expect advice_shown(tab) == "The herd can't leave until 11 May."
+  expect held_back(tab) == "Pema fit 11 May"
+  tab.click("Move to Marmot Flat")
+  pass_days(tab, 10)
+  expect (today(tab), status(tab)) == ("10 May", "Waiting for the calves, who can go on 11 May.")
+  pass_days(tab, 1)
+  expect status(tab) == "On the trail, arriving on 13 May."
+}
+
+test "the herd's date allows for a calf that's born on the day that another is fit" {
+  tab = at_birch_on_29_april()
+  pass_days(tab, 12)
+  expect (today(tab), advice_shown(tab)) == ("11 May", "Leave by 17 May, or wait for Nyima.")
+  pass_days(tab, 7)
+  expect advice_shown(tab) == "The herd can't leave until 8 June."
+  expect held_back(tab) == "Nyima fit 29 May"
+  pass_days(tab, 10)
+  expect held_back(tab) == "Nyima fit 29 May Tashi fit 8 Jun"
+  pass_days(tab, 11)
+  expect (today(tab), advice_shown(tab), held_back(tab)) == ("8 June", "", "")
+}
+
+test "before the last climb, the herd waits until its youngest calf is 30 days old" {
+  set_time_limit(120s)
+  tab = open_tab("/")
+  race_to_raven(tab)
+  expect tab.is_visible("A hard climb of 3 days") and tab.is_visible("Must be 30 days old to go on")
+  expect (today(tab), advice_shown(tab)) == ("8 April", "The herd can't leave until 28 June.")
+  expect held_back(tab) == "Dawa fit 10 May"
+  tab.click("Move to Sky Meadow")
+  pass_days(tab, 50)
+  expect held_back(tab) == "Pema fit 31 May Nyima fit 18 Jun Tashi fit 28 Jun"
+  pass_days(tab, 30)
+  expect (today(tab), status(tab)) == ("27 June", "Waiting for the calves, who can go on 28 June.")
+  pass_days(tab, 1)
+  expect status(tab) == "On the trail, arriving on 1 July."
+  pass_days(tab, 3)
+  expect status(tab) == "This is the highest camp. The herd will summer here."
+  expect (tab.count(css(".yak.calf")), advice_shown(tab)) == (4, "")
+}
+
+test "the last climb has to start three days before a birth" {
+  // In the second year, Karma is born on 12 April, and the last calf on 30 May.
+  tab = open_year(2)
+  race_to_raven(tab)
+  pass_days(tab, 1)
+  expect (today(tab), advice_shown(tab)) == ("9 April", "Leave by 9 April, or wait for Karma.")
+  if each(false, true) {
+    pass_days(tab, 1)
+    tab.click("Move to Sky Meadow")
+    expect status(tab) == "Waiting for the calves, who can go on 29 June."
+  } else {
+    tab.click("Move to Sky Meadow")
+    expect status(tab) == "On the trail, arriving on 12 April."
+  }
+}

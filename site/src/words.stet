@@ -1,13 +1,18 @@
 // The words that the page uses for what's in the rules.
 import ./rules/meadow { Growth }
 import ./rules/thaw { Slope }
+import ./rules/weather { season_days }
 
 pub table Month | title: Str | first_day: Int {
   april         | "April"    | 0
   may           | "May"      | 30
   june          | "June"     | 61
   july          | "July"     | 91
+  august        | "August"   | 122
 }
+
+// The season ends in July, but a climb that starts on its last day is due in August.
+pub const season_months = Month.all.filter(month => month.first_day < season_days)
 
 pub fn date(day: Int) -> Text {
   month = Month.all.last_where(it => it.first_day <= day) else Month.april
@@ -16,6 +21,9 @@ pub fn date(day: Int) -> Text {
 
 expect [0, 29, 30, 61, 119].map(day => date(day))
   == ["1 April", "30 April", "1 May", "1 June", "29 July"]
+
+expect [60, 90, 91, 121, 122].map(day => date(day))
+  == ["31 May", "30 June", "1 July", "31 July", "1 August"]
 
 pub fn short_date(day: Int) -> Text {
   (number, month) = date(day).cut(' ')

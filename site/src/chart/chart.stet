@@ -4,7 +4,7 @@ import ../game
 import ../rules/route { Camp }
 import ../rules/season { Entry }
 import ../rules/weather { season_days }
-import ../words { Month }
+import ../words { season_months }
 import ./lines { bars, best_line, herd_line, row_height, row_top }
 
 const height = Camp.all.size * row_height
@@ -40,7 +40,7 @@ pub view Chart() {
       >
         for day, entry in @diary key day { <Day day={day} entry={entry}/> }
         for camp in Camp.all { <path class="grid" d="M0 {row_top(camp)}H{season_days}"/> }
-        for month in Month.all { <path class="grid" d="M{month.first_day} 0V{height}"/> }
+        for month in season_months { <path class="grid" d="M{month.first_day} 0V{height}"/> }
         <polyline class="best-line" points={best_line(@diary)}/>
         if game.season.is_over() {
           <polyline class="rival-line" points={herd_line(game.rival.diary)}/>
@@ -59,7 +59,7 @@ pub view Chart() {
         <path class="herd-meals" d={bars(@diary.map(entry => entry.nourishment))}/>
       </svg>
       <div class="months">
-        for month in Month.all {
+        for month in season_months {
           <span style.left="{F64(month.first_day * 100) / F64(season_days)}%">{month.title}</span>
         }
       </div>

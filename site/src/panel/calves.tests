@@ -92,3 +92,13 @@ test "the last climb has to start three days before a birth" {
     expect status(tab) == "On the trail, arriving on 12 April."
   }
 }
+
+test "a last climb that starts on the season's last day ends in August" {
+  set_time_limit(120s)
+  tab = open_tab("/")
+  race_to_raven(tab)
+  pass_days(tab, 112)
+  tab.click("Move to Sky Meadow")
+  expect (today(tab), status(tab)) == ("29 July", "On the trail, arriving on 1 August.")
+  expect tab.texts(css(".months span")) == ["April", "May", "June", "July"]
+}

@@ -44,7 +44,7 @@ pub view Pasture(camp: Camp, meadow: Meadow, is_best: Bool) {
     />
     <path
       class="scars"
-      d={strew(min(20, meadow.overgrazed_days + (100 - meadow.vigor) / 4), "m-5 0h10")}
+      d={strew(min(20, meadow.overgrazed_days + (100 - meadow.vigor).ceil_div(4)), "m-5 0h10")}
     />
     <path
       class="drift"

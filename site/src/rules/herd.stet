@@ -50,7 +50,15 @@ pub type Herd {
   }
 
 pub fn Herd.new(calves: [Calf]) -> Herd {
+  claim result.camp == :home and result.stage == :grazing and result.has_just(calves)
+
   Herd { calves: calves.map(calf => Calf { ..calf, camp: :home }) }
+}
+
+// Whether the herd has these calves and no others, wherever they've got to.
+pub spec fn Herd.has_just(self, calves: [Calf]) -> Bool {
+  @calves.size == calves.size
+    and every i, calf in calves { @calves[i] == Calf { ..calf, camp: @camp } }
 }
 
 pub fn Herd.is_waiting(self) -> Bool { @stage is :waiting_for_calves | :waiting_at_ford }
@@ -99,7 +107,7 @@ pub fn Herd.arrive(edit self, day: Int) {
   @stage = :grazing
 }
 
-spec fn Herd.calves_allow(self, leg: Leg, day: Int) -> Bool {
+pub spec fn Herd.calves_allow(self, leg: Leg, day: Int) -> Bool {
   every calf in @calves { not calf.rules_out(leg, day) }
 }
 

@@ -12,7 +12,7 @@ pub type Vigors = List<Vigor> where it.size == Camp.all.size
 
 pub const full_vigor: Vigors = List.filled(Camp.all.size, 100)
 
-pub type Mountain { pub readonly meadows: List<Meadow>, flow: Int = 0 }
+pub type Mountain { pub readonly meadows: List<Meadow>, pub readonly flow: Int = 0 }
   claim @meadows.size == Camp.all.size
   // Each camp's meadow has that camp's height, slope and soil.
   claim every camp: Camp {
@@ -62,6 +62,11 @@ pub fn Mountain.pass_day(edit self, weather: Weather) {
     @meadows[i].thaw() == meadow.thaw().next_day(meadow.site, weather)
   }
 
+  // The river keeps half of yesterday's water, and gains all the snow that melts, and a storm's
+  // rain.
+  spec melted = (old @meadows).sum(meadow => min(meadow.snow, max(0, meadow.site.warmth(weather))))
+  claim @flow == old @flow / 2 + melted + (if weather.sky == :stormy { 20 } else { 0 })
+
   meltwater = @meadows.sum(meadow => meadow.site.melt(meadow.snow, weather))
   rain = if weather.sky == :stormy { storm_rain } else { 0 }
 
@@ -71,6 +76,14 @@ pub fn Mountain.pass_day(edit self, weather: Weather) {
 }
 
 pub fn Mountain.depth(self, ford: Ford) -> Int { ford.low_water + @flow * ford.share / 100 }
+
+// More water in the river never makes a ford shallower, and enough of it closes either one.
+pub proof fn meltwater_swells_fords(low: Mountain, high: Mountain, ford: Ford) {
+  require 0 <= low.flow <= high.flow
+  claim low.depth(ford) <= high.depth(ford)
+  claim if low.flow == 0 { low.is_safe(ford) }
+  claim if high.flow >= 80 { not high.is_safe(ford) }
+}
 
 pub fn Mountain.is_safe(self, ford: Ford) -> Bool { @depth(ford) <= safe_depth }
 

@@ -2,7 +2,7 @@
 import ./herd { Herd, Stage }
 import ./meadow { Meadow, Mouthfuls, vigor_adds_growth }
 import ./mountain { Mountain, Vigors, mild_week }
-import ./route { Camp, leg_from }
+import ./route { Camp, Leg, leg_from }
 import ./thaw { thaw_after }
 import ./weather { Weather, season_days }
 import ./year { Year, calves_of, spring_of }
@@ -50,6 +50,7 @@ pub type Season {
 
 pub fn Season.new(year: Year, vigors: Vigors) -> Season {
   claim result.year == year and result.diary.is_empty()
+  claim result.herd.camp == :home and result.herd.has_just(calves_of(year))
   claim every i, meadow in result.mountain.meadows {
     meadow.vigor == vigors[i] and meadow.overgrazed_days == 0
   }
@@ -72,9 +73,26 @@ pub fn Season.today(self) -> Weather {
   @weather.get(@day()) else Weather { temperature: 160, sky: :clear }
 }
 
+// What a herd that has been told to move should be doing this morning.
+spec fn stage_due(season: Season, leg: Leg) -> Stage {
+  if not season.herd.calves_allow(leg, season.day()) { return :waiting_for_calves }
+  if leg.ford is some(ford) and season.mountain.depth(ford) > 60 { return :waiting_at_ford }
+  :walking(season.day())
+}
+
 // Tells the herd to move to its next camp, which it does as soon as that's safe.
 pub fn Season.move_on(edit self) {
   claim identical(self, Season { ..old self, herd: @herd })
+  claim @herd.camp == old @herd.camp and @herd.calves == old @herd.calves
+
+  // An order is never dropped, and a walk is never restarted.
+  claim if not @is_over()
+      and old @herd.stage is not :walking(_)
+      and leg_from(@herd.camp) is some(leg) {
+    @herd.stage == stage_due(self, leg)
+  } else {
+    @herd.stage == old @herd.stage
+  }
 
   // The herd never waits without a reason.
   claim if not @is_over()
@@ -92,6 +110,8 @@ pub fn Season.move_on(edit self) {
 
 pub fn Season.stay(edit self) {
   claim identical(self, Season { ..old self, herd: @herd })
+  claim @herd.camp == old @herd.camp and @herd.calves == old @herd.calves
+  claim @herd.stage == if old @herd.stage is :walking(_) { old @herd.stage } else { :grazing }
 
   @herd.stay()
 }
@@ -140,7 +160,24 @@ pub fn Season.pass_day(edit self) {
     }
   }
 
-  claim @herd.calves.size == old @herd.calves.size
+  claim @herd.has_just(old @herd.calves)
+
+  // A waiting herd leaves by itself on the first morning that it can, and no other herd sets out.
+  claim if old @herd.stage == :grazing { identical(@herd, old @herd) }
+  claim if old @herd.is_waiting() and not @is_over() and leg_from(@herd.camp) is some(leg) {
+    @herd.stage == stage_due(self, leg)
+  }
+
+  // A walk ends at the next camp, on the day that it's due.
+  claim if not old @is_over()
+      and old @herd.stage is :walking(start)
+      and leg_from(old @herd.camp) is some(leg) {
+    if @day() < start + leg.days {
+      identical(@herd, old @herd)
+    } else {
+      @herd.camp == leg.to and @herd.stage == :grazing
+    }
+  }
 
   // The herd changes camp only by walking, and no walk can skip the day of its ford.
   claim @herd.camp == old @herd.camp or old @herd.stage is :walking(_)

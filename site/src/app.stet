@@ -11,6 +11,9 @@ import ./panel/past_springs { PastSprings }
 import ./panel/report { Report }
 import ./scene/scene { Scene }
 
+// The saved springs are forgotten only after the player has said yes.
+claim before game.start_over() { dialog.confirm returned true }
+
 view Page() {
   <main class="light" on.keydown={keys.press(event)}>
     <header>

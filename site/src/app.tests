@@ -103,6 +103,15 @@ test "the keys move the herd and the clock" {
   expect tab.texts(css(".date")) == ["4 April"]
 }
 
+test "a key that's held down steps the days, but moves the herd only once" {
+  tab = open_tab("/")
+  tab.key_down("m")
+  tab.key_down("n")
+  tab.key_repeat("n")
+  tab.key_repeat("m")
+  expect tab.texts(css(".date")) == ["3 April"] and tab.is_visible("Move to Birch Hollow")
+}
+
 test "random presses never break the page" {
   set_time_limit(120s)
   open_tab("/").run_random_steps(60)

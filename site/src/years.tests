@@ -115,3 +115,31 @@ test "in the second year, Grandmother has the same spring and the same worn mead
   expect tab.texts(css(".rival b")) == ["{hers.score()}%"]
   expect tab.attribute(css(".rival-line"), "points") == herd_line(hers.diary)
 }
+
+test "two tabs that play at once keep one result for each year" {
+  set_time_limit(120s)
+  (first, second) = (open_tab("/"), open_tab("/"))
+  first.set_frame_rate(4)
+  first.click("Play")
+  wait(10s)
+  second.click("Move to Juniper Bank")
+  finish_season(second)
+
+  // The second tab finished later, so its spring replaced the first's.
+  score = second.texts(css(".score b"))[0]
+  expect first.texts(css(".score b"))[0] == "25%" and score != "25%"
+  expect first.texts(css(".past-springs li")) == ["Year 1: {score}"]
+
+  // The next year starts from the spring that was kept, which spared Home Fields.
+  first.click("On to next spring")
+  expect first.texts(css(".here dd"))[2] == "100%"
+  finish_season(first)
+  both_years = first.texts(css(".past-springs li"))
+  expect both_years.size == 2
+
+  // It's now too late for the other tab to play the first year again.
+  second.click("Replay this spring")
+  finish_season(second)
+  expect second.texts(css(".score b"))[0] == "25%"
+  expect second.texts(css(".past-springs li")) == both_years
+}

@@ -60,6 +60,8 @@ pub fn History.record(edit self, year: Year, outcome: Outcome) {
   claim @years.size >= old @years.size
   claim every i in 0..old @years.size - 1 { @years[i] == old @years[i] }
   claim if 0 <= year - old @years.size <= 1 { @years.size == year and @years[year - 1] == outcome }
+  claim if not 0 <= year - old @years.size <= 1 { identical(self, old self) }
+  claim if year > old @years.size { @years[..old @years.size] == old @years }
 
   if year == @years.size {
     @years[year - 1] = outcome

@@ -1,6 +1,8 @@
-import test_tabs { css, open_tab }
+import test_tabs { BrowserTab, css, open_tab }
 
 import ../playing { pass_days }
+import ../rules/grandmother
+import ../rules/mountain { full_vigor }
 
 with test_tabs
 
@@ -21,4 +23,41 @@ test "the chart follows a herd that leaves the best grass for a snowfield" {
   // The valley is green, and the top is white.
   expect tab.attribute(css(`.route rect[x="3"][y="72"]`), "fill") == "hsl(106 52% 62%)"
   expect tab.attribute(css(`.route rect[x="3"][y="0"]`), "fill") == "hsl(208 50% 92%)"
+}
+
+// The height of the middle of the row that the chart labels with this name.
+fn row_middle(tab: BrowserTab, name: Str) -> Int {
+  row = tab.texts(css(".names span")).find(name) else panic("there's no row for {name}")
+  12 * row + 6
+}
+
+fn line_points(tab: BrowserTab, selector: Str) -> List<Text> {
+  points = tab.attribute(css(selector), "points") else panic("there's no {selector}")
+  points.split(' ').list().map(point => "{point}")
+}
+
+test "the chart of a whole climb agrees with what the star and the cards showed each day" {
+  set_time_limit(120s)
+  tab = open_tab("/")
+  var best_points = List<Text>(), camp_points = List<Text>()
+  for day, entry in grandmother.herd_for(1, full_vigor).diary {
+    if entry.stage == :walking(day) { tab.click(css(".orders button")) }
+    best_y = row_middle(tab, tab.texts(css(".signpost.best"))[0].replace("★ ", ""))
+    best_points += ["{day},{best_y}", "{day + 1},{best_y}"]
+    if tab.is_visible("This camp") {
+      camp_y = row_middle(tab, tab.texts(css(".here h2"))[0])
+      camp_points += ["{day},{camp_y}", "{day + 1},{camp_y}"]
+    }
+
+    pass_days(tab, 1)
+  }
+
+  expect line_points(tab, ".best-line") == best_points
+
+  // The six walks take ten days, and the last of them rises 4 units a day from 13 July.
+  herd_points = line_points(tab, ".herd-line")
+  expect camp_points.size == 2 * 110 and camp_points.all(point => herd_points.has(point))
+  expect herd_points[2 * 103..2 * 106]
+    == ["103,18", "104,14", "104,14", "105,10", "105,10", "106,6"]
+  expect line_points(tab, ".rival-line") == herd_points
 }

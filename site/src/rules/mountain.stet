@@ -62,6 +62,16 @@ pub fn Mountain.pass_day(edit self, weather: Weather) {
     @meadows[i].thaw() == meadow.thaw().next_day(meadow.site, weather)
   }
 
+  // The weather eats nothing, and wears no meadow out.
+  claim every i, meadow in old @meadows {
+    after = @meadows[i]
+    after.eaten == meadow.eaten
+      and after.overgrazed_days == meadow.overgrazed_days
+      and after.vigor == meadow.vigor
+  }
+
+  claim @meadows.sum(meadow => meadow.eaten) == old @meadows.sum(meadow => meadow.eaten)
+
   // The river keeps half of yesterday's water, and gains all the snow that melts, and a storm's
   // rain.
   spec melted = (old @meadows).sum(meadow => min(meadow.snow, max(0, meadow.site.warmth(weather))))
@@ -100,6 +110,9 @@ pub fn Mountain.eaten(self) -> Int { @meadows.sum(meadow => meadow.eaten) }
 // Where the grass is richest. If several meadows tie, it's the highest of them.
 pub fn Mountain.best_camp(self) -> Camp {
   claim every camp in Camp.all { @meadow(camp).richness() <= @meadow(result).richness() }
+  claim every camp in Camp.all {
+    if @meadow(camp).richness() == @meadow(result).richness() { camp.height <= result.height }
+  }
 
   Camp.all.max_by(camp => (@meadow(camp).richness(), camp.height)) else panic("there are no camps")
 }

@@ -44,3 +44,11 @@ pub fn next_ford(camp: Camp) -> Ford? {
 
 expect next_ford(:home) == Ford.willow and next_ford(:birch) == Ford.stony
 expect next_ford(:poppy) is none
+
+// The herd's claims hold of whatever legs there are, so the README's own figures are checked here.
+test "the trail climbs through every camp, with two hard climbs and two fords" {
+  legs = Camp.all.filter_map(camp => leg_from(camp))
+  expect legs.map(leg => leg.to) == Camp.all[1..]
+  expect legs.map(leg => leg.calf_age) == [3, 3, 10, 3, 3, 30]
+  expect legs.map(leg => leg.ford) == [none, Ford.willow, none, Ford.stony, none, none]
+}

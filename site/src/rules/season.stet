@@ -116,50 +116,58 @@ pub fn Season.stay(edit self) {
   @herd.stay()
 }
 
-// Today's meal as the README gives it, in numbers that owe nothing to the code that serves it.
-spec fn meal_due(season: Season) -> Int {
-  meadow = season.mountain.meadows[Int(season.herd.camp)]
-  bellyful = 1000 + 40 * season.herd.calves.count(calf => calf.birthday <= season.diary.size)
-  ration = match season.herd.stage {
-    :grazing | :waiting_for_calves => bellyful
-    :waiting_at_ford => bellyful / 2
+spec fn bellyful(herd: Herd, day: Int) -> Int {
+  1000 + 40 * herd.calves.count(calf => calf.birthday <= day)
+}
+
+// A day's meal as the README gives it, in numbers that owe nothing to the code that serves it.
+spec fn meal_due(mountain: Mountain, herd: Herd, day: Int) -> Int {
+  opaque
+  meadow = mountain.meadows[Int(herd.camp)]
+  ration = match herd.stage {
+    :grazing | :waiting_for_calves => bellyful(herd, day)
+    :waiting_at_ford => bellyful(herd, day) / 2
     :walking(_) => 0
   }
 
   min(ration, meadow.grown - meadow.eaten)
 }
 
+// The entry says where the herd was and what it ate. Half a meal nourishes half as well, and so
+// does grass that's half as good.
+spec fn Entry.tells_of(self, mountain: Mountain, herd: Herd, day: Int) -> Bool {
+  opaque
+  (@camp, @stage) == (herd.camp, herd.stage)
+    and @eaten == meal_due(mountain, herd, day)
+    and @nourishment == @eaten * mountain.meadow(herd.camp).quality() / bellyful(herd, day)
+}
+
+// The meal comes from the herd's own camp, and no other meadow loses a mouthful. The day counts
+// against that meadow just when the herd grazes it and leaves less than a third.
+spec fn has_fed(before: Mountain, after: Mountain, herd: Herd, day: Int) -> Bool {
+  every i, meadow in before.meadows {
+    is_grazed = i == Int(herd.camp) and herd.stage is not :walking(_)
+    eaten = meadow.eaten + (if is_grazed { meal_due(before, herd, day) } else { 0 })
+    is_overgrazed = is_grazed and 3 * eaten > 2 * meadow.grown
+    after.meadows[i].eaten == eaten
+      and after.meadows[i].overgrazed_days
+        == meadow.overgrazed_days + (if is_overgrazed { 1 } else { 0 })
+  }
+}
+
 pub fn Season.pass_day(edit self) {
-  // The diary gains one day, which says where the herd was and what it ate.
+  // The herd has its one meal, and the diary gains one day.
   claim if old @diary.size == 120 {
     identical(self, old self)
   } else {
-    @diary.last() is some(entry)
+    has_fed(old @mountain, @mountain, old @herd, old @diary.size)
+      and @diary.last() is some(entry)
       and @diary == old @diary + [entry]
-      and (entry.camp, entry.stage) == (old @herd.camp, old @herd.stage)
-      and entry.eaten == meal_due(old self)
+      and entry.tells_of(old @mountain, old @herd, old @diary.size)
   }
 
-  // The meal comes from the herd's own camp, and no other meadow loses a mouthful.
-  claim if not old @is_over() {
-    every i, meadow in old @mountain.meadows {
-      @mountain.meadows[i].eaten
-        == meadow.eaten + (if i == Int(old @herd.camp) { meal_due(old self) } else { 0 })
-    }
-  }
-
-  // A day counts against a meadow just when the herd grazes it and leaves less than a third. The
-  // price isn't paid until next year.
-  claim if not old @is_over() {
-    every i, meadow in old @mountain.meadows {
-      is_grazed = i == Int(old @herd.camp) and old @herd.stage is not :walking(_)
-      is_overgrazed = is_grazed and 3 * @mountain.meadows[i].eaten > 2 * meadow.grown
-      @mountain.meadows[i].vigor == meadow.vigor
-        and @mountain.meadows[i].overgrazed_days
-          == meadow.overgrazed_days + (if is_overgrazed { 1 } else { 0 })
-    }
-  }
-
+  // Overgrazing isn't paid for until next year.
+  claim every i, meadow in old @mountain.meadows { @mountain.meadows[i].vigor == meadow.vigor }
   claim @herd.has_just(old @herd.calves)
 
   // A waiting herd leaves by itself on the first morning that it can, and no other herd sets out.
@@ -212,8 +220,12 @@ table ration_percent(stage: Stage) -> Int {
 }
 
 fn feed(edit mountain: Mountain, herd: Herd, day: Int) -> Entry {
+  claim has_fed(old mountain, mountain, herd, day) and result.tells_of(old mountain, herd, day)
+  claim mountain.meadows.sum(meadow => meadow.eaten)
+    == old mountain.meadows.sum(meadow => meadow.eaten) + result.eaten
   claim every i, meadow in old mountain.meadows {
-    mountain.meadows[i].thaw() == meadow.thaw() and mountain.meadows[i].site == meadow.site
+    after = mountain.meadows[i]
+    after.thaw() == meadow.thaw() and after.site == meadow.site and after.vigor == meadow.vigor
   }
 
   appetite = herd.appetite(day)

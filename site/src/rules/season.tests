@@ -94,3 +94,13 @@ test "spring climbs the real meadows in order, and a sunny slope is days ahead o
   expect first_green_day(mornings, :juniper) + 7 <= first_green_day(mornings, :birch)
   expect first_green_day(mornings, :poppy) + 7 <= first_green_day(mornings, :raven)
 }
+
+test "on the first of April of any year, there are four calves to come, with different names" (
+  year: Year,
+) {
+  calves = Season(year, full_vigor).herd.calves
+  expect calves.size == 4 and Set.of(calves.map(calf => calf.name)).size == 4
+
+  // Even the last is old enough for the last climb with time to spare.
+  expect calves.all(calf => 0 < calf.birthday <= 65)
+}

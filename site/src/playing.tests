@@ -1,6 +1,8 @@
 // Steps that the page tests share.
 import test_tabs { BrowserTab, css, open_tab }
 
+import ./rules/route { Camp }
+
 pub fn pass_days(tab: BrowserTab, days: Int) {
   for _ in 0..days { tab.click("Next day") }
 }
@@ -23,9 +25,10 @@ pub fn open_year(year: Int, vigors: [Int] = [100, 100, 100, 100, 100, 100, 100])
   tab
 }
 
-// In the first two years, nothing stops a herd that leaves at once from getting there on 8 April.
-pub fn race_to_raven(tab: BrowserTab) {
-  for days in [2, 1, 2, 1, 1] {
+// In the first two years, nothing stops a herd that leaves at once. It reaches Marmot Flat on
+// 6 April, and Raven Corrie on the 8th.
+pub fn race_to(tab: BrowserTab, camp: Camp) {
+  for days in [2, 1, 2, 1, 1][..Int(camp)] {
     tab.click(css(".orders button"))
     pass_days(tab, days)
   }

@@ -1,7 +1,7 @@
 import test_tabs { BrowserTab, css, open_tab, wait }
 
 import ./chart/lines { herd_line }
-import ./playing { pass_days }
+import ./playing { open_year, pass_days }
 import ./rules/grandmother
 
 with test_tabs
@@ -142,4 +142,34 @@ test "two tabs that play at once keep one result for each year" {
   finish_season(second)
   expect second.texts(css(".score b"))[0] == "25%"
   expect second.texts(css(".past-springs li")) == both_years
+}
+
+test "a later spring is replayed on the worn meadows that it started with" {
+  set_time_limit(120s)
+  tab = open_year(2, vigors: [55, 70, 100, 100, 100, 100, 100])
+  finish_season(tab)
+  tab.click("Replay this spring")
+  expect tab.texts(css(".year")) == ["Year 2 · A late, snowy spring"]
+  expect (tab.texts(css(".here dd"))[2], tab.texts(css(".next dd"))[2]) == ("55%", "70%")
+}
+
+test "the report and the save give each meadow its own figures, and each herder her own score" {
+  set_time_limit(120s)
+  tab = open_year(2, vigors: [55, 70, 100, 40, 90, 61, 85])
+  tab.click("Move to Juniper Bank")
+  finish_season(tab)
+
+  // The herd left before its first meal, so every meadow but Juniper Bank regains 15 points.
+  expect tab.texts(css("tbody td:last-child"))
+    == ["100%", "76%", "100%", "55%", "100%", "40%", "70%"]
+  overgrazed_days = tab.texts(css("tbody tr > :nth-child(3)"))
+  expect overgrazed_days.map(days => days != "0")
+    == [false, false, false, false, false, true, false]
+
+  scores = tab.texts(css(".score b")).map(score => score.replace("%", ""))
+  saved = tab.stored(:local, "springs") else panic("nothing was saved")
+  expect scores[0] != scores[1]
+  expect saved.ends_with(
+    "\"score\":{scores[0]},\"rival_score\":{scores[1]},\"vigors\":[70,40,100,55,100,76,100]}]}"
+  )
 }

@@ -60,4 +60,7 @@ test "the chart of a whole climb agrees with what the star and the cards showed 
   expect herd_points[2 * 103..2 * 106]
     == ["103,18", "104,14", "104,14", "105,10", "105,10", "106,6"]
   expect line_points(tab, ".rival-line") == herd_points
+
+  // A day keeps the color that it had then. The top is white until its grass shows, on 9 July.
+  expect tab.count(css(`.route rect[y="0"][fill="hsl(208 50% 92%)"]`)) == 99
 }

@@ -2,7 +2,7 @@
 // 10 April, Pema on 1 May, Nyima on 19 May and Tashi on 29 May.
 import test_tabs { BrowserTab, css, open_tab }
 
-import ../playing { hurry_to_juniper, open_year, pass_days, race_to_raven, status }
+import ../playing { hurry_to_juniper, open_year, pass_days, race_to, status }
 
 with test_tabs
 
@@ -61,7 +61,7 @@ test "the herd's date allows for a calf that's born on the day that another is f
 test "before the last climb, the herd waits until its youngest calf is 30 days old" {
   set_time_limit(120s)
   tab = open_tab("/")
-  race_to_raven(tab)
+  race_to(tab, :raven)
   expect tab.is_visible("A hard climb of 3 days") and tab.is_visible("Must be 30 days old to go on")
   expect (today(tab), advice_shown(tab)) == ("8 April", "The herd can't leave until 28 June.")
   expect held_back(tab) == "Dawa fit 10 May"
@@ -80,7 +80,7 @@ test "before the last climb, the herd waits until its youngest calf is 30 days o
 test "the last climb has to start three days before a birth" {
   // In the second year, Karma is born on 12 April, and the last calf on 30 May.
   tab = open_year(2)
-  race_to_raven(tab)
+  race_to(tab, :raven)
   pass_days(tab, 1)
   expect (today(tab), advice_shown(tab)) == ("9 April", "Leave by 9 April, or wait for Karma.")
   if each(false, true) {
@@ -96,7 +96,7 @@ test "the last climb has to start three days before a birth" {
 test "a last climb that starts on the season's last day ends in August" {
   set_time_limit(120s)
   tab = open_tab("/")
-  race_to_raven(tab)
+  race_to(tab, :raven)
   pass_days(tab, 112)
   tab.click("Move to Sky Meadow")
   expect (today(tab), status(tab)) == ("29 July", "On the trail, arriving on 1 August.")

@@ -1,6 +1,6 @@
 import test_tabs { css, open_tab }
 
-import ../playing { hurry_to_juniper, pass_days, status }
+import ../playing { hurry_to_juniper, pass_days, race_to, status }
 
 with test_tabs
 
@@ -65,4 +65,27 @@ test "the forecast starts today, and gives the air at the herd's own height" {
   expect tab.texts(css(".degrees")) == ["2°", "2°", "2°", "0°", "0°", "0°", "3°"]
   expect tab.texts(css(".outlook li:nth-child(6) small")) == ["11 Apr"]
   expect tab.attribute(css(".outlook li:nth-child(6) .sky"), "aria-label") == "stormy"
+}
+
+test "at Marmot Flat, the forecast, the picture and the herd all go by Stony Ford" {
+  tab = open_tab("/")
+  race_to(tab, :marmot)
+  pass_days(tab, 32)
+
+  // On 8 May, only the lower ford is too deep.
+  expect tab.is_visible("Stony Ford, in cm. It's safe to cross at 60 or less.")
+  expect tab.texts(css(".depth")) == ["57", "63", "64", "68", "75", "66", "55"]
+  expect tab.texts(css(".depth.unsafe")) == ["63", "64", "68", "75", "66"]
+  expect tab.texts(css(".ford-marker")) == ["✕ 61 cm", "≈ 57 cm"]
+  expect tab.count(css(".reach.flooded")) == 1
+
+  pass_days(tab, 1)
+  tab.click("Move to Poppy Slope")
+  pass_days(tab, 4)
+  expect status(tab) == "Waiting on half rations for the river to fall."
+  expect tab.count(css(".reach.flooded")) == 2
+  pass_days(tab, 1)
+  expect status(tab) == "On the trail, arriving on 15 May."
+  pass_days(tab, 1)
+  expect tab.is_visible("Both fords are behind you.") and tab.count(css(".depth")) == 0
 }

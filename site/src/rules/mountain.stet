@@ -41,7 +41,15 @@ pub fn Mountain.new(vigors: Vigors, snowpack: Snowpack) -> Mountain {
 
   meadows = Camp.all.map(camp => Meadow(camp.site(), camp.peak_growth, vigors[Int(camp)], snowpack))
   var mountain = Mountain { meadows }
-  for weather in mild_week { mountain.pass_day(weather) }
+  for day, weather in mild_week {
+    // The prover can find this for itself, but only by a long search.
+    invariant every meadow in mountain.meadows {
+      meadow.thaw() == thaw_after(meadow.site, snowpack, mild_week[..day])
+    }
+
+    mountain.pass_day(weather)
+  }
+
   mountain
 }
 
@@ -72,8 +80,7 @@ pub fn Mountain.pass_day(edit self, weather: Weather) {
 
   claim @meadows.sum(meadow => meadow.eaten) == old @meadows.sum(meadow => meadow.eaten)
 
-  // The river keeps half of yesterday's water, and gains all the snow that melts, and a storm's
-  // rain.
+  // All the snow that melts goes into the river, with a storm's rain.
   spec melted = (old @meadows).sum(meadow => min(meadow.snow, max(0, meadow.site.warmth(weather))))
   claim @flow == old @flow / 2 + melted + (if weather.sky == :stormy { 20 } else { 0 })
 

@@ -16,27 +16,50 @@ It's written in Stet, whose pages are experimental. It has been tried only in Ch
 
 ## The rules, and what's proved
 
-These are proved of the code in site/src/rules, for every call that returns.
+These are proved of the code in site/src/rules, for every call that returns. That leaves out a
+number too large for 64 bits, which would panic.
 
-- **The herd eats only what has grown.** Grass is a whole number of mouthfuls. A meal is the herd's
-  ration or all that's standing, whichever is less, and the season's meals add up to just what the
-  meadows lost. Nothing grows under snow or in a frost.
-- **The thaw follows height, slope and weather.** Each day, every meadow's snow changes by one
-  formula of those three. A meadow that's no higher and no shadier than another starts with no more
-  snow, and no day's weather puts it behind. Under the same sky, a warmer day never leaves more
-  snow. How much melts, and so that the sun makes a real difference, is only tested.
-- **The herd waits at an unsafe ford.** It never sets out across water that's over 60 cm deep. When
-  it's told to move, it leaves at once unless the water or a calf prevents it. That snowmelt sets
-  the depth, and that a waiting herd leaves by itself, are only tested.
-- **No calf is left behind.** Every calf is always in the herd's camp. None is born on the trail, or
-  walks one that it's too young for.
-- **Overgrazing has a price.** A meadow that was grazed past two thirds of its growth loses vigor,
-  down to 40%, and one that was spared regains some, up to 100%. That the next year starts with
-  that vigor, and grows less grass for it, is only tested.
+- **The herd eats only what has grown.** Grass is a whole number of mouthfuls. Each day, the herd
+  eats its ration or all that's standing at its own camp, whichever is less, and no other meadow
+  loses any. The ration is 1,000 mouthfuls and 40 for each calf that's born, or half of that while
+  it waits at a ford, and nothing on the trail. Nothing grows under snow or in a frost. How fast
+  grass grows, and how its goodness fades, are only tested.
+- **The thaw follows height, slope and weather.** On every day, each of the seven meadows has the
+  snow that those three give it, whatever the herd has done. One that's no higher and no shadier
+  than another has no more snow, and its grass is no younger. Under the same sky, a warmer day
+  never leaves more snow. That allows a tie. How much height and sun matter, and that spring
+  strictly climbs each flank in the first 24 years, are only tested.
+- **The herd waits at an unsafe ford.** It never sets out across water that's over 60 cm deep. Once
+  it's told to move, it leaves on the first morning that the water and the calves allow, unless it's
+  called back or the season ends. Each day's melted snow goes into the river, and more water never
+  makes a ford shallower. The depths themselves, and which legs have a ford, are only tested.
+- **No calf is left behind.** The herd keeps the calves that it started the year with, and every one
+  is always in its camp. None is born on the trail, or walks one that it's too young for. The
+  birthdays, and the age that each leg asks for, are only tested.
+- **The calves' dates are exact.** "Fit" is the first day that a calf can go, "can't leave until"
+  the first that they all can, and "Leave by" the last before a birth stops them. They take no
+  account of the river. That the card prints those days is tested, at home and at both hard climbs.
+- **Overgrazing has a price.** A day counts against a meadow just when the herd grazes it and leaves
+  less than a third of its growth. After a year with any such day, it starts the next with less
+  vigor, down to 40%, and otherwise with more, up to 100%. With less vigor it has grown no more on
+  any day of the same spring, and less once it's green. How many points it loses or regains, and
+  that the page saves the year that was played, are only tested.
+- **A score is from 0 to 100.** It's the herd's nourishment as a share of the best on offer, rounded
+  down, and a day without food earns nothing. How rich each meadow counts as is only tested.
+- **Earlier springs stay as they were.** Recording a year adds it or replaces the latest, and
+  changes no other.
 
-The score, the chart, the forecast, the cards, the controls and saving are only tested. So is that
-Grandmother reaches the top in each of the first 24 years, on healthy meadows. The scenery, the
-snowline and the animation were only looked at.
+One claim is about the page: it starts over only after you've said yes. That rests on Stet's
+experimental model of pages.
+
+**Checked at run time:** a save is read only if its scores are from 0 to 100, and each year has
+seven vigors from 40 to 100. Otherwise the game starts from the first year.
+
+**Only tested:** the chart, the forecast, the cards, the report, the controls, and saving, with two
+tabs at once too. Each meadow's tufts, snow, scars and flowers are read back from the picture on
+every day of one whole climb, with which side of the snowline it's on. Grandmother reaches the top
+in each of the first 24 years, on healthy meadows. The scenery, most colors and the animation were
+only looked at.
 
 ## Choices that the brief left open
 
@@ -44,6 +67,10 @@ snowline and the animation were only looked at.
 - The score is the herd's nourishment, as a share of what each day's best meadow would have given
   if it were ungrazed. The herd eats nothing on the trail and half at a ford, so 90% is very good.
 - A calf has to be 3 days old for an easy walk, and 10 and 30 for the two hard climbs.
+- Overgrazing is judged after the day's meal. The card shows the meadow after a night's growth, so
+  the first scar can come before the card says "Overgrazed".
+- A tuft is 400 standing mouthfuls, up to 60 tufts. A scar is an overgrazed day or 4 points of lost
+  vigor, up to 20 scars. Both round up, and a meadow is all white under 9 cm of snow.
 - The herd never goes back down, and no animal dies.
 - Finished years are saved in the browser. A reload begins the current spring again, and replaying
   the latest spring replaces its result.

@@ -27,7 +27,7 @@ number too large for 64 bits, which would panic.
 - **The thaw follows height, slope and weather.** On every day, each of the seven meadows has the
   snow that those three give it, whatever the herd has done. One that's no higher and no shadier
   than another has no more snow, and its grass is no younger. Under the same sky, a warmer day
-  never leaves more snow. That allows a tie. How much height and sun matter, and that spring
+  never leaves more snow. These allow a tie. How much height and sun matter, and that spring
   strictly climbs each flank in the first 24 years, are only tested.
 - **The herd waits at an unsafe ford.** It never sets out across water that's over 60 cm deep. Once
   it's told to move, it leaves on the first morning that the water and the calves allow, unless it's

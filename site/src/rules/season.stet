@@ -133,13 +133,14 @@ spec fn meal_due(mountain: Mountain, herd: Herd, day: Int) -> Int {
   min(ration, meadow.grown - meadow.eaten)
 }
 
-// The entry says where the herd was and what it ate. Half a meal nourishes half as well, and so
-// does grass that's half as good.
+// The entry says where the herd was, what it ate, and how far spring had come in each meadow. Half
+// a meal nourishes half as well, and so does grass that's half as good.
 spec fn Entry.tells_of(self, mountain: Mountain, herd: Herd, day: Int) -> Bool {
   opaque
   (@camp, @stage) == (herd.camp, herd.stage)
     and @eaten == meal_due(mountain, herd, day)
     and @nourishment == @eaten * mountain.meadow(herd.camp).quality() / bellyful(herd, day)
+    and every i, meadow in mountain.meadows { @meadows[i].thaw() == meadow.thaw() }
 }
 
 // The meal comes from the herd's own camp, and no other meadow loses a mouthful. The day counts

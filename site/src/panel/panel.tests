@@ -32,6 +32,24 @@ test "a herder who lingers is told of better grass, and then of overgrazing" {
   expect tab.is_visible("Overgrazed")
 }
 
+test "the herder is warned before the first meal that costs a meadow vigor" {
+  tab = open_tab("/")
+
+  // The 19th meal makes 19,400 mouthfuls eaten of 29,120, and the 20th makes 20,440 of 30,108.
+  pass_days(tab, 18)
+  expect status(tab) == "The grass is better at Juniper Bank now."
+  expect tab.count(css(".warning")) == 0
+  pass_days(tab, 1)
+  expect status(tab) == "The herd is wearing this meadow out."
+  expect tab.texts(css(".warning")) == ["Today's meal will overgraze Home Fields."]
+
+  // Leaving that morning is soon enough.
+  tab.click("Move to Juniper Bank")
+  expect tab.count(css(".warning")) == 0
+  pass_days(tab, 2)
+  expect tab.attribute(css(".pasture.home .scars"), "d") == ""
+}
+
 test "the ford's forecast comes true, and marks the days that are too deep" {
   tab = open_tab("/")
   hurry_to_juniper(tab)

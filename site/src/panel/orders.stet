@@ -20,7 +20,7 @@ fn grazing_status(season: Season, leg: Leg) -> Text {
   here = season.mountain.meadow(season.herd.camp)
   next = season.mountain.meadow(leg.to)
   if here.age == 0 { return "You've outrun the thaw. There's nothing to eat yet." }
-  if here.is_overgrazed() { return "The herd is wearing this meadow out." }
+  if season.will_overgraze() { return "The herd is wearing this meadow out." }
   if next.richness() > here.richness() { return "The grass is better at {leg.to.title} now." }
   if next.growth() == :sprouting { return "{leg.to.title} is turning green." }
   "The herd is grazing at {season.herd.camp.title}."

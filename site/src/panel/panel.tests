@@ -1,6 +1,7 @@
 import test_tabs { css, open_tab }
 
-import ../playing { hurry_to_juniper, pass_days, race_to, status }
+import ../playing { hurry_to_juniper, open_year, pass_days, race_to, status }
+import ../rules/season { Season }
 
 with test_tabs
 
@@ -48,6 +49,32 @@ test "the herder is warned before the first meal that costs a meadow vigor" {
   expect tab.count(css(".warning")) == 0
   pass_days(tab, 2)
   expect tab.attribute(css(".pasture.home .scars"), "d") == ""
+}
+
+test "whatever the herd is doing, a warning shows on just the mornings that count against it" {
+  set_time_limit(120s)
+  tab = open_year(3, vigors: [40, 55, 70, 85, 70, 55, 40])
+  var season = Season(3, [40, 55, 70, 85, 70, 55, 40]), stages_warned = Set<Text>()
+  while not season.is_over() {
+    if season.day() % 14 == 0 and season.day() > 0 {
+      if season.herd.stage == :grazing { tab.press("m") }
+      season.move_on()
+    }
+
+    (camp, stage) = (season.herd.camp, season.herd.stage)
+    days_before = season.mountain.meadow(camp).overgrazed_days
+    season.pass_day()
+    if season.mountain.meadow(camp).overgrazed_days > days_before {
+      expect tab.texts(css(".warning")) == ["Today's meal will overgraze {camp.title}."]
+      stages_warned.add(if camp == :sky { "at the top" } else { stage.name })
+    } else {
+      expect tab.count(css(".warning")) == 0
+    }
+
+    pass_days(tab, 1)
+  }
+
+  expect stages_warned.size == 4
 }
 
 test "the ford's forecast comes true, and marks the days that are too deep" {

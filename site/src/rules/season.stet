@@ -156,6 +156,9 @@ spec fn has_fed(before: Mountain, after: Mountain, herd: Herd, day: Int) -> Bool
   }
 }
 
+// Whether today's meal will count against the herd's meadow, if its orders stay as they are.
+pub fn Season.will_overgraze(self) -> Bool { @mountain.meadow(@herd.camp).is_overgrazed() }
+
 pub fn Season.pass_day(edit self) {
   // The herd has its one meal, and the diary gains one day.
   claim if old @diary.size == 120 {
@@ -165,6 +168,12 @@ pub fn Season.pass_day(edit self) {
       and @diary.last() is some(entry)
       and @diary == old @diary + [entry]
       and entry.tells_of(old @mountain, old @herd, old @diary.size)
+  }
+
+  // No day counts against a meadow without a warning that morning, and no warning is idle.
+  claim every i, meadow in old @mountain.meadows {
+    (@mountain.meadows[i].overgrazed_days > meadow.overgrazed_days)
+      == (i == Int(old @herd.camp) and old @will_overgraze())
   }
 
   // Overgrazing isn't paid for until next year.

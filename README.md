@@ -42,8 +42,9 @@ number too large for 64 bits, which would panic.
 - **Overgrazing has a price.** A day counts against a meadow just when the herd grazes it and leaves
   less than a third of its growth. After a year with any such day, it starts the next with less
   vigor, down to 40%, and otherwise with more, up to 100%. With less vigor it has grown no more on
-  any day of the same spring, and less once it's green. How many points it loses or regains, and
-  that the page saves the year that was played, are only tested.
+  any day of the same spring, and less once it's green. The game knows each morning whether the day
+  will count. That the page then warns you, how many points a meadow loses or regains, and that the
+  page saves the year that was played, are only tested.
 - **A score is from 0 to 100.** It's the herd's nourishment as a share of the best on offer, rounded
   down, and a day without food earns nothing. How rich each meadow counts as is only tested.
 - **Earlier springs stay as they were.** Recording a year adds it or replaces the latest, and
@@ -67,8 +68,8 @@ only looked at.
 - The score is the herd's nourishment, as a share of what each day's best meadow would have given
   if it were ungrazed. The herd eats nothing on the trail and half at a ford, so 90% is very good.
 - A calf has to be 3 days old for an easy walk, and 10 and 30 for the two hard climbs.
-- Overgrazing is judged after the day's meal. The card shows the meadow after a night's growth, so
-  the first scar can come before the card says "Overgrazed".
+- Overgrazing is judged after the day's meal, and the card's figures are from before it. So the card
+  also warns you on any morning when the meal will leave too little.
 - A tuft is 400 standing mouthfuls, up to 60 tufts. A scar is an overgrazed day or 4 points of lost
   vigor, up to 20 scars. Both round up, and a meadow is all white under 9 cm of snow.
 - The herd never goes back down, and no animal dies.

@@ -24,6 +24,9 @@ pub view Panel() {
     <p class="appetite">
       "The herd needs {@herd.appetite(game.season.day()).with_commas()} mouthfuls a day."
     </p>
+    if game.season.will_overgraze() {
+      <p class="warning">"Today's meal will overgraze {@herd.camp.title}."</p>
+    }
   </div>
   <Outlook/>
   <Calves/>

@@ -157,7 +157,13 @@ spec fn has_fed(before: Mountain, after: Mountain, herd: Herd, day: Int) -> Bool
 }
 
 // Whether today's meal will count against the herd's meadow, if its orders stay as they are.
-pub fn Season.will_overgraze(self) -> Bool { @mountain.meadow(@herd.camp).is_overgrazed() }
+pub fn Season.will_overgraze(self) -> Bool {
+  meal = ration(@herd, @day())
+  if @is_over() or meal == 0 { return false }
+  var meadow = copy @mountain.meadow(@herd.camp)
+  _ = meadow.graze(meal)
+  meadow.is_overgrazed()
+}
 
 pub fn Season.pass_day(edit self) {
   // The herd has its one meal, and the diary gains one day.
@@ -229,6 +235,8 @@ table ration_percent(stage: Stage) -> Int {
   :walking(_)                     => 0
 }
 
+fn ration(herd: Herd, day: Int) -> Int { herd.appetite(day) * ration_percent(herd.stage) / 100 }
+
 fn feed(edit mountain: Mountain, herd: Herd, day: Int) -> Entry {
   claim has_fed(old mountain, mountain, herd, day) and result.tells_of(old mountain, herd, day)
   claim mountain.meadows.sum(meadow => meadow.eaten)
@@ -238,10 +246,9 @@ fn feed(edit mountain: Mountain, herd: Herd, day: Int) -> Entry {
     after.thaw() == meadow.thaw() and after.site == meadow.site and after.vigor == meadow.vigor
   }
 
-  appetite = herd.appetite(day)
-  ration = appetite * ration_percent(herd.stage) / 100
-  eaten = if ration > 0 { mountain.graze(herd.camp, ration) } else { 0 }
-  nourishment = eaten * mountain.meadow(herd.camp).quality() / appetite
+  meal = ration(herd, day)
+  eaten = if meal > 0 { mountain.graze(herd.camp, meal) } else { 0 }
+  nourishment = eaten * mountain.meadow(herd.camp).quality() / herd.appetite(day)
   best_camp = mountain.best_camp()
   Entry {
     camp: herd.camp,

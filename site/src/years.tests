@@ -144,6 +144,32 @@ test "two tabs that play at once keep one result for each year" {
   expect second.texts(css(".past-springs li")) == both_years
 }
 
+const notice = "Another tab has changed your springs, so this one can't be kept."
+
+test "a spring from a game that was forgotten isn't added to the new one" {
+  set_time_limit(120s)
+  forgotten = open_year(2, vigors: [40, 40, 40, 40, 40, 40, 40])
+  tab = open_tab("/")
+  tab.click("Start over")
+  tab.click("Forget my springs")
+  finish_season(tab)
+  finish_season(forgotten)
+  expect tab.texts(css(".past-springs li")) == ["Year 1: 25%"]
+  expect forgotten.is_visible(notice) and not tab.is_visible(notice)
+}
+
+test "a tab that was left open doesn't overwrite a spring that was finished in another" {
+  set_time_limit(120s)
+  (left_open, tab) = (open_tab("/"), open_tab("/"))
+  tab.click("Move to Juniper Bank")
+  finish_season(tab)
+  expect tab.texts(css(".past-springs li")) == ["Year 1: 31%"]
+  was_told_in_time = left_open.is_visible(notice)
+  finish_season(left_open)
+  expect tab.texts(css(".past-springs li")) == ["Year 1: 31%"]
+  expect was_told_in_time
+}
+
 test "a later spring is replayed on the worn meadows that it started with" {
   set_time_limit(120s)
   tab = open_year(2, vigors: [55, 70, 100, 100, 100, 100, 100])

@@ -2,7 +2,7 @@
 import storage
 
 import ./rules/grandmother
-import ./rules/history { History, outcome_of }
+import ./rules/history { History, Outcome }
 import ./rules/season { Season }
 
 live saved = storage.slot("springs", History {})
@@ -10,6 +10,10 @@ pub live past_years = @saved.value.years
 
 pub var season = @saved.value.next_season()
 pub var rival = grandmother.herd_for(@season.year, @season.mountain.vigors())
+
+// In a replay, the saved result that this season is to take the place of.
+var replaced: Outcome? = none
+
 pub var is_playing = false
 pub var is_fast = false
 
@@ -46,13 +50,16 @@ pub fn next_day() {
 
 fn finish() {
   @is_playing = false
-  (year, outcome) = (@season.year, outcome_of(@season, @rival))
-  @saved.change(it => it.record(year, outcome))
+  (played, hers, replaces) = (@season, @rival, @replaced)
+  @saved.change(it => it.record(played, hers, replaces))
 }
 
 pub fn start_next_year() { begin(@saved.value.next_season()) }
 
-pub fn replay() { begin(Season(@season.year, @season.mountain.vigors())) }
+pub fn replay() {
+  begin(Season(@season.year, @season.mountain.vigors()))
+  @replaced = @past_years.get(@season.year - 1)
+}
 
 pub fn start_over() {
   @saved.set(History {})
@@ -62,6 +69,7 @@ pub fn start_over() {
 fn begin(take fresh: Season) {
   @rival = grandmother.herd_for(fresh.year, fresh.mountain.vigors())
   @season = fresh
+  @replaced = none
   @is_playing = false
   @time_of_day = 0.0
 }

@@ -29,7 +29,7 @@ pub fn outcome_of(season: Season, rival: Season) -> Outcome {
 }
 
 pub fn History.next_season(self) -> Season {
-  claim result.year == @years.size + 1
+  claim result.year == @years.size + 1 and @can_keep(result, none)
 
   // Each meadow starts with the vigor that last year left it, or in full health in the first year.
   claim every i, meadow in result.mountain.meadows {
@@ -53,30 +53,52 @@ pub proof fn overgrazing_is_paid_for(history: History, played: Season, rival: Se
   }
 }
 
-// Adds the next year, or replaces the latest if that was played again. Any other year comes from a
-// tab that has fallen behind, and is dropped.
-pub fn History.record(edit self, year: Year, outcome: Outcome) {
+// Whether a season belongs in this history. If it's a replay, `replaces` is the result that the
+// player chose to play again.
+pub fn History.can_keep(self, season: Season, replaces: Outcome?) -> Bool {
+  0 <= season.year - @years.size <= 1
+}
+
+// Adds the next year, or replaces the latest if that was played again. A season that can't be kept
+// comes from a tab that has fallen behind, and is dropped.
+pub fn History.record(edit self, season: Season, rival: Season, replaces: Outcome?) {
   // No year is lost, and none but the latest is rewritten.
   claim @years.size >= old @years.size
   claim every i in 0..old @years.size - 1 { @years[i] == old @years[i] }
-  claim if 0 <= year - old @years.size <= 1 { @years.size == year and @years[year - 1] == outcome }
-  claim if not 0 <= year - old @years.size <= 1 { identical(self, old self) }
-  claim if year > old @years.size { @years[..old @years.size] == old @years }
+  claim if season.year > old @years.size { @years[..old @years.size] == old @years }
 
-  if year == @years.size {
-    @years[year - 1] = outcome
-  } else if year == @years.size + 1 {
-    @years.push(outcome)
+  // No result changes unless the player chose to replay it.
+  claim every i, outcome in old @years { @years[i] == outcome or replaces == outcome }
+
+  // A spring is kept only if it was played on the meadows that the year before it left.
+  claim identical(self, old self) or every i, meadow in season.mountain.meadows {
+    meadow.vigor == if season.year == 1 { 100 } else { @years[season.year - 2].vigors[i] }
   }
+
+  // Once it's kept, it's the latest, and can be replayed.
+  claim if old @can_keep(season, replaces) {
+    @years.size == season.year
+      and @years.last() == outcome_of(season, rival)
+      and @can_keep(season, @years.last())
+  } else {
+    identical(self, old self)
+  }
+
+  if not @can_keep(season, replaces) { return }
+  @years.truncate(season.year - 1)
+  @years.push(outcome_of(season, rival))
 }
 
 test "a year from a tab that has fallen behind changes nothing" {
   var history = History {}
-  for (year, score) in [(1, 10), (2, 20), (2, 21), (1, 11), (4, 40)] {
-    history.record(year, Outcome { score, rival_score: 0, vigors: copy full_vigor })
+  for (year, days) in [(1, 0), (2, 0), (2, 1), (1, 1), (4, 1)] {
+    // A season scores 0 before its first day, and 100 after it.
+    var season = Season(year, full_vigor)
+    for _ in 0..days { season.pass_day() }
+    history.record(season, season, history.years.get(year - 1))
   }
 
-  expect history.years.map(outcome => outcome.score) == [10, 21]
+  expect history.years.map(outcome => outcome.score) == [0, 100]
 }
 
 test "a meadow that's worn out in one year takes four years of rest to recover" {
@@ -86,7 +108,7 @@ test "a meadow that's worn out in one year takes four years of rest to recover" 
     vigors_at_home.push(season.mountain.meadow(:home).vigor)
     if year > 1 { season.move_on() }
     while not season.is_over() { season.pass_day() }
-    history.record(year, outcome_of(season, season))
+    history.record(season, season, none)
   }
 
   expect vigors_at_home == [100, 40, 55, 70, 85, 100]

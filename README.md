@@ -48,7 +48,9 @@ number too large for 64 bits, which would panic.
 - **A score is from 0 to 100.** It's the herd's nourishment as a share of the best on offer, rounded
   down, and a day without food earns nothing. How rich each meadow counts as is only tested.
 - **Earlier springs stay as they were.** Recording a year adds it or replaces the latest, and
-  changes no other.
+  changes no other. It replaces only the result that you chose to replay, and keeps only a spring
+  that was played on the meadows that the year before left. That the page passes on your choice is
+  only tested.
 
 One claim is about the page: it starts over only after you've said yes. That rests on Stet's
 experimental model of pages.
@@ -75,6 +77,8 @@ only looked at.
 - The herd never goes back down, and no animal dies.
 - Finished years are saved in the browser. A reload begins the current spring again, and replaying
   the latest spring replaces its result.
+- If two tabs play the same spring, the first to finish is kept. The other says so as soon as it has
+  fallen behind.
 
 ## The code
 

@@ -7,7 +7,7 @@ import ./help { Help, Welcome }
 import ./keys
 import ./panel/clock { ClockControls }
 import ./panel/panel { Panel }
-import ./panel/past_springs { PastSprings }
+import ./panel/past_springs { FallenBehind, PastSprings }
 import ./panel/report { Report }
 import ./scene/scene { Scene }
 
@@ -25,6 +25,7 @@ view Page() {
       if not game.has_begun { <Welcome/> }
     </div>
     <div class="panel">
+      if not game.is_kept { <FallenBehind/> }
       if game.season.is_over() { <Report/> } else { <Panel/> }
       <PastSprings/>
     </div>

@@ -2,7 +2,7 @@
 import storage
 
 import ./rules/grandmother
-import ./rules/history { History, Outcome }
+import ./rules/history { History, Outcome, outcome_of }
 import ./rules/season { Season }
 
 live saved = storage.slot("springs", History {})
@@ -21,6 +21,13 @@ pub var is_fast = false
 pub var time_of_day = 0.0
 
 pub live has_begun = @is_playing or @season.day() > 0 or @time_of_day > 0.0
+
+// Whether this season has been saved, or will be. Another tab may have played on or started over.
+pub live is_kept = if @season.is_over() {
+  @past_years.get(@season.year - 1) == outcome_of(@season, @rival)
+} else {
+  @saved.value.can_keep(@season, @replaced)
+}
 
 // Days on the trail are drawn out, so that there's time to watch the climb.
 live seconds_a_day =

@@ -6,6 +6,8 @@ import ./rules/grandmother
 
 with test_tabs
 
+const notice = "Another tab has changed your springs, so this one can't be kept."
+
 fn finish_season(tab: BrowserTab) {
   tab.set_frame_rate(4)
   tab.click("Play")
@@ -125,10 +127,17 @@ test "two tabs that play at once keep one result for each year" {
   second.click("Move to Juniper Bank")
   finish_season(second)
 
-  // The second tab finished later, so its spring replaced the first's.
+  // The second tab finished later, so it has to replay the spring to replace the first's.
   score = second.texts(css(".score b"))[0]
   expect first.texts(css(".score b"))[0] == "25%" and score != "25%"
+  expect first.texts(css(".past-springs li")) == ["Year 1: 25%"]
+  expect second.is_visible(notice) and not first.is_visible(notice)
+  second.click("Replay this spring")
+  expect not second.is_visible(notice)
+  second.click("Move to Juniper Bank")
+  finish_season(second)
   expect first.texts(css(".past-springs li")) == ["Year 1: {score}"]
+  expect first.is_visible(notice) and not second.is_visible(notice)
 
   // The next year starts from the spring that was kept, which spared Home Fields.
   first.click("On to next spring")
@@ -139,12 +148,14 @@ test "two tabs that play at once keep one result for each year" {
 
   // It's now too late for the other tab to play the first year again.
   second.click("Replay this spring")
+  expect second.is_visible(notice)
   finish_season(second)
   expect second.texts(css(".score b"))[0] == "25%"
   expect second.texts(css(".past-springs li")) == both_years
+  second.click("Go to year 3")
+  expect second.texts(css(".year")) == ["Year 3 · An early, warm spring"]
+  expect not second.is_visible(notice)
 }
-
-const notice = "Another tab has changed your springs, so this one can't be kept."
 
 test "a spring from a game that was forgotten isn't added to the new one" {
   set_time_limit(120s)
@@ -168,6 +179,19 @@ test "a tab that was left open doesn't overwrite a spring that was finished in a
   finish_season(left_open)
   expect tab.texts(css(".past-springs li")) == ["Year 1: 31%"]
   expect was_told_in_time
+}
+
+test "the years go on while the storage is full, and are saved once there's room" {
+  set_time_limit(120s)
+  tab = open_tab("/")
+  tab.set_storage_full(true)
+  finish_season(tab)
+  tab.click("On to next spring")
+  expect not tab.is_visible(notice)
+  tab.set_storage_full(false)
+  finish_season(tab)
+  tab.reload()
+  expect tab.texts(css(".past-springs li")) == ["Year 1: 25%", "Year 2: 12%"]
 }
 
 test "a later spring is replayed on the worn meadows that it started with" {

@@ -20,6 +20,13 @@ pub view PastSprings() {
   </section>
 }
 
+pub view FallenBehind() {
+  <section class="sheet fallen-behind">
+    <p role="alert">"Another tab has changed your springs, so this one can't be kept."</p>
+    <button on.click={game.start_next_year()}>"Go to year {game.past_years.size + 1}"</button>
+  </section>
+}
+
 fn ask_to_start_over() {
   game.pause()
   is_sure = await dialog.confirm(

@@ -28,6 +28,11 @@ pub fn outcome_of(season: Season, rival: Season) -> Outcome {
   Outcome { score: season.score(), rival_score: rival.score(), vigors }
 }
 
+// The vigors that a year starts with, which has to be one that's been played or the next.
+fn History.vigors_for(self, year: Year) -> Vigors {
+  if year == 1 { full_vigor } else { @years[year - 2].vigors }
+}
+
 pub fn History.next_season(self) -> Season {
   claim result.year == @years.size + 1 and @can_keep(result, none)
 
@@ -36,7 +41,7 @@ pub fn History.next_season(self) -> Season {
     meadow.vigor == if @years.last() is some(last) { last.vigors[i] } else { 100 }
   }
 
-  Season(@years.size + 1, @years.last()?.vigors else full_vigor)
+  Season(@years.size + 1, @vigors_for(@years.size + 1))
 }
 
 // Once a season is in the history, the next one starts with less vigor wherever the herd
@@ -57,6 +62,8 @@ pub proof fn overgrazing_is_paid_for(history: History, played: Season, rival: Se
 // player chose to play again.
 pub fn History.can_keep(self, season: Season, replaces: Outcome?) -> Bool {
   0 <= season.year - @years.size <= 1
+    and season.mountain.vigors() == @vigors_for(season.year)
+    and (season.year > @years.size or @years.last() == replaces)
 }
 
 // Adds the next year, or replaces the latest if that was played again. A season that can't be kept

@@ -102,3 +102,18 @@ test "a last climb that starts on the season's last day ends in August" {
   expect (today(tab), status(tab)) == ("29 July", "On the trail, arriving on 1 August.")
   expect tab.texts(css(".months span")) == ["April", "May", "June", "July"]
 }
+
+test "the card gives no day to leave on when the ford will be in flood" {
+  set_time_limit(120s)
+
+  // In the second year, Metok is born on 17 May, and Willow Ford floods from the 14th to the 21st.
+  tab = open_year(2)
+  race_to(tab, :juniper)
+  pass_days(tab, 40)
+  expect (today(tab), advice_shown(tab)) == ("13 May", "Leave by 13 May, or wait for Metok.")
+  pass_days(tab, 1)
+  expect advice_shown(tab) == "The herd can't leave until 22 May."
+  tab.click("Move to Birch Hollow")
+  pass_days(tab, 8)
+  expect status(tab) == "On the trail, arriving on 23 May."
+}

@@ -3,6 +3,8 @@
 import test_tabs { BrowserTab, css, open_tab }
 
 import ../playing { hurry_to_juniper, open_year, pass_days, race_to, status }
+import ../rules/mountain { full_vigor }
+import ../rules/route { Camp }
 
 with test_tabs
 
@@ -116,4 +118,42 @@ test "the card gives no day to leave on when the ford will be in flood" {
   tab.click("Move to Birch Hollow")
   pass_days(tab, 8)
   expect status(tab) == "On the trail, arriving on 23 May."
+}
+
+// Finds the days on which the herd would really set out, by giving the order on a copy of each.
+fn days_to_leave(season: Season) -> List<Int> {
+  var morning = copy season, days = List<Int>()
+  while not morning.is_over() {
+    var ordered = copy morning
+    ordered.move_on()
+    if ordered.herd.stage is :walking(day) { days.push(day) }
+    morning.pass_day()
+  }
+
+  days
+}
+
+test "at any camp, on any day, the card's date is one that the herd really can leave on" {
+  set_time_limit(120s)
+  (year, camp) = (each(1..=8), each(Camp.home, :juniper, :birch, :marmot, :poppy, :raven))
+  var season = Season(year, full_vigor)
+  while season.herd.camp != camp {
+    season.move_on()
+    season.pass_day()
+  }
+
+  days = days_to_leave(season)
+  while days.first_where(day => day >= season.day()) is some(first) {
+    unborn = season.herd.calves.first_where(calf => calf.birthday > season.day())
+    if first > season.day() {
+      expect advice(season) == "The herd can't leave until {words.date(first)}."
+    } else if unborn is some(calf) {
+      last = days.last_where(day => day < calf.birthday) else panic("it can leave today")
+      expect advice(season) == "Leave by {words.date(last)}, or wait for {calf.name}."
+    } else {
+      expect advice(season) is none
+    }
+
+    season.pass_day()
+  }
 }

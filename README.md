@@ -37,8 +37,9 @@ number too large for 64 bits, which would panic.
   is always in its camp. None is born on the trail, or walks one that it's too young for. The
   birthdays, and the age that each leg asks for, are only tested.
 - **The calves' dates are exact.** "Fit" is the first day that a calf can go, "can't leave until"
-  the first that they all can, and "Leave by" the last before a birth stops them. They take no
-  account of the river. That the card prints those days is tested, at home and at both hard climbs.
+  the first that they all can with no flood in the way, and "Leave by" the last such day before a
+  birth. Finding the floods is only tested, and so is the card: at every camp in eight years, its
+  dates are the days that the herd really sets out on.
 - **Overgrazing has a price.** A day counts against a meadow just when the herd grazes it and leaves
   less than a third of its growth. After a year with any such day, it starts the next with less
   vigor, down to 40%, and otherwise with more, up to 100%. With less vigor it has grown no more on

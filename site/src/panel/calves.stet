@@ -17,14 +17,15 @@ fn holds_until(calf: Calf, season: Season) -> Int? {
   calf.fit_day(leg, season.day())
 }
 
-// When the calves next allow a move, or else how long they'll go on allowing one.
+// When the herd can next move, or else its last chance before the next birth.
 fn advice(season: Season) -> Text? {
   (herd, today) = (season.herd, season.day())
   leg = try leg_from(herd.camp)
   if herd.stage is :walking(_) { return none }
-  ready_day = herd.ready_day(leg, today)
+  floods = season.floods(leg)
+  ready_day = herd.ready_day(leg, today, floods)
   if ready_day > today { return "The herd can't leave until {words.date(ready_day)}." }
-  deadline = try herd.deadline(leg, today)
+  deadline = try herd.deadline(leg, today, floods)
   "Leave by {words.date(deadline.last_day)}, or wait for {deadline.calf.name}."
 }
 

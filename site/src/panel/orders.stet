@@ -9,8 +9,10 @@ fn status(season: Season) -> Text {
   leg = leg_from(herd.camp) else return "This is the highest camp. The herd will summer here."
   match herd.stage {
     :grazing => grazing_status(season, leg)
-    :waiting_for_calves =>
-      "Waiting for the calves, who can go on {words.date(herd.ready_day(leg, season.day()))}."
+    :waiting_for_calves => {
+      ready_day = herd.ready_day(leg, season.day(), season.floods(leg))
+      "Waiting for the calves, who can go on {words.date(ready_day)}."
+    }
     :waiting_at_ford => "Waiting on half rations for the river to fall."
     :walking(start) => "On the trail, arriving on {words.date(start + leg.days)}."
   }

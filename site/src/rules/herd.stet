@@ -111,33 +111,43 @@ pub spec fn Herd.calves_allow(self, leg: Leg, day: Int) -> Bool {
   every calf in @calves { not calf.rules_out(leg, day) }
 }
 
-// The first day, from this one on, when every calf can make the leg.
-pub fn Herd.ready_day(self, leg: Leg, from: Int) -> Int {
-  claim result >= from and @calves_allow(leg, result)
-  claim every day in from..result { not @calves_allow(leg, day) }
+// `floods` are the days on which the leg's ford is too deep.
+spec fn Herd.can_leave(self, leg: Leg, day: Int, floods: [Int]) -> Bool {
+  @calves_allow(leg, day) and not floods.has(day)
+}
+
+// The first day, from this one on, when every calf can make the leg and there's no flood.
+pub fn Herd.ready_day(self, leg: Leg, from: Int, floods: [Int]) -> Int {
+  claim result >= from and @can_leave(leg, result, floods)
+  claim every day in from..result { not @can_leave(leg, day, floods) }
 
   var day = from
-  while not @calves.all(calf => calf.can_make(leg, day)) { day += 1 }
+  while floods.has(day) or not @calves.all(calf => calf.can_make(leg, day)) { day += 1 }
   day
 }
 
 pub data Deadline { last_day: Int, calf: Calf }
 
-// For a herd that could leave today: the last day that it still can, and whose birth then stops it.
-pub fn Herd.deadline(self, leg: Leg, today: Int) -> Deadline? {
-  claim if @calves_allow(leg, today) {
+// For a herd that could leave today: the last day that it still can before the next birth, and the
+// calf that it would otherwise have to wait for.
+pub fn Herd.deadline(self, leg: Leg, today: Int, floods: [Int]) -> Deadline? {
+  claim if @can_leave(leg, today, floods) {
     if result is some(deadline) {
-      deadline.last_day >= today
+      fit_day = deadline.calf.birthday + leg.calf_age
+      today <= deadline.last_day < deadline.calf.birthday
+        and @can_leave(leg, deadline.last_day, floods)
         and (every day in today..=deadline.last_day { @calves_allow(leg, day) })
         and @calves.has(deadline.calf)
-        and deadline.calf.rules_out(leg, deadline.last_day + 1)
+        and every day in deadline.last_day + 1..fit_day { not @can_leave(leg, day, floods) }
     } else {
       every day: Int { day < today or @calves_allow(leg, day) }
     }
   }
 
   calf = try @calves.filter(it => not it.is_born(today)).min_by(it => it.birthday)
-  Deadline { last_day: calf.birthday - leg.days, calf }
+  var last_day = calf.birthday - leg.days
+  while floods.has(last_day) { last_day -= 1 }
+  Deadline { last_day, calf }
 }
 
 // The mouthfuls that the herd wants in a day. A cow eats more once she has a calf to feed.

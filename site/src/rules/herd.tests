@@ -16,7 +16,7 @@ test "the herd leaves in time to arrive for a birth, or else once the calf can w
 test "waiting for one calf can mean waiting for the next too" {
   herd = Herd([Calf { name: "Pema", birthday: 14 }, Calf { name: "Dawa", birthday: 10 }])
   leg = leg_from(:home) else panic("there's a way on from home")
-  expect [8, 9, 17].map(day => herd.ready_day(leg, day)) == [8, 17, 17]
+  expect [8, 9, 17].map(day => herd.ready_day(leg, day, [])) == [8, 17, 17]
 }
 
 test "the herd waits at an unsafe ford, and can be called back" {
@@ -43,5 +43,5 @@ expect [9, 10].map(day => herd_with_calf(10).appetite(day)) == [1000, 1040]
 test "the deadline comes from the next birth, whatever order the calves are in" {
   herd = Herd([Calf { name: "Pema", birthday: 30 }, Calf { name: "Dawa", birthday: 10 }])
   leg = leg_from(:home) else panic("there's a way on from home")
-  expect [0, 13, 33].map(day => herd.deadline(leg, day)?.last_day) == [8, 28, none]
+  expect [0, 13, 33].map(day => herd.deadline(leg, day, [])?.last_day) == [8, 28, none]
 }

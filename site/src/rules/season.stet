@@ -286,6 +286,17 @@ pub fn Season.outlook(self, days: Int) -> List<Mountain> {
   mornings
 }
 
+// The days that are left on which this leg's ford will be too deep.
+pub fn Season.floods(self, leg: Leg) -> List<Int> {
+  ford = leg.ford else return []
+  var days = List<Int>()
+  for ahead, mountain in @outlook(season_days) {
+    if not mountain.is_safe(ford) { days.push(@day() + ahead) }
+  }
+
+  days
+}
+
 // Take the same day of the same spring, herded in any two ways. A meadow with less vigor has grown
 // no more grass, and once it's green, it has grown less.
 pub proof fn worn_meadows_grow_less(worn: Season, healthy: Season, camp: Camp) {

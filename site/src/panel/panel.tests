@@ -77,6 +77,21 @@ test "whatever the herd is doing, a warning shows on just the mornings that coun
   expect stages_warned.size == 4
 }
 
+test "a meadow that's snowed on after it has sprouted is said to be under snow" {
+  set_time_limit(120s)
+  tab = open_tab("/")
+  race_to(tab, :birch)
+
+  // Marmot Flat grows for one day in May, and then the storms bury it.
+  pass_days(tab, 39)
+  expect tab.texts(css(".next .growth, .next dd")) == ["First shoots", "100%", "370", "100%"]
+  pass_days(tab, 5)
+  expect tab.count(css(".pasture.marmot.buried")) == 1
+  expect tab.texts(css(".next .growth, .next dd")) == ["Under snow", "12 cm", "100%", "370", "100%"]
+  pass_days(tab, 1)
+  expect tab.attribute(css(`.route rect[x="47"][y="36"]`), "fill") == "hsl(208 50% 92%)"
+}
+
 test "the ford's forecast comes true, and marks the days that are too deep" {
   tab = open_tab("/")
   hurry_to_juniper(tab)

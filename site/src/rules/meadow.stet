@@ -90,6 +90,10 @@ pub fn Meadow.richness(self) -> Percent {
 pub type Growth = snowbound | bare | sprouting | tender | ripening | coarse
 
 pub fn Meadow.growth(self) -> Growth {
+  // The cards, the status line and the chart go by this, so none of them can hide the snow.
+  claim (result == :snowbound) == (@snow > 0)
+  claim (result == :bare) == (@snow == 0 and @age == 0)
+
   if @age == 0 {
     return if @snow > 0 { :snowbound } else { :bare }
   }

@@ -75,6 +75,7 @@ only looked at.
   also warns you on any morning when the meal will leave too little.
 - A tuft is 400 standing mouthfuls, up to 60 tufts. A scar is an overgrazed day or 4 points of lost
   vigor, up to 20 scars. Both round up, and a meadow is all white under 9 cm of snow.
+- A storm can snow on grass that has sprouted. It stops growing, but the herd can still eat it.
 - The herd never goes back down, and no animal dies.
 - Finished years are saved in the browser. A reload begins the current spring again, and replaying
   the latest spring replaces its result.

@@ -20,7 +20,9 @@ pub view MeadowCard(heading: Str, camp: Camp, meadow: Meadow, ...section) {
     <dl>
       if meadow.growth() == :snowbound {
         <Figure name="Snow" amount="{meadow.snow.ceil_div(10)} cm"/>
-      } else {
+      }
+      // The herd can still eat grass that has been snowed on.
+      if meadow.growth() != :snowbound or meadow.age > 0 {
         <Figure
           name="Goodness"
           amount={if meadow.age == 0 { "none" } else { "{meadow.quality()}%" }}

@@ -94,10 +94,8 @@ pub fn Meadow.growth(self) -> Growth {
   claim (result == :snowbound) == (@snow > 0)
   claim (result == :bare) == (@snow == 0 and @age == 0)
 
-  if @age == 0 {
-    return if @snow > 0 { :snowbound } else { :bare }
-  }
-
+  if @snow > 0 { return :snowbound }
+  if @age == 0 { return :bare }
   if @age < sprouting_days { return :sprouting }
   if @age <= tender_days { return :tender }
   if @quality() >= 60 { :ripening } else { :coarse }

@@ -92,6 +92,16 @@ test "the welcome starts the season, and the help pauses it" {
   expect not tab.is_visible("Begin the season")
 }
 
+test "the welcome doesn't come back for a move that's made on the first day" {
+  tab = open_tab("/")
+  tab.click("Begin the season")
+  wait(500ms)
+  tab.click("Pause")
+  tab.click("Move to Juniper Bank")
+  expect not tab.is_visible("Begin the season")
+  expect tab.is_visible("Paused") and tab.is_focused(css(".orders button"))
+}
+
 test "the keys move the herd and the clock" {
   tab = open_tab("/")
   tab.press("n")

@@ -102,6 +102,19 @@ test "the welcome doesn't come back for a move that's made on the first day" {
   expect tab.is_visible("Paused") and tab.is_focused(css(".orders button"))
 }
 
+test "whatever is pressed, the welcome stays until the clock is started, and then stays away" {
+  set_time_limit(120s)
+  tab = open_tab("/")
+  var is_started = false
+  for _ in 0..3 {
+    key = each("p", "m", "n")
+    tab.press(key)
+    wait(200ms)
+    is_started = is_started or key != "m"
+    expect tab.is_visible("Begin the season") == not is_started
+  }
+}
+
 test "the keys move the herd and the clock" {
   tab = open_tab("/")
   tab.press("n")

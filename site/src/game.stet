@@ -14,13 +14,12 @@ pub var rival = grandmother.herd_for(@season.year, @season.mountain.vigors())
 // In a replay, the saved result that this season is to take the place of.
 var replaced: Outcome? = none
 
+pub var has_begun = false
 pub var is_playing = false
 pub var is_fast = false
 
 // How much of today has gone, from 0 to 1. The rules know only whole days.
 pub var time_of_day = 0.0
-
-pub live has_begun = @is_playing or @season.day() > 0 or @time_of_day > 0.0
 
 // Whether this season has been saved, or will be. Another tab may have played on or started over.
 pub live is_kept = if @season.is_over() {
@@ -46,10 +45,14 @@ pub fn pause() { @is_playing = false }
 
 pub fn toggle_fast() { @is_fast = not @is_fast }
 
-pub fn toggle_playing() { @is_playing = not @is_playing and not @season.is_over() }
+pub fn toggle_playing() {
+  @has_begun = true
+  @is_playing = not @is_playing and not @season.is_over()
+}
 
 pub fn next_day() {
   if @season.is_over() { return }
+  @has_begun = true
   @time_of_day = 0.0
   @season.pass_day()
   if @season.is_over() { finish() }
@@ -77,6 +80,7 @@ fn begin(take fresh: Season) {
   @rival = grandmother.herd_for(fresh.year, fresh.mountain.vigors())
   @season = fresh
   @replaced = none
+  @has_begun = false
   @is_playing = false
   @time_of_day = 0.0
 }

@@ -66,6 +66,7 @@ test "the herd stands on the bank of a flooded ford, and crosses when it falls" 
   pass_days(tab, 1)
   expect status(tab) == "On the trail, arriving on 10 April."
   expect tab.count(css(".ford-marker.unsafe")) == 0
+  expect 445.0 < leader_x(tab) < 540.0
   pass_days(tab, 1)
   expect leader_x(tab) > 600.0
 }

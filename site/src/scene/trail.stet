@@ -1,7 +1,7 @@
 // The trail through the picture. A distance along it is counted in camps, so 2.5 is halfway from
 // the third camp to the fourth.
-import ../rules/herd { Herd }
 import ../rules/route { Camp, leg_from }
+import ../rules/season { Season }
 import ./geometry { Point, place_of }
 
 // On a leg that has a ford, the first bend is the near bank.
@@ -53,8 +53,9 @@ pub const outline = List
   })
   .join(" ")
 
-// How far along the herd is, at a time that's counted in days.
-pub fn distance_of(herd: Herd, time: F64) -> F64 {
+// How far along the herd is, once this much of today has gone.
+pub fn distance_of(season: Season, time_of_day: F64) -> F64 {
+  (herd, time) = (season.herd, F64(season.day()) + time_of_day)
   F64(Int(herd.camp)) + match herd.stage {
     :walking(start) if leg_from(herd.camp) is some(leg) => (time - F64(start)) / F64(leg.days)
     :waiting_at_ford => 1.0 / points_a_leg

@@ -15,7 +15,7 @@ const gap_on_trail = 0.032
 // `rank` is the animal's place in the line, and `spot` is where it grazes.
 data Animal { key id: Int, rank: F64, spot: Point, is_calf: Bool }
 
-live goal = trail.distance_of(game.season.herd, F64(game.season.day()) + game.time_of_day)
+live goal = trail.distance_of(game.season, game.time_of_day)
 live calves_born = game.season.herd.calves.count(calf => calf.is_born(game.season.day()))
 
 live animals =

@@ -15,6 +15,7 @@ const bends: List<[(F64, F64); 3]> = [
 ]
 
 const points_a_leg = 4.0
+const near_bank = 1.0 / points_a_leg
 const points = trail_points()
 
 fn trail_points() -> List<Point> {
@@ -57,8 +58,12 @@ pub const outline = List
 pub fn distance_of(season: Season, time_of_day: F64) -> F64 {
   (herd, time) = (season.herd, F64(season.day()) + time_of_day)
   F64(Int(herd.camp)) + match herd.stage {
-    :walking(start) if leg_from(herd.camp) is some(leg) => (time - F64(start)) / F64(leg.days)
-    :waiting_at_ford => 1.0 / points_a_leg
+    :walking(start) if leg_from(herd.camp) is some(leg) => {
+      has_waited = start > 0 and season.diary[start - 1].stage == :waiting_at_ford
+      from = if has_waited { near_bank } else { 0.0 }
+      from + (1.0 - from) * (time - F64(start)) / F64(leg.days)
+    }
+    :waiting_at_ford => near_bank
     else => 0.0
   }
 }

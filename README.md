@@ -53,8 +53,8 @@ number too large for 64 bits, which would panic.
   that was played on the meadows that the year before left. That the page passes on your choice is
   only tested.
 
-One claim is about the page: it starts over only after you've said yes. That rests on Stet's
-experimental model of pages.
+Two claims are about the page: it starts over only after you've said yes, and nothing but that and
+the end of a season writes to the save. They rest on Stet's experimental model of pages.
 
 **Checked at run time:** a save is read only if its scores are from 0 to 100, and each year has
 seven vigors from 40 to 100. Otherwise the game starts from the first year.

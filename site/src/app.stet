@@ -14,6 +14,9 @@ import ./scene/scene { Scene }
 // The saved springs are forgotten only after the player has said yes.
 claim before game.start_over() { dialog.confirm returned true }
 
+// The only other write records a finished spring.
+claim never uses Storage.set except [game.start_over, game.finish]
+
 view Page() {
   <main class="light" on.keydown={keys.press(event)}>
     <header>

@@ -5,7 +5,7 @@ import ./rules/grandmother
 import ./rules/history { History, Outcome, outcome_of }
 import ./rules/season { Season }
 
-live saved = storage.slot("springs", History {})
+live saved = storage.slot("springs", History())
 pub live past_years = @saved.value.years
 
 pub var season = @saved.value.next_season()
@@ -72,8 +72,8 @@ pub fn replay() {
 }
 
 pub fn start_over() {
-  @saved.set(History {})
-  begin(History {}.next_season())
+  @saved.set(History())
+  begin(History().next_season())
 }
 
 fn begin(take fresh: Season) {

@@ -17,8 +17,10 @@ pub type Outcome {
 
 pub Outcome is Json
 
-pub data History { years: List<Outcome> = [] }
+pub type History { pub readonly years: List<Outcome> = [] }
 pub History is Json
+
+pub fn History.new() -> History { History {} }
 
 pub fn outcome_of(season: Season, rival: Season) -> Outcome {
   claim every i, meadow in season.mountain.meadows { result.vigors[i] == meadow.next_vigor() }

@@ -1,6 +1,6 @@
 import test_tabs { BrowserTab, css, open_tab, wait }
 
-import ./playing { hurry_to_juniper, pass_days, status }
+import ./playing { hurry_to_juniper, pass_days, race_to, status }
 
 with test_tabs
 
@@ -145,4 +145,13 @@ test "the page fits a phone" {
   tab = open_tab("/")
   tab.resize(360, 740)
   expect not tab.overflows_horizontally(css("html"))
+}
+
+test "on a phone, the date isn't written over the snow of the top meadow" {
+  set_time_limit(120s)
+  tab = open_tab("/")
+  tab.resize(360, 740)
+  race_to(tab, :birch)
+  wait(2s)
+  expect not tab.bounding_box(css(".calendar")).overlaps(tab.bounding_box(css(".pasture.sky")))
 }

@@ -155,3 +155,23 @@ test "on a phone, the date isn't written over the snow of the top meadow" {
   wait(2s)
   expect not tab.bounding_box(css(".calendar")).overlaps(tab.bounding_box(css(".pasture.sky")))
 }
+
+test "at any width and any camp, the date covers no meadow, and a pause moves no button" {
+  set_time_limit(120s)
+  tab = open_tab("/")
+  tab.resize(each(320, 639, 640, 1280), 800)
+  tab.set_frame_rate(4)
+  pass_days(tab, 1)
+  for days in [2, 1, 2, 1, 1] {
+    tab.click(css(".orders button"))
+    pass_days(tab, days)
+    wait(2s)
+    calendar = tab.bounding_box(css(".calendar"))
+    expect not tab.bounding_boxes(css(".pasture")).any(meadow => meadow.overlaps(calendar))
+  }
+
+  paused_at = tab.bounding_box(css(".orders button"))
+  tab.press("p")
+  expect tab.bounding_box(css(".orders button")) == paused_at
+  expect not tab.overflows_horizontally(css("html"))
+}

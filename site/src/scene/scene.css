@@ -16,4 +16,20 @@ svg { display: block; width: 100%; max-width: none }
 
 @media (width < 640px) {
   svg { width: calc(100% * 1000 / 625); translate: var(--pan); transition: translate 1.2s }
+
+  /* The peak slides under the corner, so the date goes above the picture. */
+  .scene { display: flex; flex-direction: column-reverse }
+  .date { grid-row: span 2; font-size: 1.4rem; text-align: left }
+
+  .calendar {
+    position: static;
+    display: grid;
+    grid-template: 1.1rem 1.1rem / auto auto;
+    align-items: center;
+    padding: 0.3rem 0.6rem;
+    background: var(--ink);
+    font-size: 0.8rem;
+    text-align: right;
+    text-shadow: none;
+  }
 }

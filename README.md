@@ -14,6 +14,25 @@ It's written in Stet, whose pages are experimental. It has been tried only in Ch
     stet prove --thorough
     stet test --thorough --scripts
 
+## Open questions for the owner
+
+The brief doesn't settle these. Each says what the game does today, and then the alternative.
+
+1. **Should the best grass be whatever would feed the herd best?** The star, the chart and the score
+   rate new shoots by their age, at 20% a day, though a healthy meadow can fill the herd by its
+   second or third day. Going by the meal would change 13 to 22 days in each of the first four
+   years, and take 2 to 4 points off Grandmother's score. But the star would then lead the herd onto
+   shoots that it can overgraze, and new scores wouldn't compare with saved ones.
+2. **Should a spring survive a reload?** Only finished years are saved, so a reload loses the spring
+   in progress, or the last one's chart and the chance to replay it. Saving each day's orders would
+   bring them back.
+3. **Should a worse replay replace a better score?** It does, without asking. The game could ask.
+4. **Should a damaged save be announced?** One bad figure sends the game back to the first year
+   without a word, though the browser keeps the old text. The game could say so, or keep the good
+   years.
+5. **Should snow stop the herd from grazing?** It eats grass that a storm has covered, and the star
+   can be on such a meadow. If it couldn't, a storm could starve it for a week.
+
 ## The rules, and what's proved
 
 These are proved of the code in site/src/rules, for every call that returns. That leaves out a
@@ -43,9 +62,9 @@ number too large for 64 bits, which would panic.
 - **Overgrazing has a price.** A day counts against a meadow just when the herd grazes it and leaves
   less than a third of its growth. After a year with any such day, it starts the next with less
   vigor, down to 40%, and otherwise with more, up to 100%. With less vigor it has grown no more on
-  any day of the same spring, and less once it's green. The game knows each morning whether the day
-  will count. That the page then warns you, how many points a meadow loses or regains, and that the
-  page saves the year that was played, are only tested.
+  any day of the same spring, and less once it's green. The morning's warning is due on just the
+  days that will count. That the page shows it, how many points a meadow loses or regains, and that
+  the page saves the year that was played, are only tested.
 - **A score is from 0 to 100.** It's the herd's nourishment as a share of the best on offer, rounded
   down, and a day without food earns nothing. How rich each meadow counts as is only tested.
 - **Earlier springs stay as they were.** Recording a year adds it or replaces the latest, and
@@ -68,8 +87,9 @@ only looked at.
 ## Choices that the brief left open
 
 - A season is 120 days from 1 April. Its weather and births depend only on the year's number.
-- The score is the herd's nourishment, as a share of what each day's best meadow would have given
-  if it were ungrazed. The herd eats nothing on the trail and half at a ford, so 90% is very good.
+- The score is the herd's nourishment, as a share of each day's best. That's the richest meadow's
+  rating, which goes by its grass's age alone, or the herd's own meal if that was better. The herd
+  eats nothing on the trail and half at a ford, so 90% is very good.
 - A calf has to be 3 days old for an easy walk, and 10 and 30 for the two hard climbs.
 - Overgrazing is judged after the day's meal, and the card's figures are from before it. So the card
   also warns you on any morning when the meal will leave too little.
@@ -77,8 +97,8 @@ only looked at.
   vigor, up to 20 scars. Both round up, and a meadow is all white under 9 cm of snow.
 - A storm can snow on grass that has sprouted. It stops growing, but the herd can still eat it.
 - The herd never goes back down, and no animal dies.
-- Finished years are saved in the browser. A reload begins the current spring again, and replaying
-  the latest spring replaces its result.
+- Finished years are saved in the browser. A reload begins the first spring that isn't finished,
+  even during a replay. Finishing a replay of the latest spring replaces its result.
 - If two tabs play the same spring, the first to finish is kept. The other says so as soon as it has
   fallen behind.
 

@@ -56,7 +56,7 @@ pub view Help() {
 view Advice() {
   <p>
     <b>"Follow the star. "</b>
-    "It marks the best grass. First shoots are too sparse to feed a herd, and after {tender_days} days of growth each mouthful loses goodness. The herd never goes back down."
+    "It marks the best grass. First shoots are sparse and easily overgrazed, and after {tender_days} days of growth each mouthful loses goodness. The herd never goes back down."
   </p>
   <p>
     <b>"Watch the water. "</b>

@@ -82,7 +82,7 @@ fn growth_rate(age: Days) -> Percent {
 // How nourishing each mouthful is.
 pub fn Meadow.quality(self) -> Percent { max(25, 100 - 3 * max(0, @age - tender_days)) }
 
-// How good a pasture this would be if nothing had grazed it. New shoots are rich but sparse.
+// How good a pasture this is, by the age of its grass alone. New shoots are rich but sparse.
 pub fn Meadow.richness(self) -> Percent {
   if @age < sprouting_days { growth_rate(@age) } else { @quality() }
 }

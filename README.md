@@ -14,25 +14,6 @@ It's written in Stet, whose pages are experimental. It has been tried only in Ch
     stet prove --thorough
     stet test --thorough --scripts
 
-## Open questions for the owner
-
-The brief doesn't settle these. Each says what the game does today, and then the alternative.
-
-1. **Should the best grass be whatever would feed the herd best?** The star, the chart and the score
-   rate new shoots by their age, at 20% a day, though a healthy meadow can fill the herd by its
-   second or third day. Going by the meal would change 13 to 22 days in each of the first four
-   years, and take 2 to 4 points off Grandmother's score. But the star would then lead the herd onto
-   shoots that it can overgraze, and new scores wouldn't compare with saved ones.
-2. **Should a spring survive a reload?** Only finished years are saved, so a reload loses the spring
-   in progress, or the last one's chart and the chance to replay it. Saving each day's orders would
-   bring them back.
-3. **Should a worse replay replace a better score?** It does, without asking. The game could ask.
-4. **Should a damaged save be announced?** One bad figure sends the game back to the first year
-   without a word, though the browser keeps the old text. The game could say so, or keep the good
-   years.
-5. **Should snow stop the herd from grazing?** It eats grass that a storm has covered, and the star
-   can be on such a meadow. If it couldn't, a storm could starve it for a week.
-
 ## The rules, and what's proved
 
 These are proved of the code in site/src/rules, for every call that returns. That leaves out a
@@ -87,20 +68,34 @@ only looked at.
 ## Choices that the brief left open
 
 - A season is 120 days from 1 April. Its weather and births depend only on the year's number.
+- The best grass goes by its age alone, and not by the meal that it would give.
 - The score is the herd's nourishment, as a share of each day's best. That's the richest meadow's
-  rating, which goes by its grass's age alone, or the herd's own meal if that was better. The herd
-  eats nothing on the trail and half at a ford, so 90% is very good.
+  rating, or the herd's own meal if that was better. The herd eats nothing on the trail and half at
+  a ford, so 90% is very good.
 - A calf has to be 3 days old for an easy walk, and 10 and 30 for the two hard climbs.
 - Overgrazing is judged after the day's meal, and the card's figures are from before it. So the card
   also warns you on any morning when the meal will leave too little.
 - A tuft is 400 standing mouthfuls, up to 60 tufts. A scar is an overgrazed day or 4 points of lost
   vigor, up to 20 scars. Both round up, and a meadow is all white under 9 cm of snow.
-- A storm can snow on grass that has sprouted. It stops growing, but the herd can still eat it.
+- A storm can snow on grass that has sprouted. It stops growing, but the herd can graze under fresh
+  snow, as yaks do.
+- Vigor stops falling at 40%.
+- Grandmother plays on the player's meadows, as worn or as healthy as they are that year.
 - The herd never goes back down, and no animal dies.
-- Finished years are saved in the browser. A reload begins the first spring that isn't finished,
-  even during a replay. Finishing a replay of the latest spring replaces its result.
+
+## What's saved
+
+- Finished years are saved in the browser, with one spring in progress: the one last played, in
+  whichever tab. Start over forgets both.
+- A reload brings back the same morning, paused, and a replay stays a replay. A report stays until
+  you leave it. The welcome doesn't return once the clock has been started.
+- A replay that scores as well or better replaces the earlier result. After a lower one, the earlier
+  result stands, with its meadows, unless you press "Keep this one instead".
 - If two tabs play the same spring, the first to finish is kept. The other says so as soon as it has
-  fallen behind.
+  fallen behind, and saves nothing.
+- A damaged save keeps the years before the first damaged one. A spring in progress is dropped if
+  it's damaged or doesn't follow from those years. A notice says what was lost, and opening the
+  page overwrites nothing.
 
 ## The code
 

@@ -1,11 +1,19 @@
 // Steps that the page tests share.
-import test_tabs { BrowserTab, css, open_tab }
+import test_tabs { BrowserTab, css, open_tab, wait }
 
 import ./rules/route { Camp }
 
 pub fn pass_days(tab: BrowserTab, days: Int) {
   for _ in 0..days { tab.click("Next day") }
 }
+
+pub fn finish_season(tab: BrowserTab) {
+  tab.set_frame_rate(4)
+  tab.click("Play")
+  wait(4m)
+}
+
+pub fn springs(tab: BrowserTab) -> List<Text> { tab.texts(css(".past-springs li")) }
 
 pub fn status(tab: BrowserTab) -> Text { tab.texts(css(".orders p")).join("") }
 

@@ -1,18 +1,12 @@
 import test_tabs { BrowserTab, css, open_tab, wait }
 
 import ./chart/lines { herd_line }
-import ./playing { open_year, pass_days }
+import ./playing { finish_season, open_year, pass_days }
 import ./rules/grandmother
 
 with test_tabs
 
 const notice = "Another tab has changed your springs, so this one can't be kept."
-
-fn finish_season(tab: BrowserTab) {
-  tab.set_frame_rate(4)
-  tab.click("Play")
-  wait(4m)
-}
 
 fn after_a_year_at_home() -> BrowserTab {
   tab = open_tab("/")

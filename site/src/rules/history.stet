@@ -76,6 +76,9 @@ pub fn History.record(edit self, season: Season, rival: Season, replaces: Outcom
   claim every i in 0..old @years.size - 1 { @years[i] == old @years[i] }
   claim if season.year > old @years.size { @years[..old @years.size] == old @years }
 
+  // Finishing a spring never lowers a score.
+  claim every i, outcome in old @years { @years[i].score >= outcome.score }
+
   // No result changes unless the player chose to replay it.
   claim every i, outcome in old @years { @years[i] == outcome or replaces == outcome }
 

@@ -14,8 +14,8 @@ import ./scene/scene { Scene }
 // The saved springs are forgotten only after the player has said yes.
 claim before game.start_over() { dialog.confirm returned true }
 
-// The only other write records a finished spring.
-claim never uses Storage.set except [game.start_over, game.finish]
+// The only other writes record a finished spring, or the player's choice of a lower replay.
+claim never uses Storage.set except [game.start_over, game.finish, game.keep_lower_replay]
 
 view Page() {
   <main class="light" on.keydown={keys.press(event)}>

@@ -21,9 +21,18 @@ pub var is_fast = false
 // How much of today has gone, from 0 to 1. The rules know only whole days.
 pub var time_of_day = 0.0
 
-// Whether this season has been saved, or will be. Another tab may have played on or started over.
+// Whether this season is over, and is the result that's saved for its year.
+pub live is_recorded =
+  @season.is_over() and @past_years.get(@season.year - 1) == outcome_of(@season, @rival)
+
+// After a replay that scored lower, the earlier result, which stands unless the player says not.
+pub live better_result =
+  if @season.is_over() and @saved.value.outscores(@season, @replaced) { @replaced } else { none }
+
+// Whether this season has been saved, or still can be. Another tab may have played on or started
+// over.
 pub live is_kept = if @season.is_over() {
-  @past_years.get(@season.year - 1) == outcome_of(@season, @rival)
+  @is_recorded or @better_result is not none
 } else {
   @saved.value.can_keep(@season, @replaced)
 }
@@ -62,6 +71,11 @@ fn finish() {
   @is_playing = false
   (played, hers, replaces) = (@season, @rival, @replaced)
   @saved.change(it => it.record(played, hers, replaces))
+}
+
+pub fn keep_lower_replay() {
+  (played, hers, replaces) = (@season, @rival, @replaced)
+  @saved.change(it => it.record(played, hers, replaces, even_if_lower: true))
 }
 
 pub fn start_next_year() { begin(@saved.value.next_season()) }

@@ -1,8 +1,10 @@
 import test_tabs { BrowserTab, css, open_tab }
 
-import ./playing { finish_season, springs }
+import ./playing { finish_season, pass_days, springs }
 
 with test_tabs
+
+const keep = "Keep this one instead"
 
 // Scores 31% by wearing out Juniper Bank, and starts a replay.
 fn replaying_31() -> BrowserTab {
@@ -23,7 +25,44 @@ test "after a lower replay, the earlier result stands, with the meadows that it 
   finish_season(tab)
   expect tab.texts(css(".score b")) == ["25%", "82%"]
   expect springs(tab) == ["Year 1: 31%"]
+  expect tab.texts(css(".choice p")) == [
+    "This replay scored 25%, so your earlier 31% stands.",
+    "Next spring starts from the meadows that it left, with Juniper Bank at 40%.",
+  ]
+  expect tab.texts(css("th:last-child")) == ["Vigor if kept"]
+  expect tab.count(css(".fallen-behind")) == 0
   tab.click("On to next spring")
   expect tab.texts(css(".year")) == ["Year 2 · A late, snowy spring"]
   expect vigors_shown(tab) == ("100%", "40%")
+}
+
+test "a lower replay is kept if the player chooses it, and then its meadows are next year's" {
+  set_time_limit(120s)
+  tab = replaying_31()
+  finish_season(tab)
+  tab.click(keep)
+  expect springs(tab) == ["Year 1: 25%"]
+  expect not tab.is_visible(keep) and tab.count(css(".fallen-behind")) == 0
+  expect tab.texts(css("th:last-child")) == ["Vigor next year"]
+  tab.click("On to next spring")
+  expect vigors_shown(tab) == ("40%", "100%")
+}
+
+test "a higher replay replaces the earlier result, with no choice offered" {
+  set_time_limit(120s)
+  tab = replaying_31()
+  pass_days(tab, 12)
+  tab.click("Move to Juniper Bank")
+  finish_season(tab)
+  expect springs(tab) == ["Year 1: 39%"] and not tab.is_visible(keep)
+}
+
+test "the choice is withdrawn once another tab has finished the next year" {
+  set_time_limit(120s)
+  tab = replaying_31()
+  finish_season(tab)
+  other = open_tab("/")
+  finish_season(other)
+  expect not tab.is_visible(keep) and tab.count(css(".fallen-behind")) == 1
+  expect springs(tab)[0] == "Year 1: 31%" and springs(tab).size == 2
 }

@@ -2,6 +2,9 @@
 h2 { grid-column: 1 / -1; outline: none; font-size: 1.45rem }
 button { min-height: 2.6rem }
 
+.choice { grid-column: 1 / -1; display: grid; gap: 0.4rem; padding: 0.6rem; border-radius: 8px; background: var(--paper) }
+.choice p:first-child { font-weight: 600 }
+
 .score { display: grid; color: var(--faint-ink) }
 .score b { color: var(--ink); font: 700 2.8rem/1 var(--font-heading) }
 .rival b, .worn { color: var(--madder) }

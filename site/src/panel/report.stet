@@ -3,6 +3,7 @@ import fields
 import extra/data_table { column }
 
 import ../game
+import ../rules/history { Outcome }
 import ../rules/route { Camp }
 
 data Row { meadow: Text, eaten: Int, overgrazed_days: Int, next_vigor: Int }
@@ -31,10 +32,26 @@ pub view Report() {
     <h2 tabindex="-1" autofocus>{verdict(@score, @rival_score)}</h2>
     <p class="score"><b>"{@score}%"</b>"Your herd"</p>
     <p class="score rival"><b>"{@rival_score}%"</b>"Grandmother's"</p>
+    if game.better_result is some(earlier) { <Choice earlier={earlier} score={@score}/> }
     <button on.click={game.replay()}>"Replay this spring"</button>
     <button class="primary" on.click={game.start_next_year()}>"On to next spring"</button>
   </section>
   <Meadows/>
+}
+
+view Choice(earlier: Outcome, score: Int) {
+  worn = Camp.all
+    .filter(camp => earlier.vigors[Int(camp)] < 100)
+    .map(camp => "{camp.title} at {earlier.vigors[Int(camp)]}%")
+
+  <div class="choice">
+    <p>"This replay scored {score}%, so your earlier {earlier.score}% stands."</p>
+    <p>
+      "Next spring starts from the meadows that it left, "
+      if worn.is_empty() { "all in full health." } else { "with {worn.join(", ")}." }
+    </p>
+    <button on.click={game.keep_lower_replay()}>"Keep this one instead"</button>
+  </div>
 }
 
 view Meadows() {
@@ -48,11 +65,12 @@ view Meadows() {
     }
   })
 
+  live vigor_heading = if game.is_recorded { "Vigor next year" } else { "Vigor if kept" }
   live columns = [
     column("meadow", "Meadow", sortable: false),
     column("eaten", "Mouthfuls eaten", sortable: false, numeric: true),
     column("overgrazed_days", "Days overgrazed", sortable: false, numeric: true),
-    column("next_vigor", "Vigor next year", sortable: false, numeric: true),
+    column("next_vigor", @vigor_heading, sortable: false, numeric: true),
   ]
   live table = data_table.table(@rows, row => row.meadow, @columns)
 

@@ -68,16 +68,29 @@ pub fn History.can_keep(self, season: Season, replaces: Outcome?) -> Bool {
     and (season.year > @years.size or @years.last() == replaces)
 }
 
-// Adds the next year, or replaces the latest if that was played again. A season that can't be kept
-// comes from a tab that has fallen behind, and is dropped.
-pub fn History.record(edit self, season: Season, rival: Season, replaces: Outcome?) {
+// Whether a finished season is a replay that could be kept, but scored lower than the earlier one.
+pub fn History.outscores(self, season: Season, replaces: Outcome?) -> Bool {
+  @can_keep(season, replaces)
+    and @years.get(season.year - 1) is some(earlier)
+    and earlier.score > season.score()
+}
+
+// Adds the next year, or replaces the latest if that was played again, and as well or better. A
+// season that can't be kept comes from a tab that has fallen behind, and is dropped.
+pub fn History.record(
+  edit self,
+  season: Season,
+  rival: Season,
+  replaces: Outcome?,
+  even_if_lower: Bool = false,
+) {
   // No year is lost, and none but the latest is rewritten.
   claim @years.size >= old @years.size
   claim every i in 0..old @years.size - 1 { @years[i] == old @years[i] }
   claim if season.year > old @years.size { @years[..old @years.size] == old @years }
 
-  // Finishing a spring never lowers a score.
-  claim every i, outcome in old @years { @years[i].score >= outcome.score }
+  // No score falls unless the player has asked for that.
+  claim even_if_lower or every i, outcome in old @years { @years[i].score >= outcome.score }
 
   // No result changes unless the player chose to replay it.
   claim every i, outcome in old @years { @years[i] == outcome or replaces == outcome }
@@ -88,7 +101,8 @@ pub fn History.record(edit self, season: Season, rival: Season, replaces: Outcom
   }
 
   // Once it's kept, it's the latest, and can be replayed.
-  claim if old @can_keep(season, replaces) {
+  spec is_lower = season.year == old @years.size and season.score() < (replaces?.score else 0)
+  claim if old @can_keep(season, replaces) and (even_if_lower or not is_lower) {
     @years.size == season.year
       and @years.last() == outcome_of(season, rival)
       and @can_keep(season, @years.last())
@@ -97,6 +111,7 @@ pub fn History.record(edit self, season: Season, rival: Season, replaces: Outcom
   }
 
   if not @can_keep(season, replaces) { return }
+  if @outscores(season, replaces) and not even_if_lower { return }
   @years.truncate(season.year - 1)
   @years.push(outcome_of(season, rival))
 }
@@ -124,4 +139,15 @@ test "a meadow that's worn out in one year takes four years of rest to recover" 
   }
 
   expect vigors_at_home == [100, 40, 55, 70, 85, 100]
+}
+
+test "a replay that ties replaces the earlier result, and one that's a point lower doesn't" {
+  var season = Season(1, full_vigor)
+  while not season.is_over() { season.pass_day() }
+  for (score, vigor_at_home) in [(24, 40), (25, 40), (26, 100)] {
+    earlier = Outcome { score, rival_score: 82, vigors: full_vigor }
+    var history = History { years: [earlier] }
+    history.record(season, season, earlier)
+    expect (history.years[0].score, history.years[0].vigors[0]) == (max(25, score), vigor_at_home)
+  }
 }

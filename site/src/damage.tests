@@ -26,3 +26,26 @@ test "a score of 101 in the third year of four leaves the first two" {
   expect tab.texts(css(".here dd"))[2] == "70%"
   expect notices(tab) == ["Your springs from year 3 on couldn't be read."]
 }
+
+test "whichever year is damaged, and however, those before it are kept and the loss is told" {
+  set_time_limit(120s)
+  whole = year_text(60)
+  damaged = each(
+    year_text(-1),
+    year_text(60, 39),
+    whole.replace("60", "6o"),
+    whole.replace("score", "scare"),
+    whole.replace(",100]", "]"),
+    whole.replace("}", ""),
+    whole.first_bytes(20),
+    "null",
+  )
+  kept = each(0..3)
+  var years = List.filled_by(3, i => year_text(70 + i))
+  years[kept] = damaged
+  tab = open_with(save_of(years))
+  expect springs(tab) == List.filled_by(kept, i => "Year {i + 1}: {70 + i}%")
+  expect tab.has_text(css(".year"), "Year {kept + 1} ")
+  expect notices(tab) == ["Your springs from year {kept + 1} on couldn't be read."]
+  expect tab.stored(:local, "springs") == save_of(years)
+}

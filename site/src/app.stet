@@ -1,5 +1,6 @@
 // The page's layout.
 import widgets/dialog
+import widgets/toasts
 
 import ./chart/chart { Chart }
 import ./game
@@ -34,5 +35,6 @@ view Page() {
     </div>
     <Chart/>
     <dialog.ConfirmDialog/>
+    <toasts.ToastList/>
   </main>
 }

@@ -1,6 +1,6 @@
-import test_tabs { BrowserTab, css, open_blank_tab }
+import test_tabs { BrowserTab, css, open_blank_tab, open_tab, wait }
 
-import ./playing { springs }
+import ./playing { finish_season, notices, springs }
 
 with test_tabs
 
@@ -17,14 +17,17 @@ fn open_with(save: Str) -> BrowserTab {
   tab
 }
 
-fn notices(tab: BrowserTab) -> List<Text> { tab.texts(css(".toast")) }
-
 test "a score of 101 in the third year of four leaves the first two" {
+  set_time_limit(120s)
   tab = open_with(save_of([year_text(70), year_text(75, 70), year_text(101), year_text(80)]))
   expect tab.texts(css(".date, .year")) == ["1 April", "Year 3 · An early, warm spring"]
   expect springs(tab) == ["Year 1: 70%", "Year 2: 75%"]
   expect tab.texts(css(".here dd"))[2] == "70%"
   expect notices(tab) == ["Your springs from year 3 on couldn't be read."]
+
+  finish_season(tab)
+  tab.reload()
+  expect springs(tab).size == 3 and notices(tab) == []
 }
 
 test "whichever year is damaged, and however, those before it are kept and the loss is told" {
@@ -48,4 +51,22 @@ test "whichever year is damaged, and however, those before it are kept and the l
   expect tab.has_text(css(".year"), "Year {kept + 1} ")
   expect notices(tab) == ["Your springs from year {kept + 1} on couldn't be read."]
   expect tab.stored(:local, "springs") == save_of(years)
+}
+
+test "a save that can't be read at all is left as it is, with a notice that stays until dismissed" {
+  tab = open_with("oops")
+  wait(10m)
+  expect tab.texts(css(".year")) == ["Year 1 · A gentle spring"]
+  expect notices(tab) == ["Your springs from year 1 on couldn't be read."]
+  tab.click("Dismiss")
+  expect notices(tab) == []
+  expect tab.stored_keys(:local) == ["springs"] and tab.stored(:local, "springs") == "oops"
+}
+
+test "there's no notice when nothing is saved, or when the save is whole" {
+  tab = open_tab("/")
+  expect notices(tab) == [] and tab.stored_keys(:local) == []
+  tab.store(:local, "springs", save_of(List.filled(each(0, 2), year_text(70))))
+  tab.reload()
+  expect notices(tab) == []
 }

@@ -1,11 +1,14 @@
 // The state of the game, and the clock that drives it.
 import storage
+import widgets/toasts
 
 import ./rules/grandmother
-import ./rules/history { History, Outcome, outcome_of }
+import ./rules/history { History, Outcome, outcome_of, read_save }
 import ./rules/season { Season }
 
-live saved = storage.slot("springs", History())
+const years_key = "springs"
+
+live saved = storage.slot(years_key, History(), from_text: readable_years)
 pub live past_years = @saved.value.years
 
 pub var season = @saved.value.next_season()
@@ -40,6 +43,18 @@ pub live is_kept = if @season.is_over() {
 // Days on the trail are drawn out, so that there's time to watch the climb.
 live seconds_a_day =
   (if @season.herd.stage is :walking(_) { 3.0 } else { 1.5 }) / (if @is_fast { 3.0 } else { 1.0 })
+
+fn readable_years(text: Str) -> History? { read_save(text).history }
+
+task tell_of_damage {
+  text = Storage.get(:local, years_key) else return
+  if read_save(text).is_whole { return }
+  toasts.show(
+    "Your springs from year {@past_years.size + 1} on couldn't be read.",
+    kind: :warning,
+    duration: 0s,
+  )
+}
 
 pub fn move_or_stay() {
   if @season.herd.is_waiting() { return @season.stay() }

@@ -15,6 +15,11 @@ pub fn finish_season(tab: BrowserTab) {
 
 pub fn springs(tab: BrowserTab) -> List<Text> { tab.texts(css(".past-springs li")) }
 
+// Each one's text, without the × that dismisses it.
+pub fn notices(tab: BrowserTab) -> List<Text> {
+  tab.texts(css(".toast")).map(text => text.replace(" ×", ""))
+}
+
 pub fn status(tab: BrowserTab) -> Text { tab.texts(css(".orders p")).join("") }
 
 // In the first year, this reaches Juniper Bank on 6 April, the day before Willow Ford floods.

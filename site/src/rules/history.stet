@@ -22,6 +22,26 @@ pub History is Json
 
 pub fn History.new() -> History { History {} }
 
+// What could be read of a save, and whether that was all of it.
+pub data Reading { history: History, is_whole: Bool }
+
+// Reads the years that come before any damage.
+pub fn read_save(text: Str) -> Reading {
+  // A save in which the word "years" is damaged would decode as having none.
+  if json.try_decode<History>(text) is some(history) and not history.years.is_empty() {
+    return Reading { history, is_whole: true }
+  }
+
+  // Damaged text may not be JSON at all, so each year is cut out at its one closing brace.
+  var years = List<Outcome>(), rest = text.cut('[').1 else ""
+  while rest.cut('}') is (year, some(after)) {
+    years.push(json.try_decode<Outcome>("{year}}") else break)
+    rest = after.trim().strip_prefix(",") else after
+  }
+
+  Reading { history: History { years }, is_whole: rest.words().list().join("") == "]}" }
+}
+
 pub fn outcome_of(season: Season, rival: Season) -> Outcome {
   claim every i, meadow in season.mountain.meadows { result.vigors[i] == meadow.next_vigor() }
   claim result.score == season.score() and result.rival_score == rival.score()

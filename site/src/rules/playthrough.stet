@@ -1,0 +1,94 @@
+// A spring as the player has played it. Only the player's steps are saved, and the season is played
+// again from those, so a save can't put the herd anywhere that play couldn't.
+import json { Json }
+
+import ./grandmother
+import ./history { History, Outcome, outcome_of }
+import ./mountain { Vigors }
+import ./season { Season }
+import ./year { Year }
+
+pub type Step = start_clock | move_or_stay | next_day
+pub Step is Json
+
+// In a replay, `replaces` is the saved result that this spring is to take the place of.
+pub data Bookmark { year: Year, vigors: Vigors, replaces: Outcome?, steps: List<Step> }
+pub Bookmark is Json
+
+pub type Playthrough { pub readonly bookmark: Bookmark, pub readonly season: Season }
+  claim @season == season_after(@bookmark.year, @bookmark.vigors, @bookmark.steps)
+
+spec fn season_after(year: Year, vigors: Vigors, steps: [Step]) -> Season? {
+  last = steps.last() else return known_start(year, vigors)
+  known_step(try season_after(year, vigors, steps[..steps.size - 1]), last)
+}
+
+// A proof reads these as none if a number overflows, so it needn't show that none can.
+fn known_start(year: Year, vigors: Vigors) -> Season? { Season(year, vigors) }
+
+fn known_step(season: Season, step: Step) -> Season? { after_step(season, step) }
+
+fn after_step(take season: Season, step: Step) -> Season {
+  match step {
+    :start_clock => {}
+    :move_or_stay => if season.herd.is_waiting() { season.stay() } else { season.move_on() }
+    :next_day => season.pass_day()
+  }
+
+  season
+}
+
+// The first morning of a spring, on the meadows that this one started with.
+pub fn Playthrough.new(season: Season, replaces: Outcome?) -> Playthrough {
+  Playthrough.at(Bookmark {
+    year: season.year,
+    vigors: season.mountain.vigors(),
+    replaces,
+    steps: [],
+  })
+}
+
+pub fn Playthrough.at(bookmark: Bookmark) -> Playthrough {
+  claim result.bookmark == bookmark
+
+  var season = Season(bookmark.year, bookmark.vigors)
+  for i, step in bookmark.steps {
+    invariant season == season_after(bookmark.year, bookmark.vigors, bookmark.steps[..i])
+
+    season = after_step(season, step)
+  }
+
+  Playthrough { bookmark, season }
+}
+
+pub fn Playthrough.play(edit self, step: Step) {
+  claim @bookmark == Bookmark { ..old @bookmark, steps: old @bookmark.steps + [step] }
+
+  @bookmark.steps.push(step)
+  @season = after_step(@season, step)
+}
+
+// Whether the clock has been started. An order can be given before that.
+pub fn Playthrough.has_begun(self) -> Bool { @bookmark.steps.any(step => step != :move_or_stay) }
+
+pub proof fn a_reload_changes_nothing(played: Playthrough) {
+  claim json.try_decode<Bookmark>(json.encode(played.bookmark)) == played.bookmark
+  claim Playthrough.at(played.bookmark) == played
+}
+
+// Whether a saved spring goes with these years. If it's over, it has to be the latest year's
+// result, or a lower replay of that.
+pub fn Playthrough.follows(self, history: History) -> Bool {
+  // It's the next year or the latest, on the meadows that the year before it left.
+  claim if result {
+    0 <= @season.year - history.years.size <= 1 and every i, meadow in @season.mountain.meadows {
+      meadow.vigor
+        == if @season.year == 1 { 100 } else { history.years[@season.year - 2].vigors[i] }
+    }
+  }
+
+  if not @season.is_over() { return history.can_keep(@season, @bookmark.replaces) }
+  outcome = outcome_of(@season, grandmother.herd_for(@bookmark.year, @bookmark.vigors))
+  history.outscores(@season, @bookmark.replaces)
+    or (history.years.size == @season.year and history.can_keep(@season, outcome))
+}

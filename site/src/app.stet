@@ -5,6 +5,7 @@ import widgets/toasts
 import ./chart/chart { Chart }
 import ./game
 import ./help { Help, Welcome }
+import ./in_progress
 import ./keys
 import ./panel/clock { ClockControls }
 import ./panel/panel { Panel }
@@ -15,8 +16,13 @@ import ./scene/scene { Scene }
 // The saved springs are forgotten only after the player has said yes.
 claim before game.start_over() { dialog.confirm returned true }
 
-// The only other writes record a finished spring, or the player's choice of a lower replay.
-claim never uses Storage.set except [game.start_over, game.finish, game.keep_lower_replay]
+// Only that, a finished spring and the choice of a lower replay write to the finished years.
+claim never uses Storage.set except [
+  game.start_over,
+  game.finish,
+  game.keep_lower_replay,
+  in_progress.save,
+]
 
 view Page() {
   <main class="light" on.keydown={keys.press(event)}>

@@ -2,22 +2,22 @@
 import storage
 import widgets/toasts
 
+import ./in_progress
 import ./rules/grandmother
-import ./rules/history { History, Outcome, outcome_of, read_save }
-import ./rules/season { Season }
+import ./rules/history { History, outcome_of, read_save }
+import ./rules/playthrough { Playthrough, Step }
 
 const years_key = "springs"
 
 live saved = storage.slot(years_key, History(), from_text: readable_years)
 pub live past_years = @saved.value.years
 
-pub var season = @saved.value.next_season()
+var spring = saved_spring() else next_spring()
+pub live season = @spring.season
+pub live has_begun = @spring.has_begun()
+live replaced = @spring.bookmark.replaces
 pub var rival = grandmother.herd_for(@season.year, @season.mountain.vigors())
 
-// In a replay, the saved result that this season is to take the place of.
-var replaced: Outcome? = none
-
-pub var has_begun = false
 pub var is_playing = false
 pub var is_fast = false
 
@@ -29,8 +29,11 @@ pub live is_recorded =
   @season.is_over() and @past_years.get(@season.year - 1) == outcome_of(@season, @rival)
 
 // After a replay that scored lower, the earlier result, which stands unless the player says not.
-pub live better_result =
-  if @season.is_over() and @saved.value.outscores(@season, @replaced) { @replaced } else { none }
+pub live better_result = if @season.is_over() and @saved.value.outscores(@season, @replaced) {
+  @replaced
+} else {
+  none
+}
 
 // Whether this season has been saved, or still can be. Another tab may have played on or started
 // over.
@@ -46,6 +49,13 @@ live seconds_a_day =
 
 fn readable_years(text: Str) -> History? { read_save(text).history }
 
+fn saved_spring() -> Playthrough? {
+  found = Playthrough.at(try in_progress.bookmark)
+  if found.follows(@saved.value) { found } else { none }
+}
+
+fn next_spring() -> Playthrough { Playthrough(@saved.value.next_season(), none) }
+
 task tell_of_damage {
   text = Storage.get(:local, years_key) else return
   if read_save(text).is_whole { return }
@@ -56,10 +66,18 @@ task tell_of_damage {
   )
 }
 
+// Every step is saved as it's taken, unless this tab has fallen behind.
+fn play(step: Step) {
+  was_kept = @is_kept
+  @spring.play(step)
+  if not was_kept { return }
+  if @season.is_over() { finish() }
+  in_progress.save(@spring.bookmark)
+}
+
 pub fn move_or_stay() {
-  if @season.herd.is_waiting() { return @season.stay() }
-  if @season.herd.stage != :grazing { return }
-  @season.move_on()
+  if @season.is_over() or @season.herd.stage is :walking(_) { return }
+  play(:move_or_stay)
 
   // A walk takes the whole of its first day, however late the order came.
   if @season.herd.stage is :walking(_) { @time_of_day = 0.0 }
@@ -70,20 +88,18 @@ pub fn pause() { @is_playing = false }
 pub fn toggle_fast() { @is_fast = not @is_fast }
 
 pub fn toggle_playing() {
-  @has_begun = true
   @is_playing = not @is_playing and not @season.is_over()
+  if @is_playing { play(:start_clock) }
 }
 
 pub fn next_day() {
   if @season.is_over() { return }
-  @has_begun = true
   @time_of_day = 0.0
-  @season.pass_day()
-  if @season.is_over() { finish() }
+  play(:next_day)
+  if @season.is_over() { @is_playing = false }
 }
 
 fn finish() {
-  @is_playing = false
   (played, hers, replaces) = (@season, @rival, @replaced)
   @saved.change(it => it.record(played, hers, replaces))
 }
@@ -93,25 +109,23 @@ pub fn keep_lower_replay() {
   @saved.change(it => it.record(played, hers, replaces, even_if_lower: true))
 }
 
-pub fn start_next_year() { begin(@saved.value.next_season()) }
+pub fn start_next_year() { begin(next_spring()) }
 
 pub fn replay() {
-  begin(Season(@season.year, @season.mountain.vigors()))
-  @replaced = @past_years.get(@season.year - 1)
+  begin(Playthrough(@season, @past_years.get(@season.year - 1)))
 }
 
 pub fn start_over() {
   @saved.set(History())
-  begin(History().next_season())
+  begin(next_spring())
 }
 
-fn begin(take fresh: Season) {
-  @rival = grandmother.herd_for(fresh.year, fresh.mountain.vigors())
-  @season = fresh
-  @replaced = none
-  @has_begun = false
+fn begin(take next: Playthrough) {
+  @rival = grandmother.herd_for(next.bookmark.year, next.bookmark.vigors)
+  @spring = next
   @is_playing = false
   @time_of_day = 0.0
+  if @is_kept { in_progress.save(@spring.bookmark) }
 }
 
 task keep_time {

@@ -1,6 +1,7 @@
-import test_tabs { BrowserTab, css, open_tab }
+import random
+import test_tabs { BrowserTab, css, open_tab, wait }
 
-import ./playing { pass_days, status }
+import ./playing { finish_season, notices, pass_days, springs, status }
 
 with test_tabs
 
@@ -24,27 +25,65 @@ test "a reload brings back the same morning, paused, with the herd's standing or
   expect tab.texts(css(".chart h2")) == ["85% of the best grazing"]
 }
 
-type Stay = Int where 0 <= it <= 12
-type Press = move | play_and_pause | days(Stay) | reload
-type Presses = List<Press> where it.size <= 10
+test "a spring that's reloaded on the trail ends as it would have, and its report stays" {
+  set_time_limit(120s)
+  tab = at_willow_ford_on_8_may()
+  tab.reload()
+  pass_days(tab, 6)
+  tab.reload()
+  expect tab.texts(css(".date")) == ["14 May"]
+    and status(tab) == "On the trail, arriving on 15 May."
+  pass_days(tab, 1)
+  tab.reload()
+  finish_season(tab)
+  (screen, route) = (tab.screen(), tab.attribute(css(".herd-line"), "points"))
+  tab.reload()
+  expect tab.screen() == screen and tab.attribute(css(".herd-line"), "points") == route
+  expect tab.texts(css(".score b")) == ["47%", "82%"]
+  expect tab.texts(css("tbody tr:nth-child(5) > *")) == ["Birch Hollow", "70,700", "44", "40%"]
+  expect springs(tab) == ["Year 1: 47%"]
 
-fn press(tab: BrowserTab, pressed: Press) {
-  match pressed {
-    :move => tab.press("m")
-    :play_and_pause => for _ in 0..2 { tab.press("p") }
-    :days(count) => for _ in 0..count { tab.press("n") }
-    :reload => tab.reload()
-  }
+  tab.click("On to next spring")
+  tab.reload()
+  expect tab.texts(css(".calendar p")) == ["1 April", "Year 2 · A late, snowy spring"]
+  expect tab.is_visible("Begin the season") and notices(tab) == []
 }
 
-test "whatever is pressed, a tab that's reloaded shows the same as one that never is" (
-  presses: Presses,
-) {
-  set_time_limit(120s)
+test "after a reload, the herd is drawn where it is from the first frame" {
+  tab = at_willow_ford_on_8_may()
+  wait(3s)
+  place = tab.attribute(css(".yak.leader"), "transform")
+  tab.reload()
+  expect tab.attribute(css(".yak.leader"), "transform") == place
+}
+
+test "a season that was running comes back paused, and with no welcome even on its first day" {
+  tab = open_tab("/")
+  tab.click("Begin the season")
+  wait(500ms)
+  tab.reload()
+  wait(5s)
+  expect tab.texts(css(".calendar p")) == ["1 April", "Year 1 · A gentle spring", "Paused"]
+  expect not tab.is_visible("Begin the season")
+}
+
+test "whatever is pressed, a tab that's reloaded shows the same as one that never is" {
+  set_time_limit(4m)
+  var rng = random.new(each(0..4))
   (tab, steady) = (open_tab("/"), open_tab("/", browser: "other"))
-  for pressed in presses + [Press.reload] {
-    press(tab, pressed)
-    if pressed != :reload { press(steady, pressed) }
+  while not steady.is_disabled("Next day") {
+    (choice, days) = (rng.below(5), rng.between(1, 12))
+    for one in [tab, steady] {
+      match choice {
+        0 | 1 => one.press("m")
+        2 => for _ in 0..2 { one.press("p") }
+        else => for _ in 0..days {
+          if one.is_enabled("Next day") { one.click("Next day") }
+        }
+      }
+    }
+
+    tab.reload()
     expect tab.screen() == steady.screen()
     expect tab.attribute(css(".herd-line"), "points")
       == steady.attribute(css(".herd-line"), "points")

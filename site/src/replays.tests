@@ -62,7 +62,25 @@ test "the choice is withdrawn once another tab has finished the next year" {
   tab = replaying_31()
   finish_season(tab)
   other = open_tab("/")
+  other.click("On to next spring")
   finish_season(other)
   expect not tab.is_visible(keep) and tab.count(css(".fallen-behind")) == 1
   expect springs(tab)[0] == "Year 1: 31%" and springs(tab).size == 2
+}
+
+test "a replay is still a replay after a reload, and so is its choice" {
+  set_time_limit(120s)
+  tab = replaying_31()
+  tab.reload()
+  pass_days(tab, 10)
+  tab.reload()
+  expect tab.texts(css(".date, .year")) == ["11 April", "Year 1 · A gentle spring"]
+  expect tab.texts(css(".here h2")) == ["Home Fields"] and springs(tab) == ["Year 1: 31%"]
+  finish_season(tab)
+  tab.reload()
+  expect tab.is_visible("This replay scored 25%, so your earlier 31% stands.")
+  tab.click(keep)
+  tab.reload()
+  expect tab.texts(css(".score b")) == ["25%", "82%"] and springs(tab) == ["Year 1: 25%"]
+  expect not tab.is_visible(keep)
 }

@@ -22,7 +22,7 @@ live animals =
   List.filled_by(grown_yaks + @calves_born, id => animal_for(id)).sorted_by(it => it.spot.y)
 
 // Where the herd is drawn, which catches up with where it is when a day is skipped.
-var distance = 0.0
+var distance = @goal
 
 task catch_up {
   run while @distance != @goal

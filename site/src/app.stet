@@ -16,11 +16,13 @@ import ./scene/scene { Scene }
 // The saved springs are forgotten only after the player has said yes.
 claim before game.start_over() { dialog.confirm returned true }
 
-// Only that, a finished spring and the choice of a lower replay write to the finished years.
+// Only that, a finished spring and the choice of a lower replay change the finished years. The last
+// two here repeat a save that failed, and save the spring in progress.
 claim never uses Storage.set except [
   game.start_over,
   game.finish,
   game.keep_lower_replay,
+  game.save_years_again,
   in_progress.save,
 ]
 

@@ -54,6 +54,11 @@ fn saved_spring() -> Playthrough? {
   if found.follows(@saved.value) { found } else { none }
 }
 
+fn spring_under_way() -> Playthrough? {
+  found = try saved_spring()
+  if found.is_under_way() { found } else { none }
+}
+
 fn next_spring() -> Playthrough { Playthrough(@saved.value.next_season(), none) }
 
 task tell_of_damage {
@@ -66,14 +71,30 @@ task tell_of_damage {
   )
 }
 
+// A tab that the browser has frozen may not have heard what the others have saved.
+fn catch_up() {
+  @saved.read_again()
+  in_progress.read_again()
+}
+
 // Every step is saved as it's taken, unless this tab has fallen behind.
 fn play(step: Step) {
+  catch_up()
   was_kept = @is_kept
   @spring.play(step)
   if not was_kept { return }
   if @season.is_over() { finish() }
+  save_spring()
+}
+
+fn save_spring() {
+  if not @is_kept { return }
+  if @saved.has_failed { save_years_again() }
   in_progress.save(@spring.bookmark)
 }
+
+// A spring can't be brought back without the years before it, which may have found no room.
+fn save_years_again() { @saved.change(_ => {}) }
 
 pub fn move_or_stay() {
   if @season.is_over() or @season.herd.stage is :walking(_) { return }
@@ -107,16 +128,27 @@ fn finish() {
 pub fn keep_lower_replay() {
   (played, hers, replaces) = (@season, @rival, @replaced)
   @saved.change(it => it.record(played, hers, replaces, even_if_lower: true))
+  save_spring()
 }
 
-pub fn start_next_year() { begin(next_spring()) }
+// If another tab is partway through that year, this one takes it up from there.
+pub fn start_next_year() {
+  catch_up()
+  if spring_under_way() is some(other) and other.season.year > @past_years.size {
+    return begin(other)
+  }
+
+  begin(next_spring())
+}
 
 pub fn replay() {
+  catch_up()
   begin(Playthrough(@season, @past_years.get(@season.year - 1)))
 }
 
 pub fn start_over() {
   @saved.set(History())
+  in_progress.save(none)
   begin(next_spring())
 }
 
@@ -125,7 +157,9 @@ fn begin(take next: Playthrough) {
   @spring = next
   @is_playing = false
   @time_of_day = 0.0
-  if @is_kept { in_progress.save(@spring.bookmark) }
+
+  // Until it's played, it doesn't take the place of one that has been.
+  if spring_under_way() is none { save_spring() }
 }
 
 task keep_time {

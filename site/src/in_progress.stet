@@ -7,4 +7,6 @@ import ./rules/playthrough { Bookmark }
 live slot = storage.slot<Bookmark?>("spring", none)
 pub live bookmark = @slot.value
 
+pub fn read_again() { @slot.read_again() }
+
 pub fn save(spring: Bookmark?) { @slot.set(spring) }

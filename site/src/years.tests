@@ -217,3 +217,16 @@ test "the report and the save give each meadow its own figures, and each herder 
     "\"score\":{scores[0]},\"rival_score\":{scores[1]},\"vigors\":[70,40,100,55,100,76,100]}]}"
   )
 }
+
+test "a year that found the storage full is saved with the next day's play, once there's room" {
+  set_time_limit(120s)
+  tab = open_tab("/")
+  tab.set_storage_full(true)
+  finish_season(tab)
+  tab.click("On to next spring")
+  pass_days(tab, 2)
+  tab.set_storage_full(false)
+  pass_days(tab, 1)
+  tab.reload()
+  expect tab.texts(css(".past-springs li, .date")) == ["4 April", "Year 1: 25%"]
+}

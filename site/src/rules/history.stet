@@ -85,7 +85,7 @@ pub proof fn overgrazing_is_paid_for(history: History, played: Season, rival: Se
 pub fn History.can_keep(self, season: Season, replaces: Outcome?) -> Bool {
   0 <= season.year - @years.size <= 1
     and season.mountain.vigors() == @vigors_for(season.year)
-    and (season.year > @years.size or @years.last() == replaces)
+    and @years.get(season.year - 1) == replaces
 }
 
 // Whether a finished season is a replay that could be kept, but scored lower than the earlier one.

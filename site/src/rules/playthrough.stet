@@ -71,6 +71,10 @@ pub fn Playthrough.play(edit self, step: Step) {
 // Whether the clock has been started. An order can be given before that.
 pub fn Playthrough.has_begun(self) -> Bool { @bookmark.steps.any(step => step != :move_or_stay) }
 
+pub fn Playthrough.is_under_way(self) -> Bool {
+  not @bookmark.steps.is_empty() and not @season.is_over()
+}
+
 pub proof fn a_reload_changes_nothing(played: Playthrough) {
   claim json.try_decode<Bookmark>(json.encode(played.bookmark)) == played.bookmark
   claim Playthrough.at(played.bookmark) == played

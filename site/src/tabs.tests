@@ -1,0 +1,93 @@
+// Several tabs share one spring in progress.
+import test_tabs { BrowserTab, css, open_tab }
+
+import ./playing { finish_season, notices, open_year, pass_days, springs }
+
+with test_tabs
+
+fn morning(tab: BrowserTab) -> Text {
+  "{tab.texts(css(".date"))[0]} of {tab.texts(css(".year"))[0].cut_text(" ·").0}"
+}
+
+fn is_behind(tab: BrowserTab) -> Bool { tab.count(css(".fallen-behind")) == 1 }
+
+test "the spring that's kept is the one last played, in whichever tab" {
+  (first, second) = (open_tab("/"), open_tab("/"))
+  pass_days(first, 5)
+  pass_days(second, 2)
+  expect morning(first) == "6 April of Year 1" and morning(open_tab("/")) == "3 April of Year 1"
+  pass_days(first, 1)
+  expect morning(open_tab("/")) == "7 April of Year 1"
+}
+
+test "starting over forgets the spring in progress, and a tab that's behind doesn't put it back" {
+  first = open_year(2)
+  pass_days(first, each(0, 3))
+  second = open_tab("/")
+  first.click("Start over")
+  first.click("Forget my springs")
+  pass_days(second, 1)
+  expect is_behind(second)
+  third = open_tab("/")
+  expect morning(third) == "1 April of Year 1" and springs(third) == [] and notices(third) == []
+}
+
+test "starting over forgets a replay of the first year too" {
+  set_time_limit(120s)
+  replaying = open_tab("/")
+  finish_season(replaying)
+  replaying.click("Replay this spring")
+  pass_days(replaying, 3)
+  tab = open_tab("/")
+  tab.click("Start over")
+  tab.click("Forget my springs")
+  pass_days(replaying, 1)
+  expect is_behind(replaying) and morning(open_tab("/")) == "1 April of Year 1"
+}
+
+test "a tab that's behind saves nothing, even if it ends with the same result" {
+  set_time_limit(120s)
+  (tab, behind) = (open_tab("/"), open_tab("/"))
+  finish_season(tab)
+  tab.click("On to next spring")
+  pass_days(tab, 4)
+  finish_season(behind)
+  expect morning(open_tab("/")) == "5 April of Year 2"
+}
+
+test "a tab that hasn't heard that it's behind still saves nothing" {
+  tab = open_year(2)
+  tab.store(:local, "springs", `{"years":[]}`, is_heard: false)
+  pass_days(tab, 1)
+  expect is_behind(tab) and tab.stored(:local, "spring") is none
+}
+
+test "leaving an old report doesn't lose the spring that another tab is partway through" {
+  set_time_limit(120s)
+  left_open = open_tab("/")
+  finish_season(left_open)
+  tab = open_tab("/")
+  tab.click("On to next spring")
+  pass_days(tab, 9)
+  for key in ["m", "p", "n"] { left_open.press(key) }
+  (button, opens) =
+    each(("On to next spring", "10 April of Year 2"), ("Replay this spring", "1 April of Year 1"))
+  left_open.click(button)
+  expect morning(left_open) == opens and morning(open_tab("/")) == "10 April of Year 2"
+}
+
+test "choosing a lower replay puts a tab that has gone on behind, and the report is what's kept" {
+  set_time_limit(120s)
+  tab = open_tab("/")
+  tab.click("Move to Juniper Bank")
+  finish_season(tab)
+  tab.click("Replay this spring")
+  finish_season(tab)
+  gone_on = open_tab("/")
+  gone_on.click("On to next spring")
+  pass_days(gone_on, 2)
+  tab.click("Keep this one instead")
+  later = open_tab("/")
+  expect is_behind(gone_on) and notices(later) == []
+  expect later.texts(css(".score b"))[0] == "25%" and springs(later) == ["Year 1: 25%"]
+}

@@ -1,6 +1,6 @@
 import test_tabs { BrowserTab, css, open_blank_tab, open_tab, wait }
 
-import ./playing { finish_season, notices, springs }
+import ./playing { finish_season, notices, pass_days, springs }
 
 with test_tabs
 
@@ -69,4 +69,52 @@ test "there's no notice when nothing is saved, or when the save is whole" {
   tab.store(:local, "springs", save_of(List.filled(each(0, 2), year_text(70))))
   tab.reload()
   expect notices(tab) == []
+}
+
+const unreadable = "Your spring in progress couldn't be read."
+const dropped = "Your spring in progress was dropped, as it doesn't follow from the years kept."
+
+test "a spring in progress that's damaged, or doesn't follow, is dropped alone, with a notice" {
+  years = save_of([year_text(70), year_text(75, 70)])
+  tab = open_with(years)
+  pass_days(tab, 2)
+  whole = tab.stored(:local, "spring") else panic("the spring wasn't saved")
+  (damaged, notice) = each(
+    ("oops", unreadable),
+    (whole.first_bytes(whole.size - 3), unreadable),
+    (whole.replace("next_day", "fly"), unreadable),
+    (whole.replace("steps", "stops"), unreadable),
+    (whole.replace("[70,", "[39,"), unreadable),
+    (whole.replace(`"year":3`, `"year":0`), unreadable),
+    (whole.replace("[70,", "[71,"), dropped),
+    (whole.replace(`"year":3`, `"year":2`), dropped),
+    (whole.replace(`"year":3`, `"year":4`), dropped),
+    (whole.replace(`"year":3`, `"year":9007199254740991`), dropped),
+    (whole.replace(`"year":3`, `"year":9223372036854775807`), dropped),
+    (whole.replace(`"next_day"`, List.filled(70, `"next_day"`).join(",")), dropped),
+  )
+  tab.store(:local, "spring", damaged)
+  tab.reload()
+  expect tab.texts(css(".date, .year")) == ["1 April", "Year 3 · An early, warm spring"]
+  expect springs(tab) == ["Year 1: 70%", "Year 2: 75%"] and notices(tab) == [notice]
+  expect (tab.stored(:local, "springs"), tab.stored(:local, "spring")) == (years, damaged)
+
+  pass_days(tab, 1)
+  tab.reload()
+  expect tab.texts(css(".date")) == ["2 April"] and notices(tab) == []
+}
+
+test "a damaged year takes the spring in progress with it, and the notice tells of both" {
+  tab = open_with(save_of([year_text(70), year_text(75)]))
+  pass_days(tab, 2)
+  damaged = save_of([year_text(70), year_text(101)])
+  tab.store(:local, "springs", damaged)
+  tab.reload()
+  expect tab.texts(css(".date, .year")) == ["1 April", "Year 2 · A late, snowy spring"]
+  expect notices(tab) == ["Your springs from year 2 on couldn't be read. {dropped}"]
+
+  // Playing on leaves the finished years alone until the spring is over.
+  pass_days(tab, 1)
+  tab.reload()
+  expect tab.texts(css(".date")) == ["2 April"] and tab.stored(:local, "springs") == damaged
 }

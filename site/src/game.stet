@@ -61,14 +61,19 @@ fn spring_under_way() -> Playthrough? {
 
 fn next_spring() -> Playthrough { Playthrough(@saved.value.next_season(), none) }
 
-task tell_of_damage {
-  text = Storage.get(:local, years_key) else return
-  if read_save(text).is_whole { return }
-  toasts.show(
-    "Your springs from year {@past_years.size + 1} on couldn't be read.",
-    kind: :warning,
-    duration: 0s,
-  )
+task tell_of_losses {
+  var losses = List<Text>()
+  if Storage.get(:local, years_key) is some(text) and not read_save(text).is_whole {
+    losses.push("Your springs from year {@past_years.size + 1} on couldn't be read.")
+  }
+
+  if in_progress.is_unreadable {
+    losses.push("Your spring in progress couldn't be read.")
+  } else if in_progress.bookmark is not none and saved_spring() is none {
+    losses.push("Your spring in progress was dropped, as it doesn't follow from the years kept.")
+  }
+
+  if not losses.is_empty() { toasts.show(losses.join(" "), kind: :warning, duration: 0s) }
 }
 
 // A tab that the browser has frozen may not have heard what the others have saved.

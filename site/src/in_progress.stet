@@ -6,6 +6,7 @@ import ./rules/playthrough { Bookmark }
 
 live slot = storage.slot<Bookmark?>("spring", none)
 pub live bookmark = @slot.value
+pub live is_unreadable = @slot.is_unreadable
 
 pub fn read_again() { @slot.read_again() }
 

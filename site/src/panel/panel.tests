@@ -1,4 +1,4 @@
-import test_tabs { css, open_tab }
+import test_tabs { BrowserTab, css, open_tab }
 
 import ../playing { hurry_to_juniper, open_year, pass_days, race_to, status }
 import ../rules/season { Season }
@@ -148,4 +148,14 @@ test "at Marmot Flat, the forecast, the picture and the herd all go by Stony For
   expect status(tab) == "On the trail, arriving on 15 May."
   pass_days(tab, 1)
   expect tab.is_visible("Both fords are behind you.") and tab.count(css(".depth")) == 0
+}
+
+fn figure(tab: BrowserTab, card: Str, name: Str) -> Text? {
+  tab.texts(css("{card} dd"))[try tab.texts(css("{card} dt")).find(name)]
+}
+
+test "a meadow's card still shows its vigor after the first meal" {
+  tab = open_tab("/")
+  pass_days(tab, 1)
+  expect figure(tab, ".here", "Vigor") == "100%"
 }

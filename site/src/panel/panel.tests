@@ -1,6 +1,7 @@
 import test_tabs { BrowserTab, css, open_tab }
 
 import ../playing { hurry_to_juniper, open_year, pass_days, race_to, status }
+import ../rules/route { Camp }
 import ../rules/season { Season }
 
 with test_tabs
@@ -158,4 +159,20 @@ test "a meadow's card still shows its vigor after the first meal" {
   tab = open_tab("/")
   pass_days(tab, 1)
   expect figure(tab, ".here", "Vigor") == "100%"
+}
+
+test "through a whole climb, both cards show their own meadow's vigor, whatever its state" {
+  set_time_limit(120s)
+  vigors = [40, 55, 70, 85, 100, 61, 97]
+  tab = open_year(3, vigors: vigors)
+  for day in 0..100 {
+    if day % 14 == 13 { tab.press("m") }
+    for card in [".here", ".next"] {
+      title = tab.texts(css("{card} h2")).first() else continue
+      camp = Camp.all.first_where(it => it.title == title) else panic("there's no {title}")
+      expect figure(tab, card, "Vigor") == "{vigors[Int(camp)]}%"
+    }
+
+    pass_days(tab, 1)
+  }
 }

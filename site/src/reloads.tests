@@ -21,7 +21,7 @@ test "a reload brings back the same morning, paused, with the herd's standing or
   expect not tab.is_visible("Begin the season")
   expect status(tab) == "Waiting on half rations for the river to fall."
   expect tab.texts(css(".ford-marker.unsafe")) == ["✕ 61 cm"]
-  expect tab.texts(css(".here dd"))[1] == "19,900" and tab.texts(css(".here dd")).has("54%")
+  expect tab.texts(css(".here dd")) == ["49%", "19,900", "100%", "54%"]
   expect tab.texts(css(".chart h2")) == ["85% of the best grazing"]
 }
 

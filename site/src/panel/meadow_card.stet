@@ -29,14 +29,13 @@ pub view MeadowCard(heading: Str, camp: Camp, meadow: Meadow, ...section) {
         />
       }
       <Figure name="Mouthfuls" amount={meadow.standing().with_commas()}/>
+      <Figure name="Vigor" amount="{meadow.vigor}%" is_bad={meadow.vigor < 100}/>
       if meadow.eaten > 0 {
         <Figure
           name={if meadow.is_overgrazed() { "Overgrazed" } else { "Eaten" }}
           amount="{percent_eaten}%"
           is_bad={meadow.is_overgrazed()}
         />
-      } else {
-        <Figure name="Vigor" amount="{meadow.vigor}%" is_bad={meadow.vigor < 100}/>
       }
     </dl>
     <div class="gauge" class.bad={meadow.is_overgrazed()}>

@@ -17,7 +17,7 @@ test "the meadow cards count what has grown and what's been eaten" {
 
   // Nine days grow 11,700 more mouthfuls, and the herd eats 9,000 of the 18,200.
   pass_days(tab, 9)
-  expect tab.texts(css(".here dd")) == ["88%", "9,200", "49%"]
+  expect tab.texts(css(".here dd")) == ["88%", "9,200", "100%", "49%"]
   expect tab.texts(css(".growth")) == ["Ripening", "First shoots"]
   expect tab.is_visible("The herd needs 1,040 mouthfuls a day.")
   expect status(tab) == "Juniper Bank is turning green."

@@ -1,6 +1,6 @@
 // Where things are in the picture of the mountain, which is 1000 units wide and 620 high.
 import ../rules/mountain { Mountain }
-import ../rules/route { Camp }
+import ../rules/route { Camp, leg_from }
 
 const lasting_snow = 5280
 
@@ -23,6 +23,15 @@ table x_of(camp: Camp) -> F64 {
 }
 
 pub fn place_of(camp: Camp) -> Point { Point { x: x_of(camp), y: y_of(camp.height) } }
+
+// A phone shows only this much of the picture's width. scene.css has the same number.
+pub const phone_width = 625.0
+
+// Where that part starts, so that it shows this camp and the next.
+pub fn phone_left(camp: Camp) -> F64 {
+  middle = (x_of(camp) + x_of(leg_from(camp)?.to else camp)) / 2.0
+  (middle - phone_width / 2.0).clamp(0.0, 1000.0 - phone_width)
+}
 
 // The height where a flank's snow begins. That's below its lowest snowy meadow, by more if the snow
 // there is deep, but always above the bare meadow beneath.

@@ -2,7 +2,8 @@
 import ../colors
 import ../rules/meadow { Meadow }
 import ../rules/route { Camp }
-import ./geometry { place_of, scatter }
+import ./geometry { Point, place_of, scatter }
+import ./sign { Sign }
 
 const mouthfuls_a_tuft = 400
 const most_tufts = 60
@@ -68,10 +69,12 @@ pub view Signpost(camp: Camp, is_best: Bool) {
   at = place_of(camp)
   width = F64(camp.title.size) * 7.0 + (if is_best { 36.0 } else { 20.0 })
 
-  <g class="signpost" class.best={is_best} transform="translate({at.x} {at.y + 39.0})">
-    <rect x={-width / 2.0} y="-10" width={width} height="20" rx="10"/>
-    <text y="4.5">
-      if is_best { "★ {camp.title}" } else { {camp.title} }
-    </text>
-  </g>
+  <Sign at={Point { ..at, y: at.y + 39.0 }} width={width}>
+    <g class="signpost" class.best={is_best}>
+      <rect x={-width / 2.0} y="-10" width={width} height="20" rx="10"/>
+      <text y="4.5">
+        if is_best { "★ {camp.title}" } else { {camp.title} }
+      </text>
+    </g>
+  </Sign>
 }

@@ -1,6 +1,8 @@
 // The river, which widens as it deepens, and a marker at each of its fords.
 import ../rules/mountain { Mountain }
 import ../rules/route { Ford }
+import ./geometry { Point }
+import ./sign { Sign }
 
 const upper_reach = "M668 272C660 292 656 306 646 320S612 350 598 372"
 
@@ -24,14 +26,18 @@ view Reach(course: Str, depth: Int, is_safe: Bool) {
   </g>
 }
 
-table marker_place(ford: Ford) -> Str {
-  :willow => "translate(606 468)"
-  :stony  => "translate(556 348)"
+const marker_width = 68.0
+
+table marker_place(ford: Ford) -> Point {
+  :willow => Point { x: 606.0, y: 468.0 }
+  :stony  => Point { x: 556.0, y: 348.0 }
 }
 
 pub view FordMarker(ford: Ford, mountain: Mountain) {
-  <g class="ford-marker" class.unsafe={not mountain.is_safe(ford)} transform={marker_place(ford)}>
-    <rect x="-34" y="-9" width="68" height="18" rx="4"/>
-    <text y="4">"{if mountain.is_safe(ford) { "≈" } else { "✕" }} {mountain.depth(ford)} cm"</text>
-  </g>
+  <Sign at={marker_place(ford)} width={marker_width}>
+    <g class="ford-marker" class.unsafe={not mountain.is_safe(ford)}>
+      <rect x={-marker_width / 2.0} y="-9" width={marker_width} height="18" rx="4"/>
+      <text y="4">"{if mountain.is_safe(ford) { "≈" } else { "✕" }} {mountain.depth(ford)} cm"</text>
+    </g>
+  </Sign>
 }

@@ -15,7 +15,7 @@ svg { display: block; width: 100%; max-width: none }
 }
 
 @media (width < 640px) {
-  svg { width: calc(100% * 1000 / 625); translate: var(--pan); transition: translate 1.2s }
+  svg { width: calc(100% * 1000 / 625); translate: var(--pan); transition: translate var(--slide-time); --slide-time: 1.2s }
 
   /* The peak slides under the corner, so the date goes above the picture. */
   .scene { display: flex; flex-direction: column-reverse }

@@ -1,9 +1,9 @@
 // The picture of the mountain, in layers from back to front.
 import ../game
-import ../rules/route { Camp, Ford, leg_from }
+import ../rules/route { Camp, Ford }
 import ../rules/year { spring_of }
 import ../words
-import ./geometry { place_of }
+import ./geometry { phone_left }
 import ./land { Backdrop, Land }
 import ./pasture { Pasture, Signpost }
 import ./river { FordMarker, River }
@@ -11,15 +11,6 @@ import ./scenery { Scenery }
 import ./skies { Skies }
 import ./trail
 import ./yaks { Yaks }
-
-// A phone shows only this much of the picture's width. scene.css has the same number.
-const phone_width = 625.0
-
-// How far to slide the picture on a phone, as a percentage, to show this camp and the next.
-fn pan(camp: Camp) -> F64 {
-  middle = (place_of(camp).x + place_of(leg_from(camp)?.to else camp).x) / 2.0
-  (middle - phone_width / 2.0).clamp(0.0, 1000.0 - phone_width) / -10.0
-}
 
 pub view Scene() {
   live mountain = game.season.mountain
@@ -30,7 +21,7 @@ pub view Scene() {
       viewBox="0 0 1000 620"
       role="img"
       aria-label="The mountain. The best grass is at {@best.title}."
-      style.--pan="{pan(game.season.herd.camp)}%"
+      style.--pan="{phone_left(game.season.herd.camp) / -10.0}%"
     >
       <Backdrop/>
       <Land mountain={@mountain}/>

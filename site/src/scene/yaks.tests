@@ -1,6 +1,7 @@
 import test_tabs { BrowserTab, css, open_tab, wait }
 
-import ../playing { hurry_to_juniper, pass_days, status }
+import ../playing { hurry_to_juniper, pass_days, race_to, status }
+import ../rules/route { Camp }
 
 with test_tabs
 
@@ -20,4 +21,23 @@ test "both calves stand clear of the herd at Willow Ford on 8 May" {
   hurry_to_juniper(tab)
   pass_days(tab, 32)
   expect calves_in_the_clear(tab) == 2
+}
+
+test "at either ford, however many calves are born, each stands clear of every other animal" {
+  set_time_limit(4m)
+  tab = open_tab("/")
+  tab.set_frame_rate(8)
+  race_to(tab, each(Camp.juniper, Camp.marmot))
+  var most_seen = 0
+  while most_seen < 4 {
+    born = tab.count(css(".calves li:not(.unborn)"))
+    is_flooded = tab.count(css(".outlook li:first-child .unsafe")) == 1
+    if born > most_seen and is_flooded and tab.count(css(".holding")) == 0 {
+      expect calves_in_the_clear(tab) == born
+      tab.click("Go back to camp")
+      most_seen = born
+    }
+
+    pass_days(tab, 1)
+  }
 }

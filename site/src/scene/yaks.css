@@ -4,13 +4,14 @@
 .coat-3 { color: #5c3d26; --delay: -3.2s }
 .coat-4 { color: #4a4440; --delay: -4.1s }
 .leader { color: #a79c8c }
-.calf { color: #a8662f }
+.calf { color: #f3c98b; stroke: #4a2c12; stroke-width: 2.4; stroke-linejoin: round; paint-order: stroke }
 
-.shadow { fill: #000; opacity: 0.18 }
+.shadow { fill: #000; stroke: none; opacity: 0.18 }
 .legs { stroke: currentColor; stroke-width: 2.6; stroke-linecap: round; transform-origin: 0 -8px }
 .muzzle, .coat-2 .tail, .coat-4 .tail { fill: #e4d9c4 }
 .horns { fill: none; stroke: #e9dcbc; stroke-width: 1.5; stroke-linecap: round }
 .calf .horns { display: none }
+.calf .legs { stroke: #4a2c12 }
 .head { transform-origin: 9px -14px }
 .smoke { fill: none; stroke: #fff; stroke-width: 3; stroke-linecap: round; stroke-dasharray: 9 7; opacity: 0.55 }
 

@@ -12,14 +12,19 @@ const grazing_spots: [(F64, F64); grown_yaks] = [
 
 const gap_on_trail = 0.032
 
+// On the trail, the calves have a line of their own, this far in front of their mothers'.
+const calves_lane = 22.0
+
 // `rank` is the animal's place in the line, and `spot` is where it grazes.
 data Animal { key id: Int, rank: F64, spot: Point, is_calf: Bool }
 
 live goal = trail.distance_of(game.season, game.time_of_day)
 live calves_born = game.season.herd.calves.count(calf => calf.is_born(game.season.day()))
 
-live animals =
-  List.filled_by(grown_yaks + @calves_born, id => animal_for(id)).sorted_by(it => it.spot.y)
+// They're drawn from back to front, and the calves last, so that none is ever hidden.
+live animals = List
+  .filled_by(grown_yaks + @calves_born, id => animal_for(id))
+  .sorted_by(it => (it.is_calf, it.spot.y))
 
 // Where the herd is drawn, which catches up with where it is when a day is skipped.
 var distance = @goal
@@ -58,9 +63,10 @@ fn placement(animal: Animal, herd_distance: F64) -> Text {
   along = herd_distance - animal.rank * gap_on_trail * in_line
   at = trail.point_at(along)
   x = at.x + animal.spot.x * (1.0 - in_line)
-  y = at.y + animal.spot.y * (1.0 - 0.65 * in_line)
+  lane = if animal.is_calf { calves_lane } else { 0.35 * animal.spot.y }
+  y = at.y + animal.spot.y * (1.0 - in_line) + lane * in_line
   faces_left = if in_line > 0.1 { trail.is_leftward(along) } else { animal.id % 3 == 2 }
-  size = if animal.is_calf { 0.5 } else { 0.85 }
+  size = if animal.is_calf { 0.55 } else { 0.85 }
   "translate({x.to_fixed(1)} {y.to_fixed(1)}) scale({if faces_left { -size } else { size }} {size})"
 }
 

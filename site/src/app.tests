@@ -136,6 +136,21 @@ test "a key that's held down steps the days, but moves the herd only once" {
   expect tab.texts(css(".date")) == ["3 April"] and tab.is_visible("Move to Birch Hollow")
 }
 
+test "a key that's held down on the Move button gives one order, and the next press another" {
+  key = each("enter", "space", "m")
+  tab = open_tab("/")
+
+  // Dawa is about to be born, so a second order would call off the first.
+  pass_days(tab, 8)
+  tab.focus("Move to Juniper Bank")
+  tab.key_down(key)
+  for _ in 0..each(1, 2) { tab.key_repeat(key) }
+  tab.key_up(key)
+  expect tab.texts(css(".orders button")) == ["Call off the move"]
+  tab.press(key)
+  expect tab.texts(css(".orders button")) == ["Move to Juniper Bank"]
+}
+
 test "random presses never break the page" {
   set_time_limit(120s)
   open_tab("/").run_random_steps(60)

@@ -27,7 +27,7 @@ test "after a lower replay, the earlier result stands, with the meadows that it 
   expect springs(tab) == ["Year 1: 31%"]
   expect tab.texts(css(".choice p")) == [
     "This replay scored 25%, so your earlier 31% stands.",
-    "Next spring starts from the meadows that it left, with Juniper Bank at 40%.",
+    "Next spring starts from that earlier result's meadows, with Juniper Bank at 40%.",
   ]
   expect tab.texts(css("th:last-child")) == ["Vigor if kept"]
   expect tab.count(css(".fallen-behind")) == 0

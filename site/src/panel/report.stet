@@ -47,7 +47,7 @@ view Choice(earlier: Outcome, score: Int) {
   <div class="choice">
     <p>"This replay scored {score}%, so your earlier {earlier.score}% stands."</p>
     <p>
-      "Next spring starts from the meadows that it left, "
+      "Next spring starts from that earlier result's meadows, "
       if worn.is_empty() { "all in full health." } else { "with {worn.join(", ")}." }
     </p>
     <button on.click={game.keep_lower_replay()}>"Keep this one instead"</button>

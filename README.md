@@ -50,20 +50,29 @@ number too large for 64 bits, which would panic.
   down, and a day without food earns nothing. How rich each meadow counts as is only tested.
 - **Earlier springs stay as they were.** Recording a year adds it or replaces the latest, and
   changes no other. It replaces only the result that you chose to replay, and keeps only a spring
-  that was played on the meadows that the year before left. That the page passes on your choice is
-  only tested.
+  that was played on the meadows that the year before left. No score falls unless you ask for the
+  lower one. That the page passes on your choices is only tested.
+- **A reload changes nothing.** A spring is saved as its year, its meadows' vigors and your steps.
+  What's saved reads back, and gives exactly the season that you were playing. Any other save gives
+  a season that those same steps would have, and is taken up only if it's the next year or the
+  latest, on the meadows that the year before left. That the page saves each step, that it takes up
+  every spring that it should, and that Move and Next day give the right steps, are only tested.
 
-Two claims are about the page: it starts over only after you've said yes, and nothing but that and
-the end of a season writes to the save. They rest on Stet's experimental model of pages.
+Two claims are about the page. It starts over only after you've said yes. And just five functions
+write to storage: those that start over, finish a spring, keep a lower replay, repeat a save that
+failed, and save the spring in progress. When the last four are called is only tested. Both claims
+rest on Stet's experimental model of pages.
 
-**Checked at run time:** a save is read only if its scores are from 0 to 100, and each year has
-seven vigors from 40 to 100. Otherwise the game starts from the first year.
+**Checked at run time:** a saved year is read only if its scores are from 0 to 100, and it has seven
+vigors from 40 to 100.
 
-**Only tested:** the chart, the forecast, the cards, the report, the controls, and saving, with two
-tabs at once too. Each meadow's tufts, snow, scars and flowers are read back from the picture on
-every day of one whole climb, with which side of the snowline it's on. Grandmother reaches the top
-in each of the first 24 years, on healthy meadows. The scenery, most colors and the animation were
-only looked at.
+**Only tested:** the chart, the forecast, the cards, the report, the controls, the notices, and
+saving, with several tabs at once too. Keeping the years before a damaged one is tried with damage
+at every byte of a save. Each meadow's tufts, snow, scars and flowers are read back from the picture
+on every day of one whole climb, with which side of the snowline it's on. Signs are measured against
+the picture's edge at every camp, and calves against the herd at both fords. Grandmother reaches the
+top in each of the first 24 years, on healthy meadows. The scenery, most colors and the animation
+were only looked at.
 
 ## Choices that the brief left open
 
@@ -92,16 +101,19 @@ only looked at.
 - A replay that scores as well or better replaces the earlier result. After a lower one, the earlier
   result stands, with its meadows, unless you press "Keep this one instead".
 - If two tabs play the same spring, the first to finish is kept. The other says so as soon as it has
-  fallen behind, and saves nothing.
+  fallen behind, and saves nothing. So does a replay of a year that has since been forgotten.
+- A spring that you've only opened doesn't displace one that another tab is partway through. Going
+  on to the year that the other tab is playing takes it up from the same morning.
 - A damaged save keeps the years before the first damaged one. A spring in progress is dropped if
   it's damaged or doesn't follow from those years. A notice says what was lost, and opening the
-  page overwrites nothing.
+  page overwrites nothing. So a notice about the years returns on each visit, until you finish a
+  spring or start over.
 
 ## The code
 
-In site/src, rules/ has no state or views, and game.stet has the state and the clock. scene/ draws
-the mountain, panel/ the cards and the report, and chart/ the chart.
+In site/src, rules/ has no state or views, and game.stet has the state, the clock and the finished
+years. in_progress.stet saves the spring in progress. scene/ draws the mountain, panel/ the cards
+and the report, and chart/ the chart.
 
-It uses Stet's look, icons, dialog, shortcuts and data_table. It leaves out toasts, which would
-cover the cards while the clock runs, and tooltips, since each figure is labeled where it stands.
-Stet has no part for charts here, so that's drawn by hand.
+It uses Stet's look, icons, dialog, shortcuts, data_table and toasts. It leaves out tooltips, since
+each figure is labeled where it stands. Stet has no part for charts here, so that's drawn by hand.

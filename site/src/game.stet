@@ -99,7 +99,9 @@ fn save_spring() {
 }
 
 // A spring can't be brought back without the years before it, which may have found no room.
-fn save_years_again() { @saved.change(_ => {}) }
+fn save_years_again() {
+  @saved.change(_ => {})
+}
 
 pub fn move_or_stay() {
   if @season.is_over() or @season.herd.stage is :walking(_) { return }

@@ -37,7 +37,9 @@ pub view FordMarker(ford: Ford, mountain: Mountain) {
   <Sign at={marker_place(ford)} width={marker_width}>
     <g class="ford-marker" class.unsafe={not mountain.is_safe(ford)}>
       <rect x={-marker_width / 2.0} y="-9" width={marker_width} height="18" rx="4"/>
-      <text y="4">"{if mountain.is_safe(ford) { "≈" } else { "✕" }} {mountain.depth(ford)} cm"</text>
+      <text y="4">
+        "{if mountain.is_safe(ford) { "≈" } else { "✕" }} {mountain.depth(ford)} cm"
+      </text>
     </g>
   </Sign>
 }

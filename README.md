@@ -53,8 +53,8 @@ number too large for 64 bits, which would panic.
   that was played on the meadows that the year before left. No score falls unless you ask for the
   lower one. That the page passes on your choices is only tested.
 - **A reload changes nothing.** A spring is saved as its year, its meadows' vigors and your steps.
-  What's saved reads back, and gives exactly the season that you were playing. Any other save gives
-  a season that those same steps would have, and is taken up only if it's the next year or the
+  What's saved reads back, and gives exactly the season that you were playing. Even an altered save
+  gives only a season that its steps lead to, and it's taken up only if it's the next year or the
   latest, on the meadows that the year before left. That the page saves each step, that it takes up
   every spring that it should, and that Move and Next day give the right steps, are only tested.
 

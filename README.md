@@ -14,6 +14,23 @@ It's written in Stet, whose pages are experimental. It has been tried only in Ch
     stet prove --thorough
     stet test --thorough --scripts
 
+## The goal
+
+Win more prayer flags in six springs than Grandmother did when she was young.
+
+- **Strength.** A calf gathers the herd's nourishment on each of thirty days, beginning with its
+  birthday. Its strength is the total divided by 30, rounded down. It's *strong* as soon as that
+  reaches 75, *small* as soon as 100 on every remaining day wouldn't get it there, and *growing*
+  until then. Strength changes no ration, walk, date or score.
+- **Flags.** Springs come in sixes: years 1 to 6, 7 to 12, and so on. A finished spring wins a flag
+  for each strong calf, and the sixth also wins one for each meadow that it leaves at 100% vigor.
+  Only the result that stands counts.
+- **Grandmother's record** is the flags that she won in the same six springs, starting each six with
+  every meadow whole and living with her own wear. It has nothing to do with her score on each
+  report, which is for that one spring on your meadows.
+- **The reckoning** leads the sixth spring's report, and stays listed. Play goes on with the meadows
+  as they were left, and the flags start from none.
+
 ## The rules, and what's proved
 
 These are proved of the code in site/src/rules, for every call that returns. That leaves out a
@@ -95,11 +112,15 @@ were only looked at.
 ## What's saved
 
 - Finished years are saved in the browser, with one spring in progress: the one last played, in
-  whichever tab. Start over forgets both.
+  whichever tab. Start over forgets both, and is offered from the first order or tick of the clock.
 - A reload brings back the same morning, paused, and a replay stays a replay. A report stays until
   you leave it. The welcome doesn't return once the clock has been started.
-- A replay that scores as well or better replaces the earlier result. After a lower one, the earlier
-  result stands, with its meadows, unless you press "Keep this one instead".
+- A replay replaces the earlier result if neither its score nor its number of flags is lower.
+  Otherwise the earlier result stands, with its meadows and its flags, unless you press "Keep this
+  one instead".
+- A year that was finished before there were flags wins none, and is listed as "not counted". A six
+  that ended with such a year has no reckoning, and any other says how many weren't counted.
+- A saved year with more flags than it could win, or fewer than none, is damaged.
 - If two tabs play the same spring, the first to finish is kept. The other says so as soon as it has
   fallen behind, and saves nothing. So does a replay of a year that has since been forgotten.
 - A spring that you've only opened doesn't displace one that another tab is partway through. Going

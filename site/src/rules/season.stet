@@ -165,6 +165,12 @@ pub fn Season.will_overgraze(self) -> Bool {
   meadow.is_overgrazed()
 }
 
+// The nourishment that today's meal will give, if the herd's orders stay as they are.
+pub fn Season.nourishment_today(self) -> Int {
+  var mountain = copy @mountain
+  feed(edit mountain, @herd, @day()).nourishment
+}
+
 pub fn Season.pass_day(edit self) {
   // The herd has its one meal, and the diary gains one day.
   claim if old @diary.size == 120 {
@@ -175,6 +181,9 @@ pub fn Season.pass_day(edit self) {
       and @diary == old @diary + [entry]
       and entry.tells_of(old @mountain, old @herd, old @diary.size)
   }
+
+  // The meal gives just what was said that morning.
+  claim if not old @is_over() { @diary.last()?.nourishment == old @nourishment_today() }
 
   // No day counts against a meadow without a warning that morning, and no warning is idle.
   claim every i, meadow in old @mountain.meadows {

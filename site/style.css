@@ -10,6 +10,7 @@
   --faint-ink: #6b5f52;
   --rule: #e2d7c0;
   --gold: #f2b01e;
+  --amber: #8a5a00;
   --madder: #9c2f24;
   --leaf: #3a7428;
   --water: #3f92b5;
@@ -19,7 +20,7 @@ html, body { background: var(--paper); color: var(--ink) }
 h1, h2, h3, p, figure { margin: 0 }
 
 .sheet {
-  padding: 0.75rem 1rem;
+  padding: 0.6rem 1rem;
   border: 1px solid var(--rule);
   border-radius: 12px;
   background: var(--sheet);

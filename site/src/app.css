@@ -1,7 +1,7 @@
 /* The picture is as wide as it can be while it and the chart both fit the window's height. */
 main {
   display: grid;
-  grid-template-columns: minmax(0, clamp(640px, (100dvh - 290px) * 1.613, 1240px)) 23rem;
+  grid-template-columns: minmax(0, clamp(640px, (100dvh - 290px) * 1.613, 1240px)) clamp(25rem, 31vw, 26.5rem);
   grid-template-rows: auto auto 1fr;
   justify-content: center;
   gap: 0.65rem 0.9rem;
@@ -13,7 +13,7 @@ main {
 header { grid-column: 1 / -1; display: flex; flex-wrap: wrap; align-items: center; gap: 0.4rem; --gap: 0.25rem }
 h1 { margin-right: auto; font-size: 1.7rem }
 .stage { position: relative }
-.panel { grid-row: span 2; display: flex; flex-direction: column; gap: 0.65rem }
+.panel { grid-row: span 2; display: flex; flex-direction: column; gap: 0.5rem }
 
 @media (width < 900px) {
   main { grid-template: none / minmax(0, 1fr); padding: 0.6rem }

@@ -2,9 +2,20 @@
 import test_tabs { BrowserTab, css, open_tab, wait }
 
 import ./rules/route { Camp }
+import ./words
 
 pub fn pass_days(tab: BrowserTab, days: Int) {
   for _ in 0..days { tab.click("Next day") }
+}
+
+// Plays on to the morning of `until`, and presses Move on each of these mornings on the way.
+pub fn play(tab: BrowserTab, moves: Str, until: Str = "30 July") {
+  dates = List.filled_by(121, day => words.date(day))
+  (from, to) = (dates.find(tab.texts(css(".date"))[0]), dates.find(until))
+  for date in dates[(from else panic("there's no date"))..(to else panic("there's no {until}"))] {
+    if moves.split_text(", ").list().has(date) { tab.press("m") }
+    tab.press("n")
+  }
 }
 
 pub fn finish_season(tab: BrowserTab) {

@@ -2,9 +2,10 @@ ul { display: grid; grid-template-columns: repeat(4, minmax(0, 1fr)); gap: 4px; 
 
 li {
   display: grid;
-  align-content: center;
-  min-height: 3.4rem;
+  align-content: start;
+  min-height: 4.9rem;
   margin: 0;
+  padding-block: 0.15rem;
   border: 1px solid transparent;
   border-radius: 8px;
   background: #e6f0d8;
@@ -13,8 +14,14 @@ li {
   text-align: center;
 }
 
-p { margin-top: 0.4rem; color: var(--faint-ink); font-size: 0.75rem }
+footer { display: flex; flex-wrap: wrap; justify-content: space-between; gap: 0 0.5rem; margin-top: 0.4rem; font-size: 0.75rem }
+p { color: var(--faint-ink) }
+.meal { font-weight: 600 }
 b { font-size: 0.84rem }
-.unborn { border: 1px dashed #c9bb9f; background: none; color: var(--faint-ink) }
+.unborn { align-content: center; border: 1px dashed #c9bb9f; background: none; color: var(--faint-ink) }
 .holding { background: #fae1d6 }
 .ready { color: var(--madder); font-weight: 600 }
+
+@media (width < 440px) {
+  ul { grid-template-columns: 1fr 1fr }
+}

@@ -1,9 +1,11 @@
-// This year's calves, and whether each could make the next leg if the herd left today.
+// This year's calves: how strong each is, and whether it could make the next leg if the herd left
+// today.
 import ../game
 import ../rules/herd { Calf }
 import ../rules/route { leg_from }
 import ../rules/season { Season }
 import ../words
+import ./strength_gauge { StrengthGauge }
 
 fn age(calf: Calf, day: Int) -> Text {
   if not calf.is_born(day) { return "due {words.short_date(calf.birthday)}" }
@@ -45,10 +47,14 @@ pub view Calves() {
         <li class.unborn={not calf.is_born(@season.day())} class.holding={ready_day is not none}>
           <b>{calf.name}</b>
           <span class="age">{age(calf, @season.day())}</span>
+          if calf.is_born(@season.day()) { <StrengthGauge calf={calf}/> }
           if ready_day is some(day) { <span class="ready">"fit {words.short_date(day)}"</span> }
         </li>
       }
     </ul>
-    if advice(@season) is some(sentence) { <p>{sentence}</p> }
+    <footer>
+      <span class="meal">"Today's meal gives {@season.nourishment_today()}."</span>
+      if advice(@season) is some(sentence) { <p>{sentence}</p> }
+    </footer>
   </section>
 }

@@ -1,0 +1,57 @@
+import test_tabs { BrowserTab, css, open_tab }
+
+import ../playing { play, race_to }
+
+with test_tabs
+
+fn strengths(tab: BrowserTab) -> List<Text> { tab.texts(css(".strength")) }
+
+fn meal(tab: BrowserTab) -> Text { tab.texts(css(".meal")).join("") }
+
+test "the card follows each calf from its birthday, and says what today's meal will give" {
+  set_time_limit(120s)
+  tab = open_tab("/")
+  play(tab, "", until: "9 April")
+  expect strengths(tab) == []
+  play(tab, "", until: "10 April")
+  expect (strengths(tab), meal(tab)) == (["0/75 growing needs 75 a day"], "Today's meal gives 88.")
+  play(tab, "13 April", until: "15 April")
+  expect strengths(tab) == ["8/75 growing needs 80 a day"]
+
+  play(tab, "", until: "8 May")
+  expect meal(tab) == "Today's meal gives 49."
+  tab.click("Move to Birch Hollow")
+  expect meal(tab) == "Today's meal gives 24."
+  expect strengths(tab) == ["71/75 growing needs 52 a day", "14/75 growing needs 80 a day"]
+  play(tab, "", until: "10 May")
+  expect strengths(tab)[0] == "73/75 small"
+  play(tab, "", until: "14 May")
+  expect meal(tab) == "Today's meal gives 0."
+  expect strengths(tab)[1] == "18/75 growing needs 100 a day"
+  play(tab, "", until: "15 May")
+  expect strengths(tab) == ["73/75 small", "18/75 small"]
+  screen = tab.screen()
+  tab.reload()
+  expect tab.screen() == screen
+}
+
+test "at 1366 by 768, the order button and all the cards fit, even at their tallest" {
+  set_time_limit(4m)
+  tab = open_tab("/")
+  tab.resize(1366, 768)
+  race_to(tab, :marmot)
+  var has_met_tallest = false
+  for _ in 0..60 {
+    calves = tab.bounding_box(css(".calves"))
+    expect calves.y + calves.height <= 768.0 and tab.bounding_box(css(".orders")).y >= 0.0
+
+    // That's with snow on grazed grass, a warning, and a growing calf that holds the herd back.
+    has_met_tallest = has_met_tallest
+      or [".here dl > :nth-child(5)", ".warning", ".holding .needs"].all(
+        it => tab.count(css(it)) > 0
+      )
+    tab.press("n")
+  }
+
+  expect has_met_tallest
+}

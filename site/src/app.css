@@ -1,7 +1,7 @@
 /* The picture is as wide as it can be while it and the chart both fit the window's height. */
 main {
   display: grid;
-  grid-template-columns: minmax(0, clamp(640px, (100dvh - 290px) * 1.613, 1240px)) clamp(25rem, 31vw, 26.5rem);
+  grid-template-columns: minmax(0, clamp(640px, (100dvh - 326px) * 1.613, 1240px)) clamp(25rem, 31vw, 26.5rem);
   grid-template-rows: auto auto 1fr;
   justify-content: center;
   gap: 0.65rem 0.9rem;

@@ -23,3 +23,8 @@ polyline, .grid { fill: none; stroke-linejoin: round; vector-effect: non-scaling
 .rival-line { stroke: var(--madder); stroke-width: 2; stroke-dasharray: 4 3 }
 .best-meals { fill: var(--gold) }
 .herd-meals { fill: #55483d }
+
+.milk { display: grid; gap: 1px; font-size: 0.65rem }
+.milk div { padding: 0 0.25rem; border-radius: 3px; background: #f3dfae; color: var(--ink); line-height: 11px }
+.milk .is-strong { background: var(--leaf); color: #fff }
+.milk .is-small { background: #dcd6cb }

@@ -1,13 +1,17 @@
 // The season so far: the green wave climbing the meadows, and the herd's line in pursuit.
 import ../colors
 import ../game
+import ../rules/herd { Calf }
 import ../rules/route { Camp }
 import ../rules/season { Entry }
+import ../rules/strength { milk_days, milk_of }
 import ../rules/weather { season_days }
-import ../words { season_months }
+import ../words { date, season_months }
 import ./lines { bars, best_line, herd_line, row_height, row_top }
 
 const height = Camp.all.size * row_height
+
+fn percent_of_season(days: Int) -> F64 { F64(days * 100) / F64(season_days) }
 
 pub view Chart() {
   live diary = game.season.diary
@@ -58,13 +62,32 @@ pub view Chart() {
         <path class="best-meals" d={bars(@diary.map(entry => entry.best_nourishment))}/>
         <path class="herd-meals" d={bars(@diary.map(entry => entry.nourishment))}/>
       </svg>
+      <div class="names">"On milk"</div>
+      <div class="milk">
+        for calf in game.season.herd.calves { <MilkDays calf={calf}/> }
+      </div>
       <div class="months">
         for month in season_months {
-          <span style.left="{F64(month.first_day * 100) / F64(season_days)}%">{month.title}</span>
+          <span style.left="{percent_of_season(month.first_day)}%">{month.title}</span>
         }
       </div>
     </div>
   </section>
+}
+
+view MilkDays(calf: Calf) {
+  state = milk_of(calf, game.season.diary).state()
+  days = "{date(calf.birthday)} to {date(calf.birthday + milk_days - 1)}"
+
+  <div
+    class="is-{state.name}"
+    role="img"
+    aria-label="{calf.name} is on milk from {days}"
+    style.margin-left="{percent_of_season(calf.birthday)}%"
+    style.width="{percent_of_season(milk_days)}%"
+  >
+    {calf.name}
+  </div>
 }
 
 view Day(day: Int, entry: Entry) {

@@ -1,6 +1,6 @@
 import test_tabs { BrowserTab, css, open_tab }
 
-import ../playing { pass_days }
+import ../playing { pass_days, play }
 import ../rules/grandmother
 import ../rules/mountain { full_vigor }
 
@@ -63,4 +63,21 @@ test "the chart of a whole climb agrees with what the star and the cards showed 
 
   // A day keeps the color that it had then. The top is white until its grass shows, on 9 July.
   expect tab.count(css(`.route rect[y="0"][fill="hsl(208 50% 92%)"]`)) == 99
+}
+
+test "the chart marks each calf's thirty days, and how each has turned out" {
+  set_time_limit(120s)
+  tab = open_tab("/")
+  expect tab.texts(css(".milk div")) == ["Dawa", "Pema", "Nyima", "Tashi"]
+  expect tab.attribute(css(".milk div", text: "Dawa"), "aria-label")
+    == "Dawa is on milk from 10 April to 9 May"
+
+  plot = tab.bounding_box(css(".meals"))
+  days = tab.bounding_boxes(css(".milk div")).map(mark => {
+    ((120.0 * (mark.x - plot.x) / plot.width).round(), (120.0 * mark.width / plot.width).round())
+  })
+
+  expect days == [(9.0, 30.0), (30.0, 30.0), (48.0, 30.0), (58.0, 30.0)]
+  play(tab, "13 April, 24 April", until: "20 May")
+  expect tab.texts(css(".milk .is-strong")) == ["Dawa"]
 }

@@ -9,6 +9,9 @@ button { min-height: 2.6rem }
 .score b { color: var(--ink); font: 700 2.8rem/1 var(--font-heading) }
 .rival b, .worn { color: var(--madder) }
 
+.raised ul { display: grid; grid-template-columns: repeat(4, minmax(0, 1fr)); margin: 0.3rem 0 0; padding: 0 }
+.raised li { display: grid; align-content: start; margin: 0; font-size: 0.8rem; text-align: center }
+
 .meadows { margin: 0; padding: 0.4rem 0.4rem 0; --row-background: var(--sheet); border: 1px solid var(--rule); border-radius: 12px; background: var(--sheet) }
 .meadows :global(th), .meadows :global(td) { padding-inline: 0.5rem }
 .meadows :global(th) { font-size: 0.75rem; white-space: normal }

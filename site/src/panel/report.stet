@@ -5,6 +5,7 @@ import extra/data_table { column }
 import ../game
 import ../rules/history { Outcome }
 import ../rules/route { Camp }
+import ./strength_gauge { StrengthGauge }
 
 data Row { meadow: Text, eaten: Int, overgrazed_days: Int, next_vigor: Int }
 pub Row is fields.Fields
@@ -36,7 +37,19 @@ pub view Report() {
     <button on.click={game.replay()}>"Replay this spring"</button>
     <button class="primary" on.click={game.start_next_year()}>"On to next spring"</button>
   </section>
+  <Raised/>
   <Meadows/>
+}
+
+view Raised() {
+  <section class="sheet raised">
+    <h3 class="eyebrow">"This spring's calves"</h3>
+    <ul>
+      for calf in game.season.herd.calves {
+        <li><b>{calf.name}</b><StrengthGauge calf={calf}/></li>
+      }
+    </ul>
+  </section>
 }
 
 view Choice(earlier: Outcome, score: Int) {

@@ -11,7 +11,11 @@ pub view StrengthGauge(calf: Calf) {
     <div class="track" style.--mark="{strong_mark}%">
       <div style.width="{milk.strength()}%"></div>
     </div>
-    <div><strong>"{milk.strength()}"</strong>"/{strong_mark} " <strong class="state">{state.name}</strong></div>
+    <div>
+      <strong>"{milk.strength()}"</strong>
+      "/{strong_mark} "
+      <strong class="state">{state.name}</strong>
+    </div>
     if state is :growing(needs) { <div class="needs">"needs {needs} a day"</div> }
   </div>
 }

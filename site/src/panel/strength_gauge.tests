@@ -8,7 +8,7 @@ fn strengths(tab: BrowserTab) -> List<Text> { tab.texts(css(".strength")) }
 
 fn meal(tab: BrowserTab) -> Text { tab.texts(css(".meal")).join("") }
 
-test "the card follows each calf from its birthday, and says what today's meal will give" {
+test "the page follows each calf from its birthday to the report, and says what today's meal will give" {
   set_time_limit(120s)
   tab = open_tab("/")
   play(tab, "", until: "9 April")
@@ -33,6 +33,11 @@ test "the card follows each calf from its birthday, and says what today's meal w
   screen = tab.screen()
   tab.reload()
   expect tab.screen() == screen
+
+  play(tab, "")
+  expect tab.texts(css(".score b"))[0] == "47%"
+  expect tab.texts(css(".raised li"))
+    == ["Dawa 73/75 small", "Pema 48/75 small", "Nyima 35/75 small", "Tashi 26/75 small"]
 }
 
 test "at 1366 by 768, the order button and all the cards fit, even at their tallest" {

@@ -41,6 +41,9 @@ test "whichever year is damaged, and however, those before it are kept and the l
     whole.replace(",100]", "]"),
     whole.replace("}", ""),
     whole.first_bytes(20),
+    whole.replace(`"vigors"`, `"strong_calves":5,"vigors"`),
+    whole.replace(`"vigors"`, `"strong_calves":-1,"vigors"`),
+    whole.replace(`"vigors"`, `"strong_halves":3,"vigors"`),
     "null",
   )
   kept = each(0..3)

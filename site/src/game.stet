@@ -4,7 +4,7 @@ import widgets/toasts
 
 import ./in_progress
 import ./rules/grandmother
-import ./rules/history { History, outcome_of, read_save }
+import ./rules/history { History, read_save }
 import ./rules/playthrough { Playthrough, Step }
 
 const years_key = "springs"
@@ -26,7 +26,7 @@ pub var time_of_day = 0.0
 
 // Whether this season is over, and is the result that's saved for its year.
 pub live is_recorded =
-  @season.is_over() and @past_years.get(@season.year - 1) == outcome_of(@season, @rival)
+  @season.is_over() and (@past_years.get(@season.year - 1)?.is_of(@season, @rival) else false)
 
 // After a replay that scored lower, the earlier result, which stands unless the player says not.
 pub live better_result = if @season.is_over() and @saved.value.outscores(@season, @replaced) {

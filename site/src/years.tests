@@ -214,7 +214,7 @@ test "the report and the save give each meadow its own figures, and each herder 
   saved = tab.stored(:local, "springs") else panic("nothing was saved")
   expect scores[0] != scores[1]
   expect saved.ends_with(
-    "\"score\":{scores[0]},\"rival_score\":{scores[1]},\"vigors\":[70,40,100,55,100,76,100]}]}"
+    "\"score\":{scores[0]},\"rival_score\":{scores[1]},\"strong_calves\":0,\"vigors\":[70,40,100,55,100,76,100]}]}"
   )
 }
 

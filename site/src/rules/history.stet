@@ -1,21 +1,38 @@
 // The springs that have been played, which is all that's kept between visits.
 import json { Json }
 
+import ./flags { Flags, Tally, first_of_six, flags_for, flags_won, springs_in_six }
 import ./mountain { Vigors, full_vigor }
 import ./route { Camp }
 import ./season { Season }
-import ./year { Year }
+import ./strength { strong_calves }
+import ./year { Year, calves_a_year }
+
+pub type CalfCount = Int where 0 <= it <= calves_a_year
 
 // How a spring went, and the vigor that it left each meadow with for the next.
 pub type Outcome {
   pub readonly score: Int,
   pub readonly rival_score: Int,
+  // This is none if the spring was finished before there were flags. It isn't the last field, so a
+  // year that's cut short can't pass for one of those.
+  pub readonly strong_calves: CalfCount? = none,
   pub readonly vigors: Vigors,
 }
   // This is also tested as a save is read, and one that breaks it counts as damaged.
   claim 0 <= @score <= 100 and 0 <= @rival_score <= 100
 
 pub Outcome is Json
+
+// The meadows' flags follow from the vigors, so a save can't hold more of them than a year can win.
+pub fn Outcome.flags(self, year: Year) -> Flags? { flags_for(year, try @strong_calves, @vigors) }
+
+// Whether this is the result of that season, as it's saved now or as it was before there were
+// flags.
+pub fn Outcome.is_of(self, season: Season, rival: Season) -> Bool {
+  outcome = outcome_of(season, rival)
+  self == outcome or self == Outcome { ..outcome, strong_calves: none }
+}
 
 pub type History { pub readonly years: List<Outcome> = [] }
 pub History is Json
@@ -25,17 +42,22 @@ pub fn History.new() -> History { History {} }
 // What could be read of a save, and whether that was all of it.
 pub data Reading { history: History, is_whole: Bool }
 
+// If a damaged name were skipped, its year would lose its flags without a word.
+fn read_strictly<T: Json + Owned>(text: Str) -> T? {
+  json.decode_strict<T>(text) catch json.Error(_) { none }
+}
+
 // Reads the years that come before any damage.
 pub fn read_save(text: Str) -> Reading {
-  // A save in which the word "years" is damaged would decode as having none.
-  if json.try_decode<History>(text) is some(history) and not history.years.is_empty() {
+  // A save that has lost its list would decode as having no years.
+  if read_strictly<History>(text) is some(history) and not history.years.is_empty() {
     return Reading { history, is_whole: true }
   }
 
   // Damaged text may not be JSON at all, so each year is cut out at its one closing brace.
   var years = List<Outcome>(), rest = text.cut('[').1 else ""
   while rest.cut('}') is (year, some(after)) {
-    years.push(json.try_decode<Outcome>("{year}}") else break)
+    years.push(read_strictly<Outcome>("{year}}") else break)
     rest = after.trim().strip_prefix(",") else after
   }
 
@@ -45,9 +67,26 @@ pub fn read_save(text: Str) -> Reading {
 pub fn outcome_of(season: Season, rival: Season) -> Outcome {
   claim every i, meadow in season.mountain.meadows { result.vigors[i] == meadow.next_vigor() }
   claim result.score == season.score() and result.rival_score == rival.score()
+  claim result.flags(season.year) == flags_won(season)
 
-  vigors = season.mountain.meadows.map(meadow => meadow.next_vigor())
-  Outcome { score: season.score(), rival_score: rival.score(), vigors }
+  Outcome {
+    score: season.score(),
+    rival_score: rival.score(),
+    strong_calves: strong_calves(season),
+    vigors: season.mountain.next_vigors(),
+  }
+}
+
+// The flags of the six that this year is in.
+pub fn History.tally(self, year: Year) -> Tally {
+  // Each of its finished years is there once, with the flags of the result that stands.
+  spec first = first_of_six(year)
+  claim result.springs.size == max(0, min(6, @years.size - first + 1))
+  claim every i, won in result.springs { won == @years[first + i - 1].flags(first + i) }
+
+  before = first_of_six(year) - 1
+  finished = (@years.size - before).clamp(0, springs_in_six)
+  Tally { springs: List.filled_by(finished, i => @years[before + i].flags(before + i + 1)) }
 }
 
 // The vigors that a year starts with, which has to be one that's been played or the next.

@@ -2,14 +2,14 @@ import ./meadow { Percent, Vigor }
 
 type Printable = u8 where 32 <= it < 127
 type Damage = cut_short | lose_a_byte | change_a_byte(Printable)
-type FewYears = List<(Percent, Vigor)> where it.size <= 4
+type FewYears = List<(Percent, CalfCount?, Vigor)> where it.size <= 4
 
 test "wherever a save is damaged, the years before are read, and a loss never passes as whole" (
   figures: FewYears,
   damage: Damage,
 ) {
-  years = figures.map(((score, vigor)) => {
-    Outcome { score, rival_score: 100 - score, vigors: List.filled(7, vigor) }
+  years = figures.map(((score, strong_calves, vigor)) => {
+    Outcome { score, rival_score: 100 - score, strong_calves, vigors: List.filled(7, vigor) }
   })
 
   text = json.encode(History { years })
@@ -25,6 +25,10 @@ test "wherever a save is damaged, the years before are read, and a loss never pa
     untouched = min(years.size, before.bytes.count(byte => byte == '}'))
     expect reading.history.years.size >= untouched
     expect reading.history.years[..untouched] == years[..untouched]
+    for i, year in reading.history.years {
+      expect (year.strong_calves is none) == (years[i].strong_calves is none)
+    }
+
     if reading.is_whole { expect reading.history.years.size == years.size }
   }
 }
@@ -37,4 +41,20 @@ test "a damaged save is read even if it has been spaced out by hand" {
 
 test "JSON that isn't a save counts as damaged" {
   expect not read_save(each("", "\{}", "null", "7", `{"years":null}`, `{"years":7}`)).is_whole
+}
+
+test "a six's tally has its own years' calves, and the whole meadows of its last year alone" {
+  counts: List<CalfCount?> = [none, 1, 4, 0, 2, 3, 4]
+  years = counts.map(strong_calves => {
+    Outcome { score: 70, rival_score: 81, strong_calves, vigors: [100, 99, 100, 40, 55, 70, 85] }
+  })
+
+  tallies = [1, 6, 7, 12, 13].map(year => History { years }.tally(year))
+  expect tallies.map(tally => (tally.springs.size, tally.calves(), tally.meadows(), tally.total()))
+    == [(6, 10, 2, 12), (6, 10, 2, 12), (1, 4, 0, 4), (1, 4, 0, 4), (0, 0, 0, 0)]
+}
+
+test "a sixth year from before there were flags wins none for its meadows" {
+  outcome = Outcome { score: 70, rival_score: 81, vigors: full_vigor }
+  expect History { years: List.filled(6, outcome) }.tally(6).total() == 0
 }

@@ -61,6 +61,12 @@ pub fn Mountain.vigors(self) -> Vigors {
   @meadows.map(meadow => meadow.vigor)
 }
 
+pub fn Mountain.next_vigors(self) -> Vigors {
+  claim every i, meadow in @meadows { result[i] == meadow.next_vigor() }
+
+  @meadows.map(meadow => meadow.next_vigor())
+}
+
 pub fn Mountain.pass_day(edit self, weather: Weather) {
   claim every i, meadow in old @meadows {
     @meadows[i].snow == meadow.site.snow_after(meadow.snow, weather)

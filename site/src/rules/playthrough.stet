@@ -3,7 +3,7 @@
 import json { Json }
 
 import ./grandmother
-import ./history { History, Outcome, outcome_of }
+import ./history { History, Outcome }
 import ./mountain { Vigors }
 import ./season { Season }
 import ./year { Year }
@@ -92,7 +92,8 @@ pub fn Playthrough.follows(self, history: History) -> Bool {
   }
 
   if not @season.is_over() { return history.can_keep(@season, @bookmark.replaces) }
-  outcome = outcome_of(@season, grandmother.herd_for(@bookmark.year, @bookmark.vigors))
-  history.outscores(@season, @bookmark.replaces)
-    or (history.years.size == @season.year and history.can_keep(@season, outcome))
+  if history.outscores(@season, @bookmark.replaces) { return true }
+  latest = history.years.last() else return false
+  history.can_keep(@season, copy latest)
+    and latest.is_of(@season, grandmother.herd_for(@bookmark.year, @bookmark.vigors))
 }

@@ -4,7 +4,7 @@ import random
 import ./herd { Calf }
 import ./weather { Spring }
 
-const calves_a_year = 4
+pub const calves_a_year = 4
 
 const calf_names: List<Text> = [
   "Dawa", "Pema", "Nyima", "Tashi", "Karma", "Norbu", "Metok", "Sonam", "Lhamo", "Dorje",

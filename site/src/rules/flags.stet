@@ -1,0 +1,44 @@
+// The prayer flags that a spring wins, and their tally over six springs.
+import ./mountain { Vigors }
+import ./season { Season }
+import ./strength { strong_calves }
+import ./year { Year }
+
+pub const springs_in_six = 6
+
+// Every year is in just one six.
+pub fn first_of_six(year: Year) -> Year {
+  claim result % 6 == 1 and result <= year < result + 6
+
+  year - (year - 1) % springs_in_six
+}
+
+pub fn ends_six(year: Year) -> Bool { year % springs_in_six == 0 }
+
+pub data Flags { calves: Int, meadows: Int }
+
+pub fn Flags.total(self) -> Int { @calves + @meadows }
+
+pub fn flags_for(year: Year, calves: Int, next_vigors: Vigors) -> Flags {
+  claim result.calves == calves
+  claim result.meadows == if year % 6 == 0 { next_vigors.count(vigor => vigor == 100) } else { 0 }
+
+  Flags { calves, meadows: if ends_six(year) { next_vigors.count(it => it == 100) } else { 0 } }
+}
+
+pub fn flags_won(season: Season) -> Flags {
+  flags_for(season.year, strong_calves(season), season.mountain.next_vigors())
+}
+
+// The finished springs of one six, in order. One from before there were flags is none.
+pub data Tally { springs: List<Flags?> }
+
+pub fn Tally.calves(self) -> Int { @springs.sum(flags => flags?.calves else 0) }
+
+pub fn Tally.meadows(self) -> Int { @springs.sum(flags => flags?.meadows else 0) }
+
+pub fn Tally.total(self) -> Int {
+  claim result == @calves() + @meadows()
+
+  @springs.sum(flags => flags?.total() else 0)
+}

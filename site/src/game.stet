@@ -28,8 +28,9 @@ pub var time_of_day = 0.0
 pub live is_recorded =
   @season.is_over() and (@past_years.get(@season.year - 1)?.is_of(@season, @rival) else false)
 
-// After a replay that scored lower, the earlier result, which stands unless the player says not.
-pub live better_result = if @season.is_over() and @saved.value.outscores(@season, @replaced) {
+// After a replay with a lower score or fewer flags, the earlier result, which stands unless the
+// player says not.
+pub live better_result = if @season.is_over() and @saved.value.outdoes(@season, @replaced) {
   @replaced
 } else {
   none

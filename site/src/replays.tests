@@ -1,12 +1,14 @@
 import test_tabs { BrowserTab, css, open_tab }
 
-import ./playing { finish_season, pass_days, springs }
+import ./playing { finish_season, pass_days, play, springs }
 
 with test_tabs
 
 const keep = "Keep this one instead"
+const for_82_and_four = "15 April, 21 April, 15 May, 18 June, 28 June, 13 July"
+const for_88_and_three = "13 April, 24 April, 17 May, 6 June, 30 June, 12 July"
 
-// Scores 31% by wearing out Juniper Bank, and starts a replay.
+// Scores 31% and a flag by wearing out Juniper Bank, and starts a replay.
 fn replaying_31() -> BrowserTab {
   tab = open_tab("/")
   tab.click("Move to Juniper Bank")
@@ -26,7 +28,7 @@ test "after a lower replay, the earlier result stands, with the meadows that it 
   expect tab.texts(css(".score b")) == ["25%", "82%"]
   expect springs(tab) == ["Year 1: 31%"]
   expect tab.texts(css(".choice p")) == [
-    "This replay scored 25%, so your earlier 31% stands.",
+    "This replay scored 25% with 0 flags, so your earlier 31% with 1 flag stands.",
     "Next spring starts from that earlier result's meadows, with Juniper Bank at 40%.",
   ]
   expect tab.texts(css("th:last-child")) == ["Vigor if kept"]
@@ -51,10 +53,8 @@ test "a lower replay is kept if the player chooses it, and then its meadows are 
 test "a higher replay replaces the earlier result, with no choice offered" {
   set_time_limit(120s)
   tab = replaying_31()
-  pass_days(tab, 12)
-  tab.click("Move to Juniper Bank")
-  finish_season(tab)
-  expect springs(tab) == ["Year 1: 39%"] and not tab.is_visible(keep)
+  play(tab, for_82_and_four)
+  expect springs(tab) == ["Year 1: 82%"] and not tab.is_visible(keep)
 }
 
 test "the choice is withdrawn once another tab has finished the next year" {
@@ -78,9 +78,46 @@ test "a replay is still a replay after a reload, and so is its choice" {
   expect tab.texts(css(".here h2")) == ["Home Fields"] and springs(tab) == ["Year 1: 31%"]
   finish_season(tab)
   tab.reload()
-  expect tab.is_visible("This replay scored 25%, so your earlier 31% stands.")
+  expect tab.is_visible(
+    "This replay scored 25% with 0 flags, so your earlier 31% with 1 flag stands."
+  )
   tab.click(keep)
   tab.reload()
   expect tab.texts(css(".score b")) == ["25%", "82%"] and springs(tab) == ["Year 1: 25%"]
   expect not tab.is_visible(keep)
+}
+
+fn replay(tab: BrowserTab, moves: Str) {
+  tab.click("Replay this spring")
+  play(tab, moves)
+}
+
+test "a replay with a higher score but fewer flags is kept only if it's chosen" {
+  set_time_limit(120s)
+  tab = open_tab("/")
+  play(tab, for_82_and_four)
+  expect tab.texts(css(".raised .strength"))
+    == ["76/75 strong", "77/75 strong", "76/75 strong", "79/75 strong"]
+
+  replay(tab, for_88_and_three)
+  tab.reload()
+  expect tab.texts(css(".raised li"))[2] == "Nyima 74/75 small"
+  expect tab.texts(css(".choice p"))[0]
+    == "This replay scored 88% with 3 flags, so your earlier 82% with 4 flags stands."
+  expect springs(tab) == ["Year 1: 82%"]
+  tab.click(keep)
+  expect springs(tab) == ["Year 1: 88%"]
+}
+
+test "more flags don't make up for a lower score, and a replay that's lower in neither stands" {
+  set_time_limit(120s)
+  tab = open_tab("/")
+  play(tab, for_88_and_three)
+  replay(tab, for_82_and_four)
+  expect tab.texts(css(".choice p"))[0]
+    == "This replay scored 82% with 4 flags, so your earlier 88% with 3 flags stands."
+  expect springs(tab) == ["Year 1: 88%"] and tab.is_visible(keep)
+
+  replay(tab, "13 April, 30 April, 17 May, 15 June, 3 July, 13 July")
+  expect springs(tab) == ["Year 1: 90%"] and not tab.is_visible(keep)
 }

@@ -34,6 +34,8 @@ pub fn degrees(tenths: Int) -> Text { "{(tenths + 5).floor_div(10)}°" }
 
 expect [-16, -4, 14, 15].map(tenths => degrees(tenths)) == ["-2°", "0°", "1°", "2°"]
 
+pub fn flags(count: Int) -> Text { count.with_noun("flag", "flags") }
+
 pub table growth(stage: Growth) -> Str {
   :snowbound => "Under snow"
   :bare      => "Bare earth"

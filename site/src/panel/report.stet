@@ -3,8 +3,10 @@ import fields
 import extra/data_table { column }
 
 import ../game
+import ../rules/flags { flags_won }
 import ../rules/history { Outcome }
 import ../rules/route { Camp }
+import ../words
 import ./strength_gauge { StrengthGauge }
 
 data Row { meadow: Text, eaten: Int, overgrazed_days: Int, next_vigor: Int }
@@ -57,8 +59,12 @@ view Choice(earlier: Outcome, score: Int) {
     .filter(camp => earlier.vigors[Int(camp)] < 100)
     .map(camp => "{camp.title} at {earlier.vigors[Int(camp)]}%")
 
+  won = words.flags(flags_won(game.season).total())
+  earlier_won = words.flags(earlier.flag_count(game.season.year))
   <div class="choice">
-    <p>"This replay scored {score}%, so your earlier {earlier.score}% stands."</p>
+    <p>
+      "This replay scored {score}% with {won}, so your earlier {earlier.score}% with {earlier_won} stands."
+    </p>
     <p>
       "Next spring starts from that earlier result's meadows, "
       if worn.is_empty() { "all in full health." } else { "with {worn.join(", ")}." }

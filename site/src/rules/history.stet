@@ -27,6 +27,8 @@ pub Outcome is Json
 // The meadows' flags follow from the vigors, so a save can't hold more of them than a year can win.
 pub fn Outcome.flags(self, year: Year) -> Flags? { flags_for(year, try @strong_calves, @vigors) }
 
+pub fn Outcome.flag_count(self, year: Year) -> Int { @flags(year)?.total() else 0 }
+
 // Whether this is the result of that season, as it's saved now or as it was before there were
 // flags.
 pub fn Outcome.is_of(self, season: Season, rival: Season) -> Bool {
@@ -127,11 +129,13 @@ pub fn History.can_keep(self, season: Season, replaces: Outcome?) -> Bool {
     and @years.get(season.year - 1) == replaces
 }
 
-// Whether a finished season is a replay that could be kept, but scored lower than the earlier one.
-pub fn History.outscores(self, season: Season, replaces: Outcome?) -> Bool {
+// Whether a finished season is a replay that could be kept, but is lower than the earlier one in
+// its score or its flags.
+pub fn History.outdoes(self, season: Season, replaces: Outcome?) -> Bool {
   @can_keep(season, replaces)
     and @years.get(season.year - 1) is some(earlier)
-    and earlier.score > season.score()
+    and (earlier.score > season.score()
+      or earlier.flag_count(season.year) > flags_won(season).total())
 }
 
 // Adds the next year, or replaces the latest if that was played again, and as well or better. A
@@ -148,8 +152,10 @@ pub fn History.record(
   claim every i in 0..old @years.size - 1 { @years[i] == old @years[i] }
   claim if season.year > old @years.size { @years[..old @years.size] == old @years }
 
-  // No score falls unless the player has asked for that.
+  // No score falls unless the player has asked for that, and nor does any year's count of flags.
   claim even_if_lower or every i, outcome in old @years { @years[i].score >= outcome.score }
+  claim even_if_lower
+    or every i, outcome in old @years { @years[i].flag_count(i + 1) >= outcome.flag_count(i + 1) }
 
   // No result changes unless the player chose to replay it.
   claim every i, outcome in old @years { @years[i] == outcome or replaces == outcome }
@@ -160,7 +166,9 @@ pub fn History.record(
   }
 
   // Once it's kept, it's the latest, and can be replayed.
-  spec is_lower = season.year == old @years.size and season.score() < (replaces?.score else 0)
+  spec is_lower = season.year == old @years.size
+    and (season.score() < (replaces?.score else 0)
+      or flags_won(season).total() < (replaces?.flag_count(season.year) else 0))
   claim if old @can_keep(season, replaces) and (even_if_lower or not is_lower) {
     @years.size == season.year
       and @years.last() == outcome_of(season, rival)
@@ -170,7 +178,7 @@ pub fn History.record(
   }
 
   if not @can_keep(season, replaces) { return }
-  if @outscores(season, replaces) and not even_if_lower { return }
+  if @outdoes(season, replaces) and not even_if_lower { return }
   @years.truncate(season.year - 1)
   @years.push(outcome_of(season, rival))
 }

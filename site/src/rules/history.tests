@@ -58,3 +58,15 @@ test "a sixth year from before there were flags wins none for its meadows" {
   outcome = Outcome { score: 70, rival_score: 81, vigors: full_vigor }
   expect History { years: List.filled(6, outcome) }.tally(6).total() == 0
 }
+
+test "a replay replaces the earlier result unasked just when neither its score nor its flags fall" {
+  // Leaving at once for Juniper Bank scores 31%, and raises one strong calf.
+  var season = Season(1, full_vigor)
+  season.move_on()
+  while not season.is_over() { season.pass_day() }
+  strong_calves: CalfCount? = each(none, 0, 1, 2)
+  earlier = Outcome { score: each(30, 31, 32), rival_score: 82, strong_calves, vigors: full_vigor }
+  var history = History { years: [earlier] }
+  history.record(season, season, earlier)
+  expect (history.years[0] == earlier) == (earlier.score == 32 or strong_calves == 2)
+}

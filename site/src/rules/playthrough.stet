@@ -92,7 +92,7 @@ pub fn Playthrough.follows(self, history: History) -> Bool {
   }
 
   if not @season.is_over() { return history.can_keep(@season, @bookmark.replaces) }
-  if history.outscores(@season, @bookmark.replaces) { return true }
+  if history.outdoes(@season, @bookmark.replaces) { return true }
   latest = history.years.last() else return false
   history.can_keep(@season, copy latest)
     and latest.is_of(@season, grandmother.herd_for(@bookmark.year, @bookmark.vigors))

@@ -40,7 +40,11 @@ test "a replay follows while it's under way, or lower, or recorded, until the ne
   var history = History()
   history.finish(played_to(120, [0]))
   earlier = history.years[0]
-  replays = [played_to(50, [], earlier), played_to(120, [], earlier), played_to(120, [12], earlier)]
+  replays = [
+    played_to(50, [], earlier),
+    played_to(120, [], earlier),
+    played_to(120, [12, 23], earlier),
+  ]
   expect replays.map(spring => spring.follows(history)) == [true, true, false]
   history.finish(replays[2])
   expect replays.map(spring => spring.follows(history)) == [false, false, true]

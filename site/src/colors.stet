@@ -1,4 +1,4 @@
-// The color of a meadow, which the mountain, the cards and the chart all share.
+// The colors of a meadow and of the flags, which the mountain, the cards and the chart all share.
 import ./rules/meadow { Meadow }
 
 pub data Color { hue: Int, saturation: Int, lightness: Int }
@@ -7,6 +7,8 @@ pub const snow = Color { hue: 208, saturation: 50, lightness: 94 }
 const earth = Color { hue: 32, saturation: 28, lightness: 48 }
 const green = Color { hue: 106, saturation: 52, lightness: 44 }
 const straw = Color { hue: 46, saturation: 48, lightness: 66 }
+
+pub const flag_colors: List<Literal> = ["#2f6fd0", "#ffffff", "#d63b2f", "#2f9b52", "#f2b01e"]
 
 fn blend(from: Color, to: Color, percent: Int) -> Color {
   Color {

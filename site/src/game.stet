@@ -18,6 +18,9 @@ pub live has_begun = @spring.has_begun()
 live replaced = @spring.bookmark.replaces
 pub var rival = grandmother.herd_for(@season.year, @season.mountain.vigors())
 
+// The flags that stand, in the six that this season belongs to.
+pub live tally = @saved.value.tally(@season.year)
+
 pub var is_playing = false
 pub var is_fast = false
 

@@ -1,7 +1,7 @@
 // Saves as the page wrote them before there were flags.
 import test_tabs { BrowserTab, css, open_blank_tab }
 
-import ./playing { notices, play, springs }
+import ./playing { flags_shown, notices, play, springs }
 
 with test_tabs
 
@@ -27,6 +27,7 @@ test "an old save opens on its report, with no notice, and is left as it is" {
   tab = open_with(first_year, old_spring("move_or_stay", 120))
   expect notices(tab) == [] and tab.count(css(".fallen-behind, .choice")) == 0
   expect tab.texts(css(".score b")) == ["31%", "82%"] and tab.is_visible("Vigor next year")
+  expect flags_shown(tab) == (["not counted", "Years 1 to 6: 0 flags in all"], 0)
   expect tab.stored(:local, "springs") == first_year
 }
 
@@ -44,5 +45,5 @@ test "an old save's spring in progress goes on, and is counted, even if it's a r
   tab = open_with(years, old_spring("start_clock", 14, is_replay: is_replay))
   expect notices(tab) == [] and tab.texts(css(".date")) == ["15 April"]
   play(tab, "15 April, 21 April, 15 May, 18 June, 28 June, 13 July")
-  expect (tab.stored(:local, "springs") else "").contains(`"strong_calves":4`)
+  expect flags_shown(tab) == (["4 flags", "Years 1 to 6: 4 flags in all"], 4)
 }

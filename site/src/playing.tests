@@ -24,7 +24,12 @@ pub fn finish_season(tab: BrowserTab) {
   wait(4m)
 }
 
-pub fn springs(tab: BrowserTab) -> List<Text> { tab.texts(css(".past-springs li")) }
+pub fn springs(tab: BrowserTab) -> List<Text> { tab.texts(css(".past-springs .scored")) }
+
+// Each year's flags and the total, as they're listed, and how many hang on the summit.
+pub fn flags_shown(tab: BrowserTab) -> (List<Text>, Int) {
+  (tab.texts(css(".past-springs .won, .past-springs .total")), tab.count(css(".prayer-flag")))
+}
 
 // Each one's text, without the × that dismisses it.
 pub fn notices(tab: BrowserTab) -> List<Text> {
@@ -45,6 +50,18 @@ pub fn open_year(year: Int, vigors: [Int] = [100, 100, 100, 100, 100, 100, 100])
   outcome = `{"score":70,"rival_score":81,"vigors":[` + vigors.map(n => "{n}").join(",") + "]}"
   tab = open_tab("/")
   tab.store(:local, "springs", `{"years":[` + List.filled(year - 1, outcome).join(",") + "]}")
+  tab.reload()
+  tab
+}
+
+// Opens the page after years that raised this many strong calves, and left every meadow whole.
+pub fn open_after(strong_calves: [Int]) -> BrowserTab {
+  years = strong_calves.map(count => {
+    "\{\"score\":70,\"rival_score\":81,\"strong_calves\":{count},\"vigors\":[100{",100".repeat(6)}]}"
+  })
+
+  tab = open_tab("/")
+  tab.store(:local, "springs", `{"years":[` + years.join(",") + "]}")
   tab.reload()
   tab
 }

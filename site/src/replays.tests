@@ -1,6 +1,6 @@
 import test_tabs { BrowserTab, css, open_tab }
 
-import ./playing { finish_season, pass_days, play, springs }
+import ./playing { finish_season, flags_shown, pass_days, play, springs }
 
 with test_tabs
 
@@ -98,6 +98,7 @@ test "a replay with a higher score but fewer flags is kept only if it's chosen" 
   play(tab, for_82_and_four)
   expect tab.texts(css(".raised .strength"))
     == ["76/75 strong", "77/75 strong", "76/75 strong", "79/75 strong"]
+  expect flags_shown(tab) == (["4 flags", "Years 1 to 6: 4 flags in all"], 4)
 
   replay(tab, for_88_and_three)
   tab.reload()
@@ -105,8 +106,10 @@ test "a replay with a higher score but fewer flags is kept only if it's chosen" 
   expect tab.texts(css(".choice p"))[0]
     == "This replay scored 88% with 3 flags, so your earlier 82% with 4 flags stands."
   expect springs(tab) == ["Year 1: 82%"]
+  expect flags_shown(tab) == (["4 flags", "Years 1 to 6: 4 flags in all"], 4)
   tab.click(keep)
   expect springs(tab) == ["Year 1: 88%"]
+  expect flags_shown(tab) == (["3 flags", "Years 1 to 6: 3 flags in all"], 3)
 }
 
 test "more flags don't make up for a lower score, and a replay that's lower in neither stands" {
@@ -117,7 +120,9 @@ test "more flags don't make up for a lower score, and a replay that's lower in n
   expect tab.texts(css(".choice p"))[0]
     == "This replay scored 82% with 4 flags, so your earlier 88% with 3 flags stands."
   expect springs(tab) == ["Year 1: 88%"] and tab.is_visible(keep)
+  expect flags_shown(tab) == (["3 flags", "Years 1 to 6: 3 flags in all"], 3)
 
   replay(tab, "13 April, 30 April, 17 May, 15 June, 3 July, 13 July")
   expect springs(tab) == ["Year 1: 90%"] and not tab.is_visible(keep)
+  expect flags_shown(tab) == (["4 flags", "Years 1 to 6: 4 flags in all"], 4)
 }

@@ -1,7 +1,9 @@
 // The words that the page uses for what's in the rules.
+import ./rules/flags { first_of_six, springs_in_six }
 import ./rules/meadow { Growth }
 import ./rules/thaw { Slope }
 import ./rules/weather { season_days }
+import ./rules/year { Year }
 
 pub table Month | title: Str | first_day: Int {
   april         | "April"    | 0
@@ -35,6 +37,12 @@ pub fn degrees(tenths: Int) -> Text { "{(tenths + 5).floor_div(10)}°" }
 expect [-16, -4, 14, 15].map(tenths => degrees(tenths)) == ["-2°", "0°", "1°", "2°"]
 
 pub fn flags(count: Int) -> Text { count.with_noun("flag", "flags") }
+
+pub fn six(year: Year) -> Text {
+  "Years {first_of_six(year)} to {first_of_six(year) + springs_in_six - 1}"
+}
+
+expect [1, 6, 7].map(year => six(year)) == ["Years 1 to 6", "Years 1 to 6", "Years 7 to 12"]
 
 pub table growth(stage: Growth) -> Str {
   :snowbound => "Under snow"

@@ -38,7 +38,7 @@ test "the report counts the damage, and the meadow grows less the next year, eve
   for _ in 0..2 {
     expect tab.texts(css(".year")) == ["Year 2 · A late, snowy spring"]
     expect tab.texts(css(".here dd")) == ["100%", "2,600", "40%"]
-    expect tab.texts(css(".past-springs li")) == ["Year 1: 25%"]
+    expect tab.texts(css(".past-springs .scored")) == ["Year 1: 25%"]
     tab.reload()
   }
 }
@@ -52,7 +52,7 @@ test "a replayed spring starts from the same meadows, and replaces its score" {
   tab.click("Move to Juniper Bank")
   finish_season(tab)
   score = tab.texts(css(".score b"))[0]
-  expect score != "25%" and tab.texts(css(".past-springs li")) == ["Year 1: {score}"]
+  expect score != "25%" and tab.texts(css(".past-springs .scored")) == ["Year 1: {score}"]
 }
 
 test "starting over asks first" {
@@ -85,7 +85,7 @@ test "a damaged save starts from the first year" {
   tab.store(:local, "springs", `{"years":[{` + outcome + "}]}")
   tab.reload()
   expect tab.texts(css(".year")) == ["Year 1 · A gentle spring"]
-  expect tab.count(css(".past-springs li")) == 0
+  expect tab.count(css(".past-springs .scored")) == 0
 }
 
 test "saved scores of 0 and 100 are kept, and only a win over Grandmother is marked" {
@@ -96,7 +96,7 @@ test "saved scores of 0 and 100 are kept, and only a win over Grandmother is mar
 
   tab.store(:local, "springs", `{"years":[` + years.join(",") + "]}")
   tab.reload()
-  expect tab.texts(css(".past-springs li")) == ["Year 1: 0%", "Year 2: 100%", "Year 3: 82%"]
+  expect tab.texts(css(".past-springs .scored")) == ["Year 1: 0%", "Year 2: 100%", "Year 3: 82%"]
   expect tab.texts(css(".past-springs .success")) == ["Year 2: 100%"]
   expect tab.is_visible("Every meadow is in full health, and there are new calves on the way.")
 }
@@ -124,20 +124,20 @@ test "two tabs that play at once keep one result for each year" {
   // The second tab finished later, so it has to replay the spring to replace the first's.
   score = second.texts(css(".score b"))[0]
   expect first.texts(css(".score b"))[0] == "25%" and score != "25%"
-  expect first.texts(css(".past-springs li")) == ["Year 1: 25%"]
+  expect first.texts(css(".past-springs .scored")) == ["Year 1: 25%"]
   expect second.is_visible(notice) and not first.is_visible(notice)
   second.click("Replay this spring")
   expect not second.is_visible(notice)
   second.click("Move to Juniper Bank")
   finish_season(second)
-  expect first.texts(css(".past-springs li")) == ["Year 1: {score}"]
+  expect first.texts(css(".past-springs .scored")) == ["Year 1: {score}"]
   expect first.is_visible(notice) and not second.is_visible(notice)
 
   // The next year starts from the spring that was kept, which spared Home Fields.
   first.click("On to next spring")
   expect first.texts(css(".here dd"))[2] == "100%"
   finish_season(first)
-  both_years = first.texts(css(".past-springs li"))
+  both_years = first.texts(css(".past-springs .scored"))
   expect both_years.size == 2
 
   // It's now too late for the other tab to play the first year again.
@@ -145,7 +145,7 @@ test "two tabs that play at once keep one result for each year" {
   expect second.is_visible(notice)
   finish_season(second)
   expect second.texts(css(".score b"))[0] == "25%"
-  expect second.texts(css(".past-springs li")) == both_years
+  expect second.texts(css(".past-springs .scored")) == both_years
   second.click("Go to year 3")
   expect second.texts(css(".year")) == ["Year 3 · An early, warm spring"]
   expect not second.is_visible(notice)
@@ -159,7 +159,7 @@ test "a spring from a game that was forgotten isn't added to the new one" {
   tab.click("Forget my springs")
   finish_season(tab)
   finish_season(forgotten)
-  expect tab.texts(css(".past-springs li")) == ["Year 1: 25%"]
+  expect tab.texts(css(".past-springs .scored")) == ["Year 1: 25%"]
   expect forgotten.is_visible(notice) and not tab.is_visible(notice)
 }
 
@@ -168,10 +168,10 @@ test "a tab that was left open doesn't overwrite a spring that was finished in a
   (left_open, tab) = (open_tab("/"), open_tab("/"))
   tab.click("Move to Juniper Bank")
   finish_season(tab)
-  expect tab.texts(css(".past-springs li")) == ["Year 1: 31%"]
+  expect tab.texts(css(".past-springs .scored")) == ["Year 1: 31%"]
   was_told_in_time = left_open.is_visible(notice)
   finish_season(left_open)
-  expect tab.texts(css(".past-springs li")) == ["Year 1: 31%"]
+  expect tab.texts(css(".past-springs .scored")) == ["Year 1: 31%"]
   expect was_told_in_time
 }
 
@@ -185,7 +185,7 @@ test "the years go on while the storage is full, and are saved once there's room
   tab.set_storage_full(false)
   finish_season(tab)
   tab.reload()
-  expect tab.texts(css(".past-springs li")) == ["Year 1: 25%", "Year 2: 12%"]
+  expect tab.texts(css(".past-springs .scored")) == ["Year 1: 25%", "Year 2: 12%"]
 }
 
 test "a later spring is replayed on the worn meadows that it started with" {
@@ -228,5 +228,5 @@ test "a year that found the storage full is saved with the next day's play, once
   tab.set_storage_full(false)
   pass_days(tab, 1)
   tab.reload()
-  expect tab.texts(css(".past-springs li, .date")) == ["4 April", "Year 1: 25%"]
+  expect tab.texts(css(".past-springs .scored, .date")) == ["4 April", "Year 1: 25%"]
 }

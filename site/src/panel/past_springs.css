@@ -1,4 +1,5 @@
-ol { display: flex; flex-wrap: wrap; gap: 0.3rem; margin: 0.35rem 0 0; padding: 0 }
-li { margin: 0 }
+ol { display: grid; grid-template-columns: repeat(auto-fill, minmax(10.5rem, 1fr)); gap: 0.3rem; margin: 0.35rem 0 0; padding: 0 }
+li { display: flex; align-items: baseline; gap: 0.35rem; margin: 0; font-size: 0.8rem }
+.total { margin-top: 0.4rem; font-size: 0.84rem; font-weight: 600 }
 button { font-size: 0.8rem }
 .fallen-behind { display: grid; gap: 0.4rem; border-color: var(--madder); color: var(--madder) }

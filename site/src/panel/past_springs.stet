@@ -1,7 +1,8 @@
-// The scores of the springs so far.
+// The scores and flags of the springs so far.
 import widgets/dialog
 
 import ../game
+import ../words
 
 pub view PastSprings() {
   if game.past_years.is_empty() { return }
@@ -12,11 +13,17 @@ pub view PastSprings() {
     </header>
     <ol>
       for i, outcome in game.past_years key i {
-        <li class="badge" class.success={outcome.score > outcome.rival_score}>
-          "Year {i + 1}: {outcome.score}%"
+        <li>
+          <span class="badge scored" class.success={outcome.score > outcome.rival_score}>
+            "Year {i + 1}: {outcome.score}%"
+          </span>
+          <span class="won">
+            if outcome.flags(i + 1) is some(won) { {words.flags(won.total())} } else { "not counted" }
+          </span>
         </li>
       }
     </ol>
+    <p class="total">"{words.six(game.season.year)}: {words.flags(game.tally.total())} in all"</p>
   </section>
 }
 
@@ -31,7 +38,7 @@ fn ask_to_start_over() {
   game.pause()
   is_sure = await dialog.confirm(
     "Start again from the first year?",
-    detail: "Your scores will be forgotten, and every meadow will be whole again.",
+    detail: "Your scores and flags will be forgotten, and every meadow will be whole again.",
     accept: "Forget my springs",
     is_destructive: true,
   )

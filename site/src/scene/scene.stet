@@ -6,6 +6,7 @@ import ../words
 import ./geometry { phone_left }
 import ./land { Backdrop, Land }
 import ./pasture { Pasture, Signpost }
+import ./prayer_flags { PrayerFlags }
 import ./river { FordMarker, River }
 import ./scenery { Scenery }
 import ./skies { Skies }
@@ -33,6 +34,7 @@ pub view Scene() {
         <Pasture camp={camp} meadow={@mountain.meadow(camp)} is_best={camp == @best}/>
       }
       <Skies weather={game.season.today()}/>
+      <PrayerFlags count={game.tally.total()}/>
       for camp in Camp.all { <Signpost camp={camp} is_best={camp == @best}/> }
       for ford in Ford.all { <FordMarker ford={ford} mountain={@mountain}/> }
       <Yaks/>

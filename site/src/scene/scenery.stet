@@ -1,4 +1,4 @@
-// The woods, the village and the prayer flags, none of which the rules know about.
+// The woods and the village, neither of which the rules know about.
 import ./geometry { Point, scatter }
 
 type Species = fir | birch | rhododendron
@@ -33,7 +33,6 @@ pub view Scenery(is_in_leaf: Bool) {
   <House x={96.0} y={540.0}/>
   <House x={40.0} y={556.0}/>
   <House x={58.0} y={604.0}/>
-  <PrayerFlags/>
 }
 
 view Plant(species: Species) {
@@ -69,17 +68,4 @@ view House(x: F64, y: F64) {
     <path d="M-21 -28H21" stroke="#8c2f25" stroke-width="5"/>
     <path d="M-14 -21h5v6h-5ZM-1 -21h5v6h-5ZM-8 0v-10h7V0Z" fill="#3a2f28"/>
   </g>
-}
-
-const flag_colors: List<Literal> = ["#2f6fd0", "#ffffff", "#d63b2f", "#2f9b52", "#f2b01e"]
-
-view PrayerFlags() {
-  <path d="M660 122V76L570 118" fill="none" stroke="#5d4730" stroke-width="1.2"/>
-  <path d="M650 124l3 -9h4l1 -6h5l1 6h3l4 9Z" fill="#7b7a80"/>
-  for n in 0..10 {
-    <path
-      d="M{657.0 - F64(n) * 8.4} {77.4 + F64(n) * 3.92}l-6 2.8v8l6 -2.8Z"
-      fill={flag_colors[n % 5]}
-    />
-  }
 }

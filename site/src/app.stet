@@ -8,6 +8,7 @@ import ./help { Help, Welcome }
 import ./in_progress
 import ./keys
 import ./panel/clock { ClockControls }
+import ./panel/goal { Goal }
 import ./panel/panel { Panel }
 import ./panel/past_springs { FallenBehind, PastSprings }
 import ./panel/report { Report }
@@ -30,6 +31,7 @@ view Page() {
   <main class="light" on.keydown={keys.press(event)}>
     <header>
       <h1>"Following the Grass Uphill"</h1>
+      <Goal/>
       <div class="row"><ClockControls/><Help/></div>
     </header>
     <div class="stage">

@@ -3,6 +3,7 @@ import storage
 import widgets/toasts
 
 import ./in_progress
+import ./rules/flags { first_of_six }
 import ./rules/grandmother
 import ./rules/history { History, read_save }
 import ./rules/playthrough { Playthrough, Step }
@@ -18,8 +19,11 @@ pub live has_begun = @spring.has_begun()
 live replaced = @spring.bookmark.replaces
 pub var rival = grandmother.herd_for(@season.year, @season.mountain.vigors())
 
-// The flags that stand, in the six that this season belongs to.
-pub live tally = @saved.value.tally(@season.year)
+// The flags that stand in the six that this season belongs to, and Grandmother's to beat. Hers take
+// six seasons to work out, so they follow `six`, which doesn't change from day to day.
+live six = first_of_six(@season.year)
+pub live tally = @saved.value.tally(@six)
+pub live record = grandmother.record(@six)
 
 pub var is_playing = false
 pub var is_fast = false

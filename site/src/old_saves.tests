@@ -28,6 +28,8 @@ test "an old save opens on its report, with no notice, and is left as it is" {
   expect notices(tab) == [] and tab.count(css(".fallen-behind, .choice")) == 0
   expect tab.texts(css(".score b")) == ["31%", "82%"] and tab.is_visible("Vigor next year")
   expect flags_shown(tab) == (["not counted", "Years 1 to 6: 0 flags in all"], 0)
+  expect tab.texts(css(".raised p"))[0]
+    == "This spring was finished before there were flags, so it's not counted. You have 0 in this six."
   expect tab.stored(:local, "springs") == first_year
 }
 

@@ -31,6 +31,8 @@ pub fn flags_shown(tab: BrowserTab) -> (List<Text>, Int) {
   (tab.texts(css(".past-springs .won, .past-springs .total")), tab.count(css(".prayer-flag")))
 }
 
+pub fn goal(tab: BrowserTab) -> Text { tab.texts(css(".goal span")).join(" ") }
+
 // Each one's text, without the × that dismisses it.
 pub fn notices(tab: BrowserTab) -> List<Text> {
   tab.texts(css(".toast")).map(text => text.replace(" ×", ""))

@@ -103,6 +103,8 @@ test "a replay with a higher score but fewer flags is kept only if it's chosen" 
   replay(tab, for_88_and_three)
   tab.reload()
   expect tab.texts(css(".raised li"))[2] == "Nyima 74/75 small"
+  expect tab.texts(css(".raised p"))[0]
+    == "This spring would win 3 flags if it were kept. You have 4 in this six."
   expect tab.texts(css(".choice p"))[0]
     == "This replay scored 88% with 3 flags, so your earlier 82% with 4 flags stands."
   expect springs(tab) == ["Year 1: 82%"]

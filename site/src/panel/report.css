@@ -5,11 +5,12 @@ button { min-height: 2.6rem }
 .choice { grid-column: 1 / -1; display: grid; gap: 0.4rem; padding: 0.6rem; border-radius: 8px; background: var(--paper) }
 .choice p:first-child { font-weight: 600 }
 
-.score { display: grid; color: var(--faint-ink) }
+.score { display: grid; align-content: start; font-size: 0.84rem; color: var(--faint-ink) }
 .score b { color: var(--ink); font: 700 2.8rem/1 var(--font-heading) }
 .rival b, .worn { color: var(--madder) }
 
 .raised ul { display: grid; grid-template-columns: repeat(4, minmax(0, 1fr)); margin: 0.3rem 0 0; padding: 0 }
+.raised p { margin-top: 0.35rem; font-size: 0.84rem }
 .raised li { display: grid; align-content: start; margin: 0; font-size: 0.8rem; text-align: center }
 
 .meadows { margin: 0; padding: 0.4rem 0.4rem 0; --row-background: var(--sheet); border: 1px solid var(--rule); border-radius: 12px; background: var(--sheet) }

@@ -34,7 +34,7 @@ pub view Report() {
   <section class="sheet report">
     <h2 tabindex="-1" autofocus>{verdict(@score, @rival_score)}</h2>
     <p class="score"><b>"{@score}%"</b>"Your herd"</p>
-    <p class="score rival"><b>"{@rival_score}%"</b>"Grandmother's"</p>
+    <p class="score rival"><b>"{@rival_score}%"</b>"Grandmother's, on your meadows"</p>
     if game.better_result is some(earlier) { <Choice earlier={earlier} score={@score}/> }
     <button on.click={game.replay()}>"Replay this spring"</button>
     <button class="primary" on.click={game.start_next_year()}>"On to next spring"</button>
@@ -43,14 +43,29 @@ pub view Report() {
   <Meadows/>
 }
 
+fn winnings() -> Text {
+  won = words.flags(flags_won(game.season).total())
+  so_far = "You have {game.tally.total()} in this six."
+  if not game.is_recorded { return "This spring would win {won} if it were kept. {so_far}" }
+  if game.past_years[game.season.year - 1].strong_calves is none {
+    return "This spring was finished before there were flags, so it's not counted. {so_far}"
+  }
+
+  "This spring wins {won}. {so_far}"
+}
+
 view Raised() {
   <section class="sheet raised">
-    <h3 class="eyebrow">"This spring's calves"</h3>
+    <h3 class="eyebrow">"Calves and flags"</h3>
     <ul>
       for calf in game.season.herd.calves {
         <li><b>{calf.name}</b><StrengthGauge calf={calf}/></li>
       }
     </ul>
+    <p>{winnings()}</p>
+    <p>
+      "When she was young, Grandmother had {game.record.by(game.season.year).total()} by now, on her way to a record of {game.record.total()}."
+    </p>
   </section>
 }
 

@@ -33,6 +33,11 @@ pub fn flags_won(season: Season) -> Flags {
 // The finished springs of one six, in order. One from before there were flags is none.
 pub data Tally { springs: List<Flags?> }
 
+// The tally as it stood at the end of this year.
+pub fn Tally.by(self, year: Year) -> Tally {
+  Tally { springs: @springs[..=year - first_of_six(year)] }
+}
+
 pub fn Tally.calves(self) -> Int { @springs.sum(flags => flags?.calves else 0) }
 
 pub fn Tally.meadows(self) -> Int { @springs.sum(flags => flags?.meadows else 0) }

@@ -17,3 +17,10 @@ test "staying at home and racing to the top both do badly" {
   expect season.score() < 40
   expect season.mountain.meadows.any(meadow => meadow.next_vigor() < 100)
 }
+
+test "her record is 16 for calves and 6 for meadows in the first six, and 27 in the second" {
+  hers = record(each(1, 6))
+  expect [1, 2, 3, 4, 5, 6].map(year => hers.by(year).total()) == [1, 3, 6, 10, 12, 22]
+  expect (hers.calves(), hers.meadows()) == (16, 6)
+  expect record(each(7, 12)).total() == 27
+}

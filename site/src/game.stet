@@ -3,7 +3,7 @@ import storage
 import widgets/toasts
 
 import ./in_progress
-import ./rules/flags { first_of_six }
+import ./rules/flags { ends_six, first_of_six }
 import ./rules/grandmother
 import ./rules/history { History, read_save }
 import ./rules/playthrough { Playthrough, Step }
@@ -24,6 +24,9 @@ pub var rival = grandmother.herd_for(@season.year, @season.mountain.vigors())
 live six = first_of_six(@season.year)
 pub live tally = @saved.value.tally(@six)
 pub live record = grandmother.record(@six)
+
+// Whether this season's report ends a six that has a reckoning.
+pub live is_reckoning = @season.is_over() and ends_six(@season.year) and @tally.has_reckoning()
 
 pub var is_playing = false
 pub var is_fast = false

@@ -33,6 +33,11 @@ pub fn flags_shown(tab: BrowserTab) -> (List<Text>, Int) {
 
 pub fn goal(tab: BrowserTab) -> Text { tab.texts(css(".goal span")).join(" ") }
 
+// The reckoning's verdict, its two totals, and any notes.
+pub fn reckoning(tab: BrowserTab) -> List<Text> {
+  tab.texts(css(".reckoning h2, .reckoning .count b, .reckoning .note"))
+}
+
 // Each one's text, without the × that dismisses it.
 pub fn notices(tab: BrowserTab) -> List<Text> {
   tab.texts(css(".toast")).map(text => text.replace(" ×", ""))

@@ -1,5 +1,5 @@
 // The words that the page uses for what's in the rules.
-import ./rules/flags { first_of_six, springs_in_six }
+import ./rules/flags { Verdict, first_of_six, springs_in_six }
 import ./rules/meadow { Growth }
 import ./rules/thaw { Slope }
 import ./rules/weather { season_days }
@@ -43,6 +43,16 @@ pub fn six(year: Year) -> Text {
 }
 
 expect [1, 6, 7].map(year => six(year)) == ["Years 1 to 6", "Years 1 to 6", "Years 7 to 12"]
+
+pub table verdict(outcome: Verdict) -> Str {
+  :beat       => "beat"
+  :matched    => "matched"
+  :fell_short => "fell short of"
+}
+
+pub fn not_counted(springs: Int) -> Text {
+  "{springs.with_noun("spring wasn't", "springs weren't")} counted."
+}
 
 pub table growth(stage: Growth) -> Str {
   :snowbound => "Under snow"

@@ -18,7 +18,11 @@ pub view PastSprings() {
             "Year {i + 1}: {outcome.score}%"
           </span>
           <span class="won">
-            if outcome.flags(i + 1) is some(won) { {words.flags(won.total())} } else { "not counted" }
+            if outcome.flags(i + 1) is some(won) {
+              {words.flags(won.total())}
+            } else {
+              "not counted"
+            }
           </span>
         </li>
       }

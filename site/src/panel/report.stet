@@ -7,21 +7,22 @@ import ../rules/flags { flags_won }
 import ../rules/history { Outcome }
 import ../rules/route { Camp }
 import ../words
+import ./reckoning { Reckoning }
 import ./strength_gauge { StrengthGauge }
 
 data Row { meadow: Text, eaten: Int, overgrazed_days: Int, next_vigor: Int }
 pub Row is fields.Fields
 
 fn verdict(score: Int, rival_score: Int) -> Str {
-  if score > rival_score { return "You've outdone Grandmother" }
-  if score == rival_score { return "You've matched Grandmother" }
+  if score > rival_score { return "You've outdone Grandmother's score" }
+  if score == rival_score { return "You've matched Grandmother's score" }
   if score >= rival_score - 8 { return "Grandmother nods" }
   if score >= 50 { "The spring got away from you" } else { "A lean and hungry year" }
 }
 
 expect [81, 80, 72, 71, 49].map(score => verdict(score, 80)) == [
-  "You've outdone Grandmother",
-  "You've matched Grandmother",
+  "You've outdone Grandmother's score",
+  "You've matched Grandmother's score",
   "Grandmother nods",
   "The spring got away from you",
   "A lean and hungry year",
@@ -31,10 +32,12 @@ pub view Report() {
   live score = game.season.score()
   live rival_score = game.rival.score()
 
-  <section class="sheet report">
-    <h2 tabindex="-1" autofocus>{verdict(@score, @rival_score)}</h2>
+  if game.is_reckoning { <Reckoning/> }
+  <section class="sheet report" class.second={game.is_reckoning}>
+    <p class="eyebrow">"This spring's grazing"</p>
+    <h2 tabindex="-1" autofocus={not game.is_reckoning}>{verdict(@score, @rival_score)}</h2>
     <p class="score"><b>"{@score}%"</b>"Your herd"</p>
-    <p class="score rival"><b>"{@rival_score}%"</b>"Grandmother's, on your meadows"</p>
+    <p class="score rival"><b>"{@rival_score}%"</b>"Hers, on your meadows"</p>
     if game.better_result is some(earlier) { <Choice earlier={earlier} score={@score}/> }
     <button on.click={game.replay()}>"Replay this spring"</button>
     <button class="primary" on.click={game.start_next_year()}>"On to next spring"</button>
@@ -46,7 +49,10 @@ pub view Report() {
 fn winnings() -> Text {
   won = words.flags(flags_won(game.season).total())
   so_far = "You have {game.tally.total()} in this six."
-  if not game.is_recorded { return "This spring would win {won} if it were kept. {so_far}" }
+  if not game.is_recorded {
+    return "This spring would win {won} if it were kept. {so_far}"
+  }
+
   if game.past_years[game.season.year - 1].strong_calves is none {
     return "This spring was finished before there were flags, so it's not counted. {so_far}"
   }
@@ -64,7 +70,7 @@ view Raised() {
     </ul>
     <p>{winnings()}</p>
     <p>
-      "When she was young, Grandmother had {game.record.by(game.season.year).total()} by now, on her way to a record of {game.record.total()}."
+      "When she was young, Grandmother had {game.record.by(game.season.year).total()} by now. Her record is {game.record.total()}."
     </p>
   </section>
 }
@@ -76,6 +82,7 @@ view Choice(earlier: Outcome, score: Int) {
 
   won = words.flags(flags_won(game.season).total())
   earlier_won = words.flags(earlier.flag_count(game.season.year))
+
   <div class="choice">
     <p>
       "This replay scored {score}% with {won}, so your earlier {earlier.score}% with {earlier_won} stands."

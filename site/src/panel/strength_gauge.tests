@@ -40,7 +40,7 @@ test "the page follows each calf from its birthday to the report, and says what 
     == ["Dawa 73/75 small", "Pema 48/75 small", "Nyima 35/75 small", "Tashi 26/75 small"]
   expect tab.texts(css(".raised p")) == [
     "This spring wins 0 flags. You have 0 in this six.",
-    "When she was young, Grandmother had 1 by now, on her way to a record of 22.",
+    "When she was young, Grandmother had 1 by now. Her record is 22.",
   ]
 }
 

@@ -47,3 +47,18 @@ pub fn Tally.total(self) -> Int {
 
   @springs.sum(flags => flags?.total() else 0)
 }
+
+pub fn Tally.not_counted(self) -> Int { @springs.count(flags => flags is none) }
+
+// A six that ended before there were flags has no reckoning.
+pub fn Tally.has_reckoning(self) -> Bool { @springs.get(springs_in_six - 1) is some(some(_)) }
+
+pub type Verdict = beat | matched | fell_short
+
+pub fn Tally.against(self, record: Tally) -> Verdict {
+  spec lead = @calves() + @meadows() - record.calves() - record.meadows()
+  claim (result == :beat) == (lead > 0) and (result == :fell_short) == (lead < 0)
+
+  if @total() > record.total() { return :beat }
+  if @total() == record.total() { :matched } else { :fell_short }
+}

@@ -11,7 +11,8 @@ import ./rules/playthrough { Playthrough, Step }
 const years_key = "springs"
 
 live saved = storage.slot(years_key, History(), from_text: readable_years)
-pub live past_years = @saved.value.years
+pub live history = @saved.value
+pub live past_years = @history.years
 
 var spring = saved_spring() else next_spring()
 pub live season = @spring.season

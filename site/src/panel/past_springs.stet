@@ -2,6 +2,9 @@
 import widgets/dialog
 
 import ../game
+import ../rules/flags { ends_six }
+import ../rules/grandmother
+import ../rules/year { Year }
 import ../words
 
 pub view PastSprings() {
@@ -28,7 +31,23 @@ pub view PastSprings() {
       }
     </ol>
     <p class="total">"{words.six(game.season.year)}: {words.flags(game.tally.total())} in all"</p>
+    for year in reverse 1..=game.past_years.size {
+      if ends_six(year) and game.history.tally(year).has_reckoning() {
+        <PastReckoning year={year}/>
+      }
+    }
   </section>
+}
+
+view PastReckoning(year: Year) {
+  live yours = game.history.tally(year)
+  live hers = grandmother.record(year)
+  live verdict = @yours.against(@hers)
+
+  <p class="past-reckoning" class.beaten={@verdict == :beat}>
+    "{words.six(year)}: you {words.verdict(@verdict)} her record, {@yours.total()} to {@hers.total()}."
+    if @yours.not_counted() > 0 { " {words.not_counted(@yours.not_counted())}" }
+  </p>
 }
 
 pub view FallenBehind() {

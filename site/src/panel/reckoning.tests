@@ -10,6 +10,8 @@ fn table_column(tab: BrowserTab, n: Int) -> Text {
   tab.texts(css(".tallies tbody tr > :nth-child({n})")).join(", ")
 }
 
+fn listed(tab: BrowserTab) -> List<Text> { tab.texts(css(".past-reckoning")) }
+
 fn strong_calves(tab: BrowserTab) -> Int { tab.count(css(".raised .is-strong")) }
 
 test "six springs that spare every meadow beat the record, and the next six starts from none" {
@@ -53,6 +55,7 @@ test "six springs that spare every meadow beat the record, and the next six star
 
   tab.click("On to next spring")
   expect goal(tab) == "You have 0 flags. Grandmother's record is 27." and flags_shown(tab).1 == 0
+  expect listed(tab) == ["Years 1 to 6: you beat her record, 26 to 22."]
 }
 
 test "the reckoning follows whichever result stands" {
@@ -75,6 +78,7 @@ test "the reckoning follows whichever result stands" {
   tab.click("Keep this one instead")
   expect reckoning(tab) == ["You fell short of Grandmother's record", "21", "22"]
   expect table_column(tab, 2) == "1, 4, 4, 4, 2, 4, 19, 2" and springs(tab)[5] == "Year 6: 92%"
+  expect listed(tab) == ["Years 1 to 6: you fell short of her record, 21 to 22."]
 }
 
 test "six springs that feed as well as they can wear the mountain out, and fall short" {
@@ -115,4 +119,29 @@ test "a reckoning says how many of its springs were from before there were flags
   expect reckoning(tab)
     == ["You fell short of Grandmother's record", "11", "22", "5 springs weren't counted."]
   expect table_column(tab, 2) == "not counted, ".repeat(5) + "4, 4, 7"
+  expect listed(tab)
+    == ["Years 1 to 6: you fell short of her record, 11 to 22. 5 springs weren't counted."]
+}
+
+test "a six that ended before there were flags has no reckoning, in the list or on its report" {
+  set_time_limit(120s)
+  tab = open_year(8)
+  expect tab.has_text(css(".year"), "Year 8 ") and listed(tab) == [] and notices(tab) == []
+  expect goal(tab) == "You have 0 flags. Grandmother's record is 27."
+
+  tab.close()
+  sixth = open_year(6)
+  play(sixth, sparing_sixth)
+  years = sixth.stored(:local, "springs") else panic("nothing was saved")
+  sixth.store(:local, "springs", years.replace(`"strong_calves":4,`, ""))
+  sixth.reload()
+  expect sixth.texts(css(".score b"))[0] == "88%" and notices(sixth) == []
+  expect reckoning(sixth) == [] and listed(sixth) == [] and flags_shown(sixth).1 == 0
+}
+
+test "each past six is listed against its own record, the latest first" {
+  expect listed(open_after([4, 4, 4, 4, 0, 0, 4, 4, 4, 4, 4, 0, 4])) == [
+    "Years 7 to 12: you matched her record, 27 to 27.",
+    "Years 1 to 6: you beat her record, 23 to 22.",
+  ]
 }

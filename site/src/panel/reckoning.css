@@ -1,6 +1,7 @@
 .reckoning { display: grid; grid-template-columns: 1fr 1fr; gap: 0.3rem 0.5rem; text-align: center }
-.eyebrow, h2, .tallies, .note { grid-column: 1 / -1 }
+.eyebrow, h2, .cheer, .tallies, .note { grid-column: 1 / -1 }
 h2 { outline: none; font-size: 1.45rem }
+.cheer { font: italic 1rem/1.3 var(--font-heading) }
 .note { color: var(--faint-ink); font-size: 0.84rem }
 
 .count { display: grid; align-content: start; color: var(--faint-ink); font-size: 0.84rem }

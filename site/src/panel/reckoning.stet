@@ -40,6 +40,11 @@ pub view Reckoning() {
       "You {words.verdict(@verdict)} Grandmother's record"
       if @verdict == :beat { "!" }
     </h2>
+    if @verdict == :beat {
+      <p class="cheer">
+        "She ties your flags above her own, and the whole valley comes up to see."
+      </p>
+    }
     <p class="count"><b>"{game.tally.total()}"</b>"Your flags"</p>
     <p class="count hers"><b>"{game.record.total()}"</b>"Hers, when she was young"</p>
     <data_table.Table table={@table} label="The reckoning" cards={false} class="tallies"/>

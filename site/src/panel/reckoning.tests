@@ -75,7 +75,11 @@ test "the reckoning follows whichever result stands" {
     "This counts the result that stands, and not the one below.",
   ]
 
+  celebration = css(".wind-horses, .reckoning.won, .cheer")
+  expect tab.count(celebration) == 3
+
   tab.click("Keep this one instead")
+  expect tab.count(celebration) == 0
   expect reckoning(tab) == ["You fell short of Grandmother's record", "21", "22"]
   expect table_column(tab, 2) == "1, 4, 4, 4, 2, 4, 19, 2" and springs(tab)[5] == "Year 6: 92%"
   expect listed(tab) == ["Years 1 to 6: you fell short of her record, 21 to 22."]
@@ -109,6 +113,7 @@ test "as many flags as hers match the record" {
   tab = open_after([0, 4, 4, 3, 0])
   play(tab, sparing_sixth)
   expect reckoning(tab) == ["You matched Grandmother's record", "22", "22"]
+  expect tab.count(css(".wind-horses, .reckoning.won, .cheer")) == 0
 }
 
 test "a reckoning says how many of its springs were from before there were flags" {

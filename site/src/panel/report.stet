@@ -34,10 +34,10 @@ pub view Report() {
 
   if game.is_reckoning { <Reckoning/> }
   <section class="sheet report" class.second={game.is_reckoning}>
-    <p class="eyebrow">"This spring's grazing"</p>
+    <p class="eyebrow">"This spring, both on your meadows"</p>
     <h2 tabindex="-1" autofocus={not game.is_reckoning}>{verdict(@score, @rival_score)}</h2>
     <p class="score"><b>"{@score}%"</b>"Your herd"</p>
-    <p class="score rival"><b>"{@rival_score}%"</b>"Hers, on your meadows"</p>
+    <p class="score rival"><b>"{@rival_score}%"</b>"Grandmother's"</p>
     if game.better_result is some(earlier) { <Choice earlier={earlier} score={@score}/> }
     <button on.click={game.replay()}>"Replay this spring"</button>
     <button class="primary" on.click={game.start_next_year()}>"On to next spring"</button>

@@ -11,6 +11,7 @@ import ./river { FordMarker, River }
 import ./scenery { Scenery }
 import ./skies { Skies }
 import ./trail
+import ./wind_horses { WindHorses }
 import ./yaks { Yaks }
 
 pub view Scene() {
@@ -38,6 +39,7 @@ pub view Scene() {
       for camp in Camp.all { <Signpost camp={camp} is_best={camp == @best}/> }
       for ford in Ford.all { <FordMarker ford={ford} mountain={@mountain}/> }
       <Yaks/>
+      if game.is_reckoning and game.tally.against(game.record) == :beat { <WindHorses/> }
     </svg>
     <div class="calendar">
       <p class="date">{words.date(game.season.day())}</p>

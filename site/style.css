@@ -17,6 +17,8 @@
 }
 
 html, body { background: var(--paper); color: var(--ink) }
+/* The cards grow and shrink from day to day, and a scrollbar that came and went would jog the page. */
+html { scrollbar-gutter: stable }
 h1, h2, h3, p, figure { margin: 0 }
 
 .sheet {

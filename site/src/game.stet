@@ -17,6 +17,7 @@ pub live past_years = @history.years
 var spring = saved_spring() else next_spring()
 pub live season = @spring.season
 pub live has_begun = @spring.has_begun()
+pub live can_start_over = not @past_years.is_empty() or not @spring.bookmark.steps.is_empty()
 live replaced = @spring.bookmark.replaces
 pub var rival = grandmother.herd_for(@season.year, @season.mountain.vigors())
 

@@ -71,6 +71,22 @@ test "starting over asks first" {
   expect tab.texts(css(".here dd"))[2] == "100%" and not tab.is_visible("Start over")
 }
 
+test "the first spring can be started over as soon as it has begun" {
+  tab = open_tab("/")
+  expect not tab.is_visible("Start over")
+  (button, presses) = each(("Next day", 3), ("Begin the season", 1), ("Move to Juniper Bank", 1))
+  for _ in 0..presses { tab.click(button) }
+  tab.click("Start over")
+  tab.click("Forget my springs")
+  for _ in 0..2 {
+    wait(5s)
+    expect tab.texts(css(".calendar p")) == ["1 April", "Year 1 · A gentle spring"]
+    expect tab.is_visible("Begin the season") and tab.is_visible("Move to Juniper Bank")
+    expect not tab.is_visible("Start over")
+    tab.reload()
+  }
+}
+
 test "a damaged save starts from the first year" {
   outcome = each(
     `"score":70,"rival_score":81,"vigors":[55]`,

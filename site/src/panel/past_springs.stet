@@ -8,7 +8,7 @@ import ../rules/year { Year }
 import ../words
 
 pub view PastSprings() {
-  if game.past_years.is_empty() { return }
+  if not game.can_start_over { return }
   <section class="sheet past-springs">
     <header>
       <h2 class="eyebrow">"Your springs"</h2>
@@ -61,7 +61,7 @@ fn ask_to_start_over() {
   game.pause()
   is_sure = await dialog.confirm(
     "Start again from the first year?",
-    detail: "Your scores and flags will be forgotten, and every meadow will be whole again.",
+    detail: "This spring, your scores and your flags will be forgotten, and every meadow will be whole again.",
     accept: "Forget my springs",
     is_destructive: true,
   )

@@ -17,8 +17,6 @@
 }
 
 html, body { background: var(--paper); color: var(--ink) }
-/* The cards grow and shrink from day to day, and a scrollbar that came and went would jog the page. */
-html { scrollbar-gutter: stable }
 h1, h2, h3, p, figure { margin: 0 }
 
 .sheet {
@@ -36,4 +34,9 @@ h1, h2, h3, p, figure { margin: 0 }
   font: 600 0.7rem/1.4 var(--font-sans);
   letter-spacing: 0.08em;
   text-transform: uppercase;
+}
+
+/* The cards' height varies by the day, and a scrollbar that came and went would jog the page. */
+@media (width >= 900px) {
+  html { scrollbar-gutter: stable }
 }

@@ -4,9 +4,20 @@ import widgets/shortcuts
 
 import ./game
 import ./keys
+import ./rules/flags { ends_six, last_of_six }
 import ./rules/meadow { tender_days }
 import ./rules/mountain { safe_depth }
 import ./rules/route { Camp }
+import ./rules/strength { milk_days, strong_mark }
+import ./rules/year { Year }
+
+fn aim(year: Year, record: Int) -> Text {
+  if ends_six(year) {
+    return "This is the last spring of six. Each strong calf wins a flag, and so does each meadow that you leave at 100% vigor. Grandmother's record is {record}."
+  }
+
+  "Each calf that's well fed for its first {milk_days} days wins a prayer flag, and so does each meadow that's whole after year {last_of_six(year)}. Beat Grandmother's record of {record} by then."
+}
 
 pub view Welcome() {
   live worn = Camp.all.filter(camp => game.season.mountain.meadow(camp).vigor < 100)
@@ -28,6 +39,7 @@ pub view Welcome() {
         "Still thin from overgrazing: {@worn.map(camp => "{camp.title}").join(", ")}."
       }
     </p>
+    <p class="aim">{aim(game.season.year, game.record.total())}</p>
     <button class="primary" autofocus on.click={game.toggle_playing()}>"Begin the season"</button>
   </section>
 }
@@ -42,7 +54,7 @@ pub view Help() {
 
   <button class="ghost" on.click={open()}>"Help"</button>
   if @is_open {
-    <dialog.Dialog aria-label="How to herd" on.close={@is_open = false}>
+    <dialog.Dialog aria-label="How to herd" style.width="40rem" on.close={@is_open = false}>
       <div class="guide">
         <h2 tabindex="-1" autofocus>"How to herd"</h2>
         <Advice/>
@@ -54,6 +66,14 @@ pub view Help() {
 }
 
 view Advice() {
+  <p>
+    <b>"Beat Grandmother's record. "</b>
+    "Springs come in sixes. Each wins a prayer flag for every strong calf, and the sixth also wins one for every meadow that it leaves at 100% vigor. Her record is what she won in the same six springs when she was young, on her own meadows."
+  </p>
+  <p>
+    <b>"Raise strong calves. "</b>
+    "A calf lives on milk for {milk_days} days from its birth, and is strong if the herd's nourishment averages {strong_mark} over them. A day on the trail gives nothing."
+  </p>
   <p>
     <b>"Follow the star. "</b>
     "It marks the best grass. First shoots are sparse and easily overgrazed, and after {tender_days} days of growth each mouthful loses goodness. The herd never goes back down."
@@ -71,7 +91,7 @@ view Advice() {
     "Each day that you graze a meadow past two thirds of its growth costs it vigor, and it grows less next year."
   </p>
   <p>
-    <b>"Outdo Grandmother. "</b>
-    "She herds the same spring, and moves when she sees better grass. She never reads the forecast."
+    <b>"Compare your score. "</b>
+    "Grandmother also herds each spring on your meadows, and moves when she sees better grass. She never reads the forecast. Scores win no flags."
   </p>
 }

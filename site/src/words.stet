@@ -1,5 +1,5 @@
 // The words that the page uses for what's in the rules.
-import ./rules/flags { Verdict, first_of_six, springs_in_six }
+import ./rules/flags { Verdict, first_of_six, last_of_six }
 import ./rules/meadow { Growth }
 import ./rules/thaw { Slope }
 import ./rules/weather { season_days }
@@ -39,7 +39,7 @@ expect [-16, -4, 14, 15].map(tenths => degrees(tenths)) == ["-2°", "0°", "1°"
 pub fn flags(count: Int) -> Text { count.with_noun("flag", "flags") }
 
 pub fn six(year: Year) -> Text {
-  "Years {first_of_six(year)} to {first_of_six(year) + springs_in_six - 1}"
+  "Years {first_of_six(year)} to {last_of_six(year)}"
 }
 
 expect [1, 6, 7].map(year => six(year)) == ["Years 1 to 6", "Years 1 to 6", "Years 7 to 12"]

@@ -13,6 +13,8 @@ pub fn first_of_six(year: Year) -> Year {
   year - (year - 1) % springs_in_six
 }
 
+pub fn last_of_six(year: Year) -> Year { first_of_six(year) + springs_in_six - 1 }
+
 pub fn ends_six(year: Year) -> Bool { year % springs_in_six == 0 }
 
 pub data Flags { calves: Int, meadows: Int }

@@ -1,7 +1,7 @@
 // Several tabs share one spring in progress.
 import test_tabs { BrowserTab, css, open_tab }
 
-import ./playing { finish_season, notices, open_year, pass_days, springs }
+import ./playing { finish_season, flags_shown, notices, open_year, pass_days, play, springs }
 
 with test_tabs
 
@@ -90,4 +90,18 @@ test "choosing a lower replay puts a tab that has gone on behind, and the report
   later = open_tab("/")
   expect is_behind(gone_on) and notices(later) == []
   expect later.texts(css(".score b"))[0] == "25%" and springs(later) == ["Year 1: 25%"]
+}
+
+test "flags count once, however many tabs win them, and a tab that's behind takes none away" {
+  set_time_limit(120s)
+  for_four_flags = "15 April, 21 April, 15 May, 18 June, 28 June, 13 July"
+  (first, second, behind) = (open_tab("/"), open_tab("/"), open_tab("/"))
+  for tab in [first, second] { play(tab, for_four_flags, until: "29 July") }
+  for tab in [first, second] { pass_days(tab, 1) }
+  finish_season(behind)
+  second.click("Replay this spring")
+  play(second, for_four_flags)
+  for tab in [first, second, behind, open_tab("/")] {
+    expect flags_shown(tab) == (["4 flags", "Years 1 to 6: 4 flags in all"], 4)
+  }
 }

@@ -38,9 +38,7 @@ expect [-16, -4, 14, 15].map(tenths => degrees(tenths)) == ["-2°", "0°", "1°"
 
 pub fn flags(count: Int) -> Text { count.with_noun("flag", "flags") }
 
-pub fn six(year: Year) -> Text {
-  "Years {first_of_six(year)} to {last_of_six(year)}"
-}
+pub fn six(year: Year) -> Text { "Years {first_of_six(year)} to {last_of_six(year)}" }
 
 expect [1, 6, 7].map(year => six(year)) == ["Years 1 to 6", "Years 1 to 6", "Years 7 to 12"]
 

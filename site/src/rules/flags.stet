@@ -29,6 +29,10 @@ pub fn flags_for(year: Year, calves: Int, next_vigors: Vigors) -> Flags {
 }
 
 pub fn flags_won(season: Season) -> Flags {
+  claim result.calves == strong_calves(season)
+  spec left = season.mountain.next_vigors()
+  claim result.meadows == if season.year % 6 == 0 { left.count(vigor => vigor == 100) } else { 0 }
+
   flags_for(season.year, strong_calves(season), season.mountain.next_vigors())
 }
 

@@ -27,7 +27,12 @@ pub Outcome is Json
 // The meadows' flags follow from the vigors, so a save can't hold more of them than a year can win.
 pub fn Outcome.flags(self, year: Year) -> Flags? { flags_for(year, try @strong_calves, @vigors) }
 
-pub fn Outcome.flag_count(self, year: Year) -> Int { @flags(year)?.total() else 0 }
+pub fn Outcome.flag_count(self, year: Year) -> Int {
+  spec whole_meadows = if year % 6 == 0 { @vigors.count(vigor => vigor == 100) } else { 0 }
+  claim result == if @strong_calves is some(calves) { calves + whole_meadows } else { 0 }
+
+  @flags(year)?.total() else 0
+}
 
 // Whether this is the result of that season, as it's saved now or as it was before there were
 // flags.
@@ -85,6 +90,9 @@ pub fn History.tally(self, year: Year) -> Tally {
   spec first = first_of_six(year)
   claim result.springs.size == max(0, min(6, @years.size - first + 1))
   claim every i, won in result.springs { won == @years[first + i - 1].flags(first + i) }
+
+  // Whatever has been saved, no six has more flags than 24 calves and 7 meadows would win.
+  claim 0 <= result.calves() <= 24 and 0 <= result.meadows() <= 7
 
   before = first_of_six(year) - 1
   finished = (@years.size - before).clamp(0, springs_in_six)

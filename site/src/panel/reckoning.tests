@@ -142,6 +142,11 @@ test "a six that ended before there were flags has no reckoning, in the list or 
   sixth.reload()
   expect sixth.texts(css(".score b"))[0] == "88%" and notices(sixth) == []
   expect reckoning(sixth) == [] and listed(sixth) == [] and flags_shown(sixth).1 == 0
+
+  // Played again, the sixth spring is a new result, which counts and ends the six afresh.
+  sixth.click("Replay this spring")
+  play(sixth, sparing_sixth)
+  expect reckoning(sixth)[1..] == ["11", "22", "5 springs weren't counted."]
 }
 
 test "each past six is listed against its own record, the latest first" {
@@ -149,4 +154,18 @@ test "each past six is listed against its own record, the latest first" {
     "Years 7 to 12: you matched her record, 27 to 27.",
     "Years 1 to 6: you beat her record, 23 to 22.",
   ]
+}
+
+test "starting over takes down the flags and the reckoning, in every tab" {
+  set_time_limit(120s)
+  tab = open_after([1, 4, 4, 4, 2])
+  play(tab, sparing_sixth)
+  other = open_tab("/")
+  expect reckoning(other).size == 3
+  tab.click("Start over")
+  tab.click("Forget my springs")
+  for one in [tab, other] {
+    expect reckoning(one) == [] and listed(one) == [] and flags_shown(one).1 == 0
+    expect goal(one) == "You have 0 flags. Grandmother's record is 22."
+  }
 }

@@ -65,10 +65,22 @@ number too large for 64 bits, which would panic.
   the page saves the year that was played, are only tested.
 - **A score is from 0 to 100.** It's the herd's nourishment as a share of the best on offer, rounded
   down, and a day without food earns nothing. How rich each meadow counts as is only tested.
+- **A calf's strength is what the herd ate.** It's the nourishment of the calf's own thirty days in
+  the diary, and each of those is the meal that the herd really had. Strong and small are called on
+  just the days given above, and no later day takes either back. What a growing calf needs is
+  enough, and one less isn't. Today's meal gives just what was said that morning. That the page
+  shows these, and that every calf's thirty days end within the season, are only tested.
+- **Your flags are what your standing results won.** A result has a flag for each strong calf, and
+  in a sixth year alone, one for each meadow left at 100%. A six's tally has each of its finished
+  years once, and no other. You beat the record just when you have more flags, and fall short just
+  when you have fewer. Which sixes have a reckoning, and what the page draws, are only tested.
+- **Nothing you do changes Grandmother's record.** It's worked out from the year's number alone,
+  and is the same for every year of a six. How she herds, her figures, and that the page asks for
+  the right six, are only tested.
 - **Earlier springs stay as they were.** Recording a year adds it or replaces the latest, and
   changes no other. It replaces only the result that you chose to replay, and keeps only a spring
-  that was played on the meadows that the year before left. No score falls unless you ask for the
-  lower one. That the page passes on your choices is only tested.
+  that was played on the meadows that the year before left. No score falls, and no year's count of
+  flags, unless you ask for the lower one. That the page passes on your choices is only tested.
 - **A reload changes nothing.** A spring is saved as its year, its meadows' vigors and your steps.
   What's saved reads back, and gives exactly the season that you were playing. Even an altered save
   gives only a season that its steps lead to, and it's taken up only if it's the next year or the
@@ -80,16 +92,16 @@ write to storage: those that start over, finish a spring, keep a lower replay, r
 failed, and save the spring in progress. When the last four are called is only tested. Both claims
 rest on Stet's experimental model of pages.
 
-**Checked at run time:** a saved year is read only if its scores are from 0 to 100, and it has seven
-vigors from 40 to 100.
+**Checked at run time:** a saved year is read only if its scores are from 0 to 100, it has seven
+vigors from 40 to 100, and any count of strong calves is from 0 to 4.
 
 **Only tested:** the chart, the forecast, the cards, the report, the controls, the notices, and
 saving, with several tabs at once too. Keeping the years before a damaged one is tried with damage
 at every byte of a save. Each meadow's tufts, snow, scars and flowers are read back from the picture
 on every day of one whole climb, with which side of the snowline it's on. Signs are measured against
 the picture's edge at every camp, and calves against the herd at both fords. Grandmother reaches the
-top in each of the first 24 years, on healthy meadows. The scenery, most colors and the animation
-were only looked at.
+top in each of the first 24 years, on healthy meadows. The cards are measured at their tallest in a
+window of 1366 by 768. The scenery, most colors and the animation were only looked at.
 
 ## Choices that the brief left open
 
@@ -106,7 +118,9 @@ were only looked at.
 - A storm can snow on grass that has sprouted. It stops growing, but the herd can graze under fresh
   snow, as yaks do.
 - Vigor stops falling at 40%.
-- Grandmother plays on the player's meadows, as worn or as healthy as they are that year.
+- For each spring's score, Grandmother plays on the player's meadows, as worn or as healthy as they
+  are that year.
+- On a sixth report, the flags that she "had by now" include those for her meadows.
 - The herd never goes back down, and no animal dies.
 
 ## What's saved
@@ -120,7 +134,11 @@ were only looked at.
   one instead".
 - A year that was finished before there were flags wins none, and is listed as "not counted". A six
   that ended with such a year has no reckoning, and any other says how many weren't counted.
-- A saved year with more flags than it could win, or fewer than none, is damaged.
+- A replay of such a year counts if it's kept from now on, even one that was already waiting for
+  "Keep this one instead". If it's a sixth spring, that six then gets its reckoning.
+- A year is saved with its number of strong calves, and its meadows' flags follow from its vigors.
+  One with more calves than four or fewer than none is damaged, and so is one with a field that the
+  page doesn't know. Grandmother's records aren't saved, but worked out again.
 - If two tabs play the same spring, the first to finish is kept. The other says so as soon as it has
   fallen behind, and saves nothing. So does a replay of a year that has since been forgotten.
 - A spring that you've only opened doesn't displace one that another tab is partway through. Going
@@ -133,8 +151,8 @@ were only looked at.
 ## The code
 
 In site/src, rules/ has no state or views, and game.stet has the state, the clock and the finished
-years. in_progress.stet saves the spring in progress. scene/ draws the mountain, panel/ the cards
-and the report, and chart/ the chart.
+years. in_progress.stet saves the spring in progress. scene/ draws the mountain, panel/ the cards,
+the report and the reckoning, and chart/ the chart.
 
 It uses Stet's look, icons, dialog, shortcuts, data_table and toasts. It leaves out tooltips, since
 each figure is labeled where it stands. Stet has no part for charts here, so that's drawn by hand.

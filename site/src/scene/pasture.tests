@@ -106,5 +106,5 @@ test "every meadow's tufts, snow and scars follow its state through a whole clim
     expect_picture_of(tab, season)
   }
 
-  expect tab.is_visible("You've matched Grandmother")
+  expect tab.is_visible("You've matched Grandmother's score")
 }

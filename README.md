@@ -6,7 +6,7 @@ floods the fords, calves need time before a hard climb, and an overgrazed meadow
 year. A chart shows how closely you followed the best grass, and how Grandmother did in your place.
 
 Press **Move** (M) to go on to the next camp. If the herd has to wait, it leaves as soon as it can,
-unless you press again to call it off. P plays or pauses, N steps one day, and F hurries.
+unless you press again to call it off. P plays or pauses, N steps one day, B steps back, and F hurries.
 
 It's written in Stet, whose pages are experimental. It has been tried only in Chromium.
 
@@ -30,6 +30,19 @@ Win more prayer flags in six springs than Grandmother did when she was young.
   report, which is for that one spring on your meadows.
 - **The reckoning** leads the sixth spring's report, and stays listed. Play goes on with the meadows
   as they were left, and the flags start from none.
+
+## Stepping back
+
+**Step back** (B) takes back all of this morning's orders. If there are none, it goes to the morning
+before, as that was before any order given on it, and from the report that's 29 July. It pauses the
+clock, costs nothing and never brings the welcome back. On 1 April with no order, it's unavailable.
+
+- From there the herd and the mountain go on as if you had only ever given the orders that remain.
+  A reload brings back that morning, and you can step further back.
+- An order that was called off still counts as given. M at the highest camp isn't an order.
+- Stepping back from a report that was kept makes the spring a replay of that result. So its score,
+  flags and meadows stand until you finish again, and then the rule for replays decides.
+- A tab that has fallen behind can step back, but stays behind and saves nothing.
 
 ## The rules, and what's proved
 

@@ -5,6 +5,7 @@ import json { Json }
 import ./grandmother
 import ./history { History, Outcome }
 import ./mountain { Vigors }
+import ./route { leg_from }
 import ./season { Season }
 import ./year { Year }
 
@@ -73,6 +74,38 @@ pub fn Playthrough.has_begun(self) -> Bool { @bookmark.steps.any(step => step !=
 
 pub fn Playthrough.is_under_way(self) -> Bool {
   not @bookmark.steps.is_empty() and not @season.is_over()
+}
+
+// How many of the steps came before this day's morning.
+fn steps_before(steps: [Step], day: Int) -> Int {
+  var days = 0
+  for i, step in steps {
+    if days == day { return i }
+    if step == :next_day { days += 1 }
+  }
+
+  steps.size
+}
+
+// A press of M at the highest camp is saved as a step, but there's nothing to order there.
+fn Playthrough.has_order_today(self) -> Bool {
+  not @season.is_over()
+    and leg_from(@season.herd.camp) is not none
+    and @bookmark.steps[steps_before(@bookmark.steps, @season.day())..].has(:move_or_stay)
+}
+
+pub fn Playthrough.can_step_back(self) -> Bool { @season.day() > 0 or @has_order_today() }
+
+// Takes back this morning's orders, or if there are none, yesterday and its orders.
+pub fn Playthrough.step_back(edit self) {
+  if not @can_step_back() { return }
+  day = if @has_order_today() { @season.day() } else { @season.day() - 1 }
+  var bookmark = copy @bookmark
+  bookmark.steps.truncate(steps_before(@bookmark.steps, day))
+
+  // This keeps the welcome away.
+  if day == 0 and @has_begun() { bookmark.steps.push(:start_clock) }
+  self = Playthrough.at(bookmark)
 }
 
 pub proof fn a_reload_changes_nothing(played: Playthrough) {

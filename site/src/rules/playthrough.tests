@@ -1,3 +1,5 @@
+import random
+
 import ./mountain { full_vigor }
 
 // Moves on each of these days, and stops on the morning of the last.
@@ -53,4 +55,60 @@ test "a replay follows while it's under way, or lower, or recorded, until the ne
   while not next.season.is_over() { next.play(:next_day) }
   history.finish(next)
   expect next.follows(history) and not replays.any(spring => spring.follows(history))
+}
+
+test "a press of Move at the highest camp isn't an order to take back" {
+  var spring = played_to(100, [0, 2, 3, 5, 6, 7])
+  expect spring.season.herd.camp == :sky
+  spring.play(:move_or_stay)
+  spring.step_back()
+  expect spring == played_to(99, [0, 2, 3, 5, 6, 7])
+}
+
+// Steps back the plain way, by keeping a copy of every morning as it was before any order.
+data Album { season: Season, mornings: List<Season>, has_order: Bool = false }
+
+fn Album.play(edit self, step: Step) {
+  if step == :next_day {
+    @season.pass_day()
+    @mornings.push(@season)
+    @has_order = false
+  } else if step == :move_or_stay and @season.herd.camp != :sky {
+    if @season.herd.is_waiting() { @season.stay() } else { @season.move_on() }
+    @has_order = true
+  }
+}
+
+fn Album.step_back(edit self) {
+  if not @has_order and @mornings.size > 1 { _ = @mornings.pop() }
+  @season = @mornings[@mornings.size - 1]
+  @has_order = false
+}
+
+test "whatever is pressed, stepping back gives the morning that a copy was kept of" {
+  set_time_limit(120s)
+  year = each(1..=6)
+  var rng = random.new(year)
+  var spring = Playthrough(Season(year, [40, 55, 70, 85, 100, 61, 97]), none)
+  var album = Album { season: spring.season, mornings: [spring.season] }, has_begun = false
+
+  // Play drifts to the report, and then all the way back.
+  for is_going_back in [false, true] {
+    while if is_going_back { spring.can_step_back() } else { not spring.season.is_over() } {
+      if rng.below(10) < (if is_going_back { 8 } else { 2 }) {
+        spring.step_back()
+        album.step_back()
+      } else {
+        step = [Step.start_clock, :move_or_stay, :next_day, :next_day, :next_day][rng.below(5)]
+        is_walking = spring.season.herd.stage is :walking(_)
+        if spring.season.is_over() or (step == :move_or_stay and is_walking) { continue }
+        spring.play(step)
+        album.play(step)
+        has_begun = has_begun or step != :move_or_stay
+      }
+
+      expect spring.season == album.season and spring.has_begun() == has_begun
+      expect spring.can_step_back() == (album.has_order or album.mornings.size > 1)
+    }
+  }
 }

@@ -3,7 +3,7 @@
 import json { Json }
 
 import ./grandmother
-import ./history { History, Outcome }
+import ./history { History, Outcome, outcome_of }
 import ./mountain { Vigors }
 import ./route { leg_from }
 import ./season { Season }
@@ -96,11 +96,23 @@ fn Playthrough.has_order_today(self) -> Bool {
 
 pub fn Playthrough.can_step_back(self) -> Bool { @season.day() > 0 or @has_order_today() }
 
+// The result that this spring would replace if it were finished again. Once it has been kept,
+// that's its own. One that can't be kept names a result that isn't saved, and so stays behind.
+fn Playthrough.to_replace(self, history: History) -> Outcome? {
+  if not @season.is_over() or history.outdoes(@season, @bookmark.replaces) {
+    return @bookmark.replaces
+  }
+
+  rival = grandmother.herd_for(@bookmark.year, @bookmark.vigors)
+  if history.years.last() is some(latest) and latest.is_of(@season, rival) { return latest }
+  outcome_of(@season, rival)
+}
+
 // Takes back this morning's orders, or if there are none, yesterday and its orders.
-pub fn Playthrough.step_back(edit self) {
+pub fn Playthrough.step_back(edit self, history: History) {
   if not @can_step_back() { return }
   day = if @has_order_today() { @season.day() } else { @season.day() - 1 }
-  var bookmark = copy @bookmark
+  var bookmark = Bookmark { ..@bookmark, replaces: @to_replace(history) }
   bookmark.steps.truncate(steps_before(@bookmark.steps, day))
 
   // This keeps the welcome away.

@@ -61,7 +61,7 @@ test "a press of Move at the highest camp isn't an order to take back" {
   var spring = played_to(100, [0, 2, 3, 5, 6, 7])
   expect spring.season.herd.camp == :sky
   spring.play(:move_or_stay)
-  spring.step_back()
+  spring.step_back(History())
   expect spring == played_to(99, [0, 2, 3, 5, 6, 7])
 }
 
@@ -96,7 +96,7 @@ test "whatever is pressed, stepping back gives the morning that a copy was kept 
   for is_going_back in [false, true] {
     while if is_going_back { spring.can_step_back() } else { not spring.season.is_over() } {
       if rng.below(10) < (if is_going_back { 8 } else { 2 }) {
-        spring.step_back()
+        spring.step_back(History())
         album.step_back()
       } else {
         step = [Step.start_clock, :move_or_stay, :next_day, :next_day, :next_day][rng.below(5)]
@@ -111,4 +111,29 @@ test "whatever is pressed, stepping back gives the morning that a copy was kept 
       expect spring.can_step_back() == (album.has_order or album.mornings.size > 1)
     }
   }
+}
+
+test "from its report, a spring that was kept is a replay of itself, and a lower one of the earlier" {
+  var history = History()
+  history.finish(played_to(120, [0]))
+  earlier = history.years[0]
+  var kept = played_to(120, [0]), lower = played_to(120, [], earlier)
+  kept.step_back(history)
+  lower.step_back(history)
+  expect kept == played_to(119, [0], earlier) and lower == played_to(119, [], earlier)
+  expect kept.follows(history) and lower.follows(history)
+}
+
+test "a report that can't be kept still can't after a step back" {
+  // Either its year has been forgotten, or another tab finished it first.
+  var history = History(), spring = played_to(120, [0])
+  if each(false, true) { history.finish(played_to(120, [])) }
+  spring.step_back(history)
+  expect spring.season.day() == 119 and not spring.follows(history)
+}
+
+test "a save with days to spare still steps back from its report to the last morning" {
+  var spring = played_to(125, [122])
+  spring.step_back(History())
+  expect spring.bookmark.steps == List.filled(119, Step.next_day)
 }

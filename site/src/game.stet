@@ -17,6 +17,7 @@ pub live past_years = @history.years
 var spring = saved_spring() else next_spring()
 pub live season = @spring.season
 pub live has_begun = @spring.has_begun()
+pub live can_step_back = @spring.can_step_back()
 pub live can_start_over = not @past_years.is_empty() or not @spring.bookmark.steps.is_empty()
 live replaced = @spring.bookmark.replaces
 pub var rival = grandmother.herd_for(@season.year, @season.mountain.vigors())
@@ -138,6 +139,15 @@ pub fn next_day() {
   @time_of_day = 0.0
   play(:next_day)
   if @season.is_over() { @is_playing = false }
+}
+
+pub fn step_back() {
+  if not @can_step_back { return }
+  catch_up()
+  @spring.step_back(@saved.value)
+  @is_playing = false
+  @time_of_day = 0.0
+  save_spring()
 }
 
 fn finish() {

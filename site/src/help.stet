@@ -91,6 +91,10 @@ view Advice() {
     "Each day that you graze a meadow past two thirds of its growth costs it vigor, and it grows less next year."
   </p>
   <p>
+    <b>"Change your mind. "</b>
+    "Step back takes back this morning's orders, or if there are none, goes to the morning before. It costs nothing, and works from the report too."
+  </p>
+  <p>
     <b>"Compare your score. "</b>
     "Grandmother also herds each spring on your meadows, and moves when she sees better grass. She never reads the forecast. Scores win no flags."
   </p>

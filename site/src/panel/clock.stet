@@ -14,6 +14,9 @@ pub view ClockControls() {
         <Icon name={icons.play}/>"Play"
       }
     </button>
+    <button class="ghost" disabled={not game.can_step_back} on.click={game.step_back()}>
+      <Icon name={icons.step_back}/>"Step back"
+    </button>
     <button class="ghost" disabled={@is_over} on.click={game.next_day()}>
       <Icon name={icons.step_forward}/>"Next day"
     </button>

@@ -12,6 +12,7 @@ main {
 
 header { grid-column: 1 / -1; display: flex; flex-wrap: wrap; align-items: center; gap: 0.4rem; --gap: 0.25rem }
 h1 { margin-right: auto; font-size: 1.7rem }
+.controls > :global(button) { padding-inline: 0.5rem }
 .stage { position: relative }
 .panel { grid-row: span 2; display: flex; flex-direction: column; gap: 0.5rem }
 
@@ -19,4 +20,11 @@ h1 { margin-right: auto; font-size: 1.7rem }
   main { grid-template: none / minmax(0, 1fr); padding: 0.6rem }
   h1 { font-size: 1.5rem }
   .panel { grid-row: auto }
+}
+
+/* On a phone, the controls share one line, which leaves no room for their icons. */
+@media (width < 520px) {
+  .controls { width: 100% }
+  .controls > :global(button) { flex-grow: 1; padding-inline: 0 }
+  .controls > :global(button svg) { display: none }
 }

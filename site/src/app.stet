@@ -32,7 +32,7 @@ view Page() {
     <header>
       <h1>"Following the Grass Uphill"</h1>
       <Goal/>
-      <div class="row"><ClockControls/><Help/></div>
+      <div class="row controls"><ClockControls/><Help/></div>
     </header>
     <div class="stage">
       <Scene/>

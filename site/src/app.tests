@@ -1,4 +1,4 @@
-import test_tabs { BrowserTab, css, open_tab, wait }
+import test_tabs { BrowserTab, css, open_blank_tab, open_tab, wait }
 
 import ./playing { hurry_to_juniper, pass_days, race_to, status }
 
@@ -160,6 +160,29 @@ test "the page fits a phone" {
   tab = open_tab("/")
   tab.resize(360, 740)
   expect not tab.overflows_horizontally(css("html"))
+}
+
+test "the five controls fit on one line, and a pause moves none of them" {
+  set_time_limit(120s)
+  (width, height) = each((320, 640), (360, 740), (520, 800), (1280, 720), (1366, 768))
+  is_laptop = width >= 1280
+
+  // A touch screen has larger buttons, and more room between them.
+  tab = open_blank_tab()
+  if not is_laptop { tab.add_touch_screen() }
+  tab.resize(width, height)
+  tab.visit("/")
+  tab.set_frame_rate(4)
+  pass_days(tab, 1)
+  buttons = tab.bounding_boxes(css(".controls button"))
+  expect buttons.size == 5 and not tab.overflows_horizontally(css("html"))
+  expect buttons.all(it => it.y == buttons[0].y and it.x + it.width <= F64(width))
+
+  // On a laptop, they share that line with the title.
+  title = tab.bounding_box(css("h1"))
+  expect (buttons[0].y < title.y + title.height) == is_laptop
+  tab.click("Play")
+  expect tab.bounding_boxes(css(".controls button")) == buttons
 }
 
 test "on a phone, the date isn't written over the snow of the top meadow" {

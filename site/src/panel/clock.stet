@@ -6,22 +6,20 @@ import ../game
 pub view ClockControls() {
   live is_over = game.season.is_over()
 
-  <div class="row">
-    <button disabled={@is_over} on.click={game.toggle_playing()}>
-      if game.is_playing {
-        <Icon name={icons.pause}/>"Pause"
-      } else {
-        <Icon name={icons.play}/>"Play"
-      }
-    </button>
-    <button class="ghost" disabled={not game.can_step_back} on.click={game.step_back()}>
-      <Icon name={icons.step_back}/>"Step back"
-    </button>
-    <button class="ghost" disabled={@is_over} on.click={game.next_day()}>
-      <Icon name={icons.step_forward}/>"Next day"
-    </button>
-    <button class="ghost" aria-pressed={game.is_fast} on.click={game.toggle_fast()}>
-      <Icon name={icons.fast_forward}/>"Fast"
-    </button>
-  </div>
+  <button class="play" disabled={@is_over} on.click={game.toggle_playing()}>
+    if game.is_playing {
+      <Icon name={icons.pause}/>"Pause"
+    } else {
+      <Icon name={icons.play}/>"Play"
+    }
+  </button>
+  <button class="ghost" disabled={not game.can_step_back} on.click={game.step_back()}>
+    <Icon name={icons.step_back}/>"Step back"
+  </button>
+  <button class="ghost" disabled={@is_over} on.click={game.next_day()}>
+    <Icon name={icons.step_forward}/>"Next day"
+  </button>
+  <button class="ghost" aria-pressed={game.is_fast} on.click={game.toggle_fast()}>
+    <Icon name={icons.fast_forward}/>"Fast"
+  </button>
 }

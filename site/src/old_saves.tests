@@ -49,3 +49,20 @@ test "an old save's spring in progress goes on, and is counted, even if it's a r
   play(tab, "15 April, 21 April, 15 May, 18 June, 28 June, 13 July")
   expect flags_shown(tab) == (["4 flags", "Years 1 to 6: 4 flags in all"], 4)
 }
+
+test "an old save's spring in progress can be stepped back to its first morning" {
+  tab = open_with(`{"years":[]}`, old_spring("move_or_stay", 3))
+  for _ in 0..3 { tab.click("Step back") }
+  expect tab.texts(css(".date, .orders button")) == ["1 April", "Move to Juniper Bank"]
+  expect tab.is_disabled("Step back") and not tab.is_visible("Begin the season")
+}
+
+test "an old save's report can be stepped back from, and its year counts once it's kept again" {
+  tab = open_with(first_year, old_spring("move_or_stay", 120))
+  tab.click("Step back")
+  tab.reload()
+  expect tab.texts(css(".date")) == ["29 July"] and notices(tab) == []
+  expect tab.stored(:local, "springs") == first_year
+  tab.click("Next day")
+  expect flags_shown(tab) == (["1 flag", "Years 1 to 6: 1 flag in all"], 1)
+}

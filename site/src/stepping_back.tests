@@ -1,6 +1,9 @@
+import random
 import test_tabs { BrowserTab, css, open_tab, wait }
 
-import ./playing { flags_shown, pass_days, play, status }
+import ./playing {
+  finish_season, flags_shown, notices, open_after, pass_days, play, reckoning, springs, status,
+}
 
 with test_tabs
 
@@ -144,4 +147,123 @@ test "holding B repeats, and Help mentions it" {
   tab.click("Help")
   expect tab.has_text(css(".guide"), "Step back takes back this morning's orders")
   expect tab.texts(css(".guide kbd")).has("B")
+}
+
+test "the keys still work once the button that had the focus is unavailable" {
+  tab = open_tab("/")
+
+  // Measuring puts this in Chromium, whose handling of the focus is the one that matters.
+  _ = tab.bounding_box("Step back")
+  pass_days(tab, 1)
+  step_back(tab)
+  tab.press("n")
+  expect date(tab) == "2 April"
+}
+
+test "from the report it's 29 July, without that morning's order, and the result still stands" {
+  set_time_limit(120s)
+  tab = open_tab("/")
+  play(tab, "1 April, 29 July")
+  years = tab.stored(:local, "springs")
+  step_back(tab)
+  for _ in 0..2 {
+    expect morning(tab) == "29 July, Move to Birch Hollow, Juniper Bank"
+      and tab.is_visible("Paused")
+    expect tab.count(css(".report, .rival-line, .fallen-behind")) == 0 and notices(tab) == []
+    expect springs(tab) == ["Year 1: 31%"] and tab.stored(:local, "springs") == years
+    tab.reload()
+  }
+
+  step_back(tab)
+  expect date(tab) == "28 July"
+  play(tab, "")
+  expect tab.count(css(".choice, .fallen-behind")) == 0 and springs(tab) == ["Year 1: 31%"]
+  expect flags_shown(tab) == (["1 flag", "Years 1 to 6: 1 flag in all"], 1)
+}
+
+test "after a step back from the report, a better ending is kept, and a worse one only if chosen" {
+  set_time_limit(4m)
+  tab = open_tab("/")
+  play(tab, "13 April, 24 April, 17 May, 15 June")
+  expect springs(tab) == ["Year 1: 79%"]
+  step_back(tab, presses: 28)
+  play(tab, "2 July, 13 July")
+  expect springs(tab) == ["Year 1: 90%"] and tab.count(css(".choice")) == 0
+
+  // The second time round, it steps back from the report of the lower replay.
+  for _ in 0..2 {
+    step_back(tab, presses: 28)
+    tab.reload()
+    play(tab, "")
+    expect tab.texts(css(".choice p"))[0]
+      == "This replay scored 79% with 4 flags, so your earlier 90% with 4 flags stands."
+    expect springs(tab) == ["Year 1: 90%"]
+  }
+
+  tab.click("Keep this one instead")
+  step_back(tab)
+  pass_days(tab, 1)
+  expect springs(tab) == ["Year 1: 79%"] and tab.count(css(".choice, .fallen-behind")) == 0
+}
+
+test "stepping back from a reckoning loses no flag, and finishing again wins none twice" {
+  set_time_limit(120s)
+  tab = open_after([1, 4, 4, 4, 2])
+  play(tab, "19 April, 17 May, 27 May, 23 June, 6 July, 20 July")
+  report = tab.screen()
+  tab.press("b")
+  expect reckoning(tab) == [] and tab.count(css(".wind-horses")) == 0 and flags_shown(tab).1 == 26
+  tab.press("n")
+  expect tab.screen() == report and reckoning(tab) == ["You beat Grandmother's record!", "26", "22"]
+}
+
+test "a replay steps back to 1 April, and is still a replay" {
+  set_time_limit(120s)
+  tab = open_tab("/")
+  tab.click("Move to Juniper Bank")
+  finish_season(tab)
+  tab.click("Replay this spring")
+  expect tab.is_disabled("Step back")
+  play(tab, "2 April", until: "4 April")
+  step_back(tab, presses: 3)
+  tab.reload()
+  expect date(tab) == "1 April" and tab.is_disabled("Step back")
+  finish_season(tab)
+  expect tab.texts(css(".choice p"))[0]
+    == "This replay scored 25% with 0 flags, so your earlier 31% with 1 flag stands."
+}
+
+// All that the page says and draws about the spring, once the herd has caught up.
+fn everything(tab: BrowserTab) -> List<Text?> {
+  wait(2s)
+  [
+    tab.screen(),
+    tab.attribute(css(".herd-line"), "points"),
+    tab.attribute(css(".herd-meals"), "d"),
+    tab.attribute(css(".yak.leader"), "transform"),
+    tab.attribute(css(".pasture.juniper .scars"), "d"),
+  ]
+}
+
+test "orders that were taken back leave no trace on the page" {
+  set_time_limit(4m)
+  var rng = random.new(each(0..2))
+  (tab, steady) = (open_tab("/"), open_tab("/", browser: "other"))
+  for one in [tab, steady] { one.set_frame_rate(4) }
+  for _ in 0..6 {
+    (is_moving, days) = (rng.below(3) > 0, rng.between(1, 9))
+    for one in [tab, steady] {
+      if is_moving { one.press("m") }
+      pass_days(one, days)
+    }
+
+    detour = rng.between(1, 4)
+    for _ in 0..detour {
+      for _ in 0..rng.below(3) { tab.press("m") }
+      tab.press("n")
+    }
+
+    step_back(tab, presses: detour)
+    expect everything(tab) == everything(steady)
+  }
 }

@@ -105,3 +105,51 @@ test "flags count once, however many tabs win them, and a tab that's behind take
     expect flags_shown(tab) == (["4 flags", "Years 1 to 6: 4 flags in all"], 4)
   }
 }
+
+test "a report that has fallen behind can be stepped back from, but saves nothing" {
+  set_time_limit(120s)
+  tab = open_tab("/")
+  finish_season(tab)
+  other = open_tab("/")
+  match each("forgets it", "does better", "finishes the next year") {
+    "forgets it" => for button in ["Start over", "Forget my springs"] { other.click(button) }
+    "does better" => {
+      for button in ["Replay this spring", "Move to Juniper Bank"] { other.click(button) }
+      finish_season(other)
+    }
+    else => {
+      other.click("On to next spring")
+      finish_season(other)
+    }
+  }
+
+  saved = (tab.stored(:local, "springs"), tab.stored(:local, "spring"))
+  tab.click("Step back")
+  expect morning(tab) == "29 July of Year 1" and is_behind(tab)
+  pass_days(tab, 1)
+  expect (tab.stored(:local, "springs"), tab.stored(:local, "spring")) == saved
+}
+
+test "a tab that hasn't heard that it's behind saves nothing when it steps back" {
+  tab = open_year(2)
+  pass_days(tab, 2)
+  saved = tab.stored(:local, "spring")
+  tab.store(:local, "springs", `{"years":[]}`, is_heard: false)
+  tab.click("Step back")
+  expect is_behind(tab) and tab.stored(:local, "spring") == saved
+}
+
+test "when two tabs step back from one report, the first to finish with a new result is kept" {
+  set_time_limit(120s)
+  first = open_tab("/")
+  finish_season(first)
+  second = open_tab("/")
+  for tab in [first, second] { tab.click("Step back") }
+  expect not is_behind(first) and not is_behind(second)
+  for _ in 0..45 { first.press("b") }
+  expect morning(open_tab("/")) == "14 June of Year 1"
+  play(first, "14 June")
+  pass_days(second, 1)
+  expect is_behind(second) and not is_behind(first)
+  expect springs(second) == ["Year 1: {first.texts(css(".score b"))[0]}"]
+}

@@ -20,9 +20,18 @@ pub type Playthrough { pub readonly bookmark: Bookmark, pub readonly season: Sea
   claim @season == season_after(@bookmark.year, @bookmark.vigors, @bookmark.steps)
 
 spec fn season_after(year: Year, vigors: Vigors, steps: [Step]) -> Season? {
+  claim if result is some(season) {
+    season.year == year
+      and season.day() == min(120, days_in(steps))
+      and (season.day() > 0 or season.herd.camp == :home)
+      and every i, meadow in season.mountain.meadows { meadow.vigor == vigors[i] }
+  }
+
   last = steps.last() else return known_start(year, vigors)
   known_step(try season_after(year, vigors, steps[..steps.size - 1]), last)
 }
+
+spec fn days_in(steps: [Step]) -> Int { steps.count(step => step == :next_day) }
 
 // A proof reads these as none if a number overflows, so it needn't show that none can.
 fn known_start(year: Year, vigors: Vigors) -> Season? { Season(year, vigors) }
@@ -76,10 +85,24 @@ pub fn Playthrough.is_under_way(self) -> Bool {
   not @bookmark.steps.is_empty() and not @season.is_over()
 }
 
+// Whether these steps end just as this day begins.
+spec fn is_dawn(steps: [Step], day: Int) -> Bool {
+  days_in(steps) == day and (steps.is_empty() or steps.last() == :next_day)
+}
+
 // How many of the steps came before this day's morning.
 fn steps_before(steps: [Step], day: Int) -> Int {
+  claim 0 <= result <= steps.size
+  claim if 0 <= day <= days_in(steps) { is_dawn(steps[..result], day) }
+  claim every kept in 0..=steps.size {
+    if is_dawn(steps[..kept], day) { kept == result }
+  }
+
   var days = 0
   for i, step in steps {
+    invariant days == days_in(steps[..i])
+    invariant if day >= 0 { days < day or is_dawn(steps[..i], day) }
+
     if days == day { return i }
     if step == :next_day { days += 1 }
   }
@@ -87,14 +110,27 @@ fn steps_before(steps: [Step], day: Int) -> Int {
   steps.size
 }
 
+// Whether Move has been pressed since a day last passed.
+spec fn ends_in_order(steps: [Step]) -> Bool {
+  any i, step in steps { step == :move_or_stay and days_in(steps[i..]) == 0 }
+}
+
 // A press of M at the highest camp is saved as a step, but there's nothing to order there.
 fn Playthrough.has_order_today(self) -> Bool {
+  claim result
+    == (not @season.is_over() and @season.herd.camp != :sky and ends_in_order(@bookmark.steps))
+
   not @season.is_over()
     and leg_from(@season.herd.camp) is not none
     and @bookmark.steps[steps_before(@bookmark.steps, @season.day())..].has(:move_or_stay)
 }
 
-pub fn Playthrough.can_step_back(self) -> Bool { @season.day() > 0 or @has_order_today() }
+pub fn Playthrough.can_step_back(self) -> Bool {
+  // It's unavailable only if no day has passed and no order has been given.
+  claim result == @bookmark.steps.any(step => step != :start_clock)
+
+  @season.day() > 0 or @has_order_today()
+}
 
 // The result that this spring would replace if it were finished again. Once it has been kept,
 // that's its own. One that can't be kept names a result that isn't saved, and so stays behind.
@@ -110,7 +146,32 @@ fn Playthrough.to_replace(self, history: History) -> Outcome? {
 
 // Takes back this morning's orders, or if there are none, yesterday and its orders.
 pub fn Playthrough.step_back(edit self, history: History) {
-  if not @can_step_back() { return }
+  require @can_step_back()
+
+  spec day_due = old @season.day() - (if old @has_order_today() { 0 } else { 1 })
+  claim @season.day() == day_due and not @has_order_today()
+  claim @bookmark.year == old @bookmark.year and @bookmark.vigors == old @bookmark.vigors
+
+  // Every step before that morning remains, and the season is what those alone lead to.
+  claim every kept in 0..=old @bookmark.steps.size {
+    if is_dawn(old @bookmark.steps[..kept], day_due) {
+      @season == season_after(@bookmark.year, @bookmark.vigors, old @bookmark.steps[..kept])
+    }
+  }
+
+  // The welcome doesn't come back.
+  claim @has_begun() == old @has_begun()
+
+  // It becomes a replay only from its report, and only of its own result.
+  claim @bookmark.replaces == old @bookmark.replaces
+    or (old @season.is_over()
+      and @bookmark.replaces is some(own)
+      and own.is_of(old @season, grandmother.herd_for(@bookmark.year, @bookmark.vigors)))
+
+  // A reload takes up the spring just if it would have before. So none is lost by stepping back,
+  // and none that had fallen behind gets to replace a result.
+  claim @follows(history) == old @follows(history)
+
   day = if @has_order_today() { @season.day() } else { @season.day() - 1 }
   var bookmark = Bookmark { ..@bookmark, replaces: @to_replace(history) }
   bookmark.steps.truncate(steps_before(@bookmark.steps, day))

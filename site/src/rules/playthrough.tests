@@ -96,7 +96,7 @@ test "whatever is pressed, stepping back gives the morning that a copy was kept 
   for is_going_back in [false, true] {
     while if is_going_back { spring.can_step_back() } else { not spring.season.is_over() } {
       if rng.below(10) < (if is_going_back { 8 } else { 2 }) {
-        spring.step_back(History())
+        if spring.can_step_back() { spring.step_back(History()) }
         album.step_back()
       } else {
         step = [Step.start_clock, :move_or_stay, :next_day, :next_day, :next_day][rng.below(5)]

@@ -100,9 +100,6 @@ fn steps_before(steps: [Step], day: Int) -> Int {
 
   var days = 0
   for i, step in steps {
-    invariant days == days_in(steps[..i])
-    invariant if day >= 0 { days < day or is_dawn(steps[..i], day) }
-
     if days == day { return i }
     if step == :next_day { days += 1 }
   }

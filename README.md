@@ -42,6 +42,7 @@ clock, costs nothing and never brings the welcome back. On 1 April with no order
 - An order that was called off still counts as given. M at the highest camp isn't an order.
 - Stepping back from a report that was kept makes the spring a replay of that result. So its score,
   flags and meadows stand until you finish again, and then the rule for replays decides.
+- That goes for a year that's "not counted" too, which counts once the new ending is kept.
 - A tab that has fallen behind can step back, but stays behind and saves nothing.
 
 ## The rules, and what's proved
@@ -99,6 +100,12 @@ number too large for 64 bits, which would panic.
   gives only a season that its steps lead to, and it's taken up only if it's the next year or the
   latest, on the meadows that the year before left. That the page saves each step, that it takes up
   every spring that it should, and that Move and Next day give the right steps, are only tested.
+- **Stepping back leaves no trace on the mountain.** It reaches the morning given above, with no
+  order on it, and the season is exactly what your steps before that morning lead to. It's available
+  just when a day has passed or an order has been given, and doesn't change whether the spring has
+  begun. A save of it can be taken up just if the one before it could, and it makes a spring a replay
+  only from its report, and only of its own result. That the page pauses, saves, and draws that
+  morning is only tested.
 
 Two claims are about the page. It starts over only after you've said yes. And just five functions
 write to storage: those that start over, finish a spring, keep a lower replay, repeat a save that
@@ -114,7 +121,8 @@ at every byte of a save. Each meadow's tufts, snow, scars and flowers are read b
 on every day of one whole climb, with which side of the snowline it's on. Signs are measured against
 the picture's edge at every camp, and calves against the herd at both fords. Grandmother reaches the
 top in each of the first 24 years, on healthy meadows. The cards are measured at their tallest in a
-window of 1366 by 768. The scenery, most colors and the animation were only looked at.
+window of 1366 by 768, and the controls there and on touch screens from 320 pixels wide. The
+scenery, most colors and the animation were only looked at.
 
 ## Choices that the brief left open
 

@@ -1,0 +1,65 @@
+# Reviews
+
+## 9 January 2027, of 3dfb449
+
+I played the built page in Chromium, with real keys, clicks and tabs. Nothing was changed.
+
+- **The rules:** 18 springs from year 1 to year 600, on whole and worn meadows, with about 3,600
+  random presses that included 538 steps back and 62 reloads. Meals, fords, calves' ages, strengths,
+  scores and vigors all matched the sums worked from each morning's cards. Every step back and
+  reload gave the same cards, chart and meadows as before. I found no fault here.
+- **Also tried:** held keys, double clicks, keys in dialogs, B with the clock running, two clocks
+  at once, stale tabs, replays, damaged saves, full and blocked storage, 1,000 saved years, and
+  windows from 320 to 1,920 pixels wide.
+
+### Bugs, worst first
+
+**1. After a failed save, a tab that has fallen behind destroys another tab's spring.** It's rare,
+since it needs storage that was full and then has room.
+
+- Input: with nothing saved, fill the site's local storage. In tab A, Move on 1 April, finish (31%),
+  and press "On to next spring". Free the storage. Open tab B, finish year 1 with no order (25%),
+  play year 2 to 21 May, and close it. In A, press Next day once, and reload.
+- Right answer: A says that it has fallen behind and saves nothing, as README.md has it under
+  "What's saved". The reload brings back 21 May of year 2. That's what a stale tab does if no save
+  has failed.
+- What it did: A showed only the earlier "Your changes couldn't be saved on this device", still
+  listed 31%, and saved its own spring over B's. The reload opened 1 April of year 2, with "Your
+  spring in progress was dropped". So both tabs' springs were lost. It's the same if B has reached
+  year 4. B's finished years survive.
+
+**2. On a short phone, a spring begins with the date, Pause and most of the mountain off the screen.**
+
+- Input: open the page on a touch screen of 390 by 664, and press "Begin the season" without
+  scrolling. It's the same at 320 by 568, 360 by 640, 375 by 667 and 390 by 700, but not 390 by 750.
+- Right answer: the player can watch the season pass (SPEC.md), and see the date and Pause, as on a
+  taller phone. One day can decide a calf, and a day lasts a second and a half.
+- What it did: the page scrolled itself down 431 pixels on opening, and stayed there once the clock
+  was running. Only the bottom quarter of the picture showed. The date, the flags, Pause and Step
+  back were all above the screen. It was the same in year 2. Scrolling up by hand brings them back.
+
+**3. On a phone 320 pixels wide, the report runs off the screen.**
+
+- Input: finish any spring on a touch screen of 320 by 568.
+- Right answer: the report fits, as the controls do at that width. The owner asked that phones
+  read well.
+- What it did: "On to next spring" stuck out of its card and 19 pixels past the screen's edge, and
+  the page scrolled sideways. The meadows' table cut through "Vigor next year" and its figures. At
+  344 pixels the button still sticks out of its card, and at 360 it fits.
+
+### For the owner to decide
+
+README.md allows each of these, but a player could be hurt by it.
+
+- **Should an old tab be able to erase a later spring without asking?** Leave year 1's report open.
+  In another tab, play year 2 to 20 June, and close it. One press of B in the old tab erases those
+  80 days, with no warning, and finishing again doesn't bring them back. So does playing a replay
+  there, or "Keep this one instead". So does "Begin the season" in a forgotten tab of the same year.
+- **Should wear that was stepped back still reach the next spring?** In year 1, move on 13 April,
+  24 April, 17 May, 15 June, 2 July and 13 July (90%). Step back from the report to 1 April, and
+  move on 13 April, 7 May, 8 June, 15 June, 3 July and 13 July, which overgrazes nothing (79%).
+  "On to next spring" starts with three meadows worn by the orders that were taken back. The report
+  says so, and offers the choice, but the ticket says "as if I had only ever given the orders that
+  remain".
+- **Should Start over stop another tab that's in year 1?** With two tabs on 1 May of year 1, start
+  over in one, and press Next day in the other. The forgotten spring is saved again, at 2 May.

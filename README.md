@@ -47,19 +47,23 @@ clock, costs nothing and never brings the welcome back. On 1 April with no order
 
 ## The rules, and what's proved
 
-These are proved of the code in site/src/rules, for every call that returns. That leaves out a
-number too large for 64 bits, which would panic.
+These are proved of the rules' code, in site/src/rules. The proofs leave out a number too large for
+64 bits, which would panic.
+
+**The page's use of these rules is only tested.** That means that it shows the right figures and
+dates, passes on your presses and choices, and saves and reads back the right spring. Each rule
+below names anything else that's only tested.
 
 - **The herd eats only what has grown.** Grass is a whole number of mouthfuls. Each day, the herd
   eats its ration or all that's standing at its own camp, whichever is less, and no other meadow
   loses any. The ration is 1,000 mouthfuls and 40 for each calf that's born, or half of that while
   it waits at a ford, and nothing on the trail. Nothing grows under snow or in a frost. How fast
   grass grows, and how its goodness fades, are only tested.
-- **The thaw follows height, slope and weather.** On every day, each of the seven meadows has the
-  snow that those three give it, whatever the herd has done. One that's no higher and no shadier
-  than another has no more snow, and its grass is no younger. Under the same sky, a warmer day
-  never leaves more snow. These allow a tie. How much height and sun matter, and that spring
-  strictly climbs each flank in the first 24 years, are only tested.
+- **The thaw follows height, slope and weather,** whatever the herd does. On every day, a meadow
+  that's no higher and no shadier than another has no more snow, and its grass is no younger. Under
+  the same sky, a warmer day never leaves more snow. All of these allow a tie. How much snow falls,
+  how much height and sun matter, and that spring really climbs the mountain in each of the first 24
+  years, are only tested.
 - **The herd waits at an unsafe ford.** It never sets out across water that's over 60 cm deep. Once
   it's told to move, it leaves on the first morning that the water and the calves allow, unless it's
   called back or the season ends. Each day's melted snow goes into the river, and more water never
@@ -67,62 +71,66 @@ number too large for 64 bits, which would panic.
 - **No calf is left behind.** The herd keeps the calves that it started the year with, and every one
   is always in its camp. None is born on the trail, or walks one that it's too young for. The
   birthdays, and the age that each leg asks for, are only tested.
-- **The calves' dates are exact.** "Fit" is the first day that a calf can go, "can't leave until"
-  the first that they all can with no flood in the way, and "Leave by" the last such day before a
-  birth. Finding the floods is only tested, and so is the card: at every camp in eight years, its
-  dates are the days that the herd really sets out on.
+- **The calves' dates are exact, given the days of flood.** "Fit" is the first day that a calf can
+  go. "Can't leave until" is the first that they all can, with no flood in the way. "Leave by" is
+  the last such day before the next birth. Finding the days of flood is only tested.
 - **Overgrazing has a price.** A day counts against a meadow just when the herd grazes it and leaves
-  less than a third of its growth. After a year with any such day, it starts the next with less
-  vigor, down to 40%, and otherwise with more, up to 100%. With less vigor it has grown no more on
-  any day of the same spring, and less once it's green. The morning's warning is due on just the
-  days that will count. That the page shows it, how many points a meadow loses or regains, and that
-  the page saves the year that was played, are only tested.
+  less than a third of its growth. The warning is due on just those days. If the result that stands
+  has any such day, the meadow starts the next year with less vigor, down to 40%. Otherwise it has
+  more, up to 100%. Once it's green, a meadow with less vigor has always grown less grass than it
+  would have. How many points it loses or regains is only tested.
 - **A score is from 0 to 100.** It's the herd's nourishment as a share of the best on offer, rounded
   down, and a day without food earns nothing. How rich each meadow counts as is only tested.
-- **A calf's strength is what the herd ate.** It's the nourishment of the calf's own thirty days in
-  the diary, and each of those is the meal that the herd really had. Strong and small are called on
-  just the days given above, and no later day takes either back. What a growing calf needs is
-  enough, and one less isn't. Today's meal gives just what was said that morning. That the page
-  shows these, and that every calf's thirty days end within the season, are only tested.
+- **A calf's strength is what the herd really ate** in the calf's own thirty days. It's called
+  strong or small just as "The goal" says, and no later day takes either back. What a growing calf
+  "needs" is enough, and one less isn't. Today's meal gives just what was said, unless you change
+  the order. That every calf's thirty days end within the season is only tested.
 - **Your flags are what your standing results won.** A result has a flag for each strong calf, and
-  in a sixth year alone, one for each meadow left at 100%. A six's tally has each of its finished
-  years once, and no other. You beat the record just when you have more flags, and fall short just
-  when you have fewer. Which sixes have a reckoning, and what the page draws, are only tested.
+  in a sixth year alone, one for each meadow left at 100%. A six counts each of its finished years
+  once, and no other year. You beat the record just when you have more flags, and fall short just
+  when you have fewer. Which sixes have a reckoning is only tested.
 - **Nothing you do changes Grandmother's record.** It's worked out from the year's number alone,
-  and is the same for every year of a six. How she herds, her figures, and that the page asks for
-  the right six, are only tested.
-- **Earlier springs stay as they were.** Recording a year adds it or replaces the latest, and
-  changes no other. It replaces only the result that you chose to replay, and keeps only a spring
-  that was played on the meadows that the year before left. No score falls, and no year's count of
-  flags, unless you ask for the lower one. That the page passes on your choices is only tested.
-- **A reload changes nothing.** A spring is saved as its year, its meadows' vigors and your steps.
-  What's saved reads back, and gives exactly the season that you were playing. Even an altered save
-  gives only a season that its steps lead to, and it's taken up only if it's the next year or the
-  latest, on the meadows that the year before left. That the page saves each step, that it takes up
-  every spring that it should, and that Move and Next day give the right steps, are only tested.
-- **Stepping back leaves no trace on the mountain.** It reaches the morning given above, with no
-  order on it, and the season is exactly what your steps before that morning lead to. It's available
-  just when a day has passed or an order has been given, and doesn't change whether the spring has
-  begun. A save of it can be taken up just if the one before it could, and it makes a spring a replay
-  only from its report, and only of its own result. That the page pauses, saves, and draws that
-  morning is only tested.
+  and is the same for every year of a six. How she herds, and her figures, are only tested.
+- **Finishing a spring leaves earlier years as they were.** It adds a year, or replaces the latest
+  if that's the result that you replayed or stepped back from. It's kept only if it was played on
+  the meadows that the year before left. It lowers no score, and no year's count of flags, unless
+  you ask for the lower result. It can leave the meadows worse without asking.
+- **A saved spring gives back the season that you were playing.** It's saved as its year, its
+  meadows' vigors and your steps. Even an altered save gives only a season that its steps lead to.
+  A save passes the check on opening only if it's of the next year or the latest, on the meadows
+  that the year before left. It's only tested that every good save passes, and that each step does
+  the right thing, such as a second Move calling off the first.
+- **Stepping back leaves no trace on the spring that you're playing.** It reaches the morning that
+  "Stepping back" gives, with no order on it, and the season is exactly what your earlier steps lead
+  to. It's available just when a day has passed or an order has been given. A spring that has begun
+  stays begun, and one that passed the check on opening still does. Only a step back from a report
+  makes a spring a replay, and only of its own result. That result, with its worn meadows, stands
+  until another replaces it.
 
-Two claims are about the page. It starts over only after you've said yes. And just five functions
-write to storage: those that start over, finish a spring, keep a lower replay, repeat a save that
-failed, and save the spring in progress. When the last four are called is only tested. Both claims
-rest on Stet's experimental model of pages.
+Two things are proved of the page itself, by Stet's experimental model of pages. Start over runs
+only after you've said yes. And just five functions write to storage: those that start over, finish
+a spring, keep a lower replay, repeat a save that failed, and save the spring in progress. What they
+write, and when the last four run, are only tested. So it isn't proved that a save is never lost,
+and REVIEWS.md has ways in which a second tab can lose the spring in progress.
 
 **Checked at run time:** a saved year is read only if its scores are from 0 to 100, it has seven
 vigors from 40 to 100, and any count of strong calves is from 0 to 4.
 
 **Only tested:** the chart, the forecast, the cards, the report, the controls, the notices, and
-saving, with several tabs at once too. Keeping the years before a damaged one is tried with damage
-at every byte of a save. Each meadow's tufts, snow, scars and flowers are read back from the picture
-on every day of one whole climb, with which side of the snowline it's on. Signs are measured against
-the picture's edge at every camp, and calves against the herd at both fords. Grandmother reaches the
-top in each of the first 24 years, on healthy meadows. The cards are measured at their tallest in a
-window of 1366 by 768, and the controls there and on touch screens from 320 pixels wide. The
-scenery, most colors and the animation were only looked at.
+saving, with several tabs at once too.
+
+- Keeping the years before a damaged one is tried with damage at every byte of a save.
+- At every camp in eight years, the dates on the calves' card are the days that the herd really
+  sets out on.
+- Each meadow's tufts, snow, scars and flowers are read back from the picture on every day of one
+  whole climb, with which side of the snowline it's on.
+- Signs are measured against the picture's edge at every camp, and calves against the herd at both
+  fords.
+- Grandmother reaches the top in each of the first 24 years, on healthy meadows.
+- The cards are measured at their tallest in a window of 1366 by 768, and the controls there and on
+  touch screens from 320 pixels wide.
+
+The scenery, most colors and the animation were only looked at.
 
 ## Choices that the brief left open
 

@@ -63,3 +63,63 @@ README.md allows each of these, but a player could be hurt by it.
   remain".
 - **Should Start over stop another tab that's in year 1?** With two tabs on 1 May of year 1, start
   over in one, and press Next day in the other. The forgotten spring is saved again, at 2 May.
+
+## 9 January 2027, of bb3d968
+
+A second review of the same code, in Chromium, which looked where the first didn't. Nothing was
+changed, and the first review's bugs weren't tried again.
+
+- **Flags and reckonings:** years 1 to 12 and 79 to 84 played through, and about 1,300 random actions
+  across three tabs, around the end of a six. No count of flags was wrong, and no finished year was
+  lost or lowered unasked.
+- **Whether the goal can be reached:** a search of years 1 to 120, in a separate model of the rules.
+  It won the same flags as the page in each of the 18 springs above.
+- **Also tried:** saves written by three earlier builds, hidden and frozen tabs, the browser's Back
+  button, impossible years in a save, the keyboard's focus, Caps Lock, taps as the report arrives,
+  dark mode, forced colors, tablets, and phones held sideways.
+
+### Bugs, worst first
+
+**1. A tab that was left running erases a later spring by itself, with nothing pressed in it.** The
+first review's question about old tabs needed a press. Here, it's enough to close the other tab.
+
+- Input: with nothing saved, press "Begin the season" in tab A. On 4 April, without pausing, open the
+  game in a new tab B of the same window, which hides A. In B, play on to 30 June, and close it. The
+  browser shows A. Wait two seconds, and reload.
+- Right answer: 30 June, paused. README.md keeps the spring "last played, in whichever tab", and the
+  player last played in B. That's what comes back if A was paused first.
+- What it did: A's clock started again as soon as A was shown, and saved 5 April over 30 June. There
+  was no notice, and the reload opened 5 April. The 86 days and their orders were gone.
+- It happens in a single tab too. Leave the page while the clock is running, open its address again,
+  and play to 30 June. Press the browser's Back twice. The old page returns with its clock running,
+  and saves its April over June.
+
+**2. On a phone held sideways, a spring runs with its date and Pause off the screen, and on a large
+one, Move too.** This widens the first review's bug 2, which was seen only on short, upright phones.
+
+- Input: open the page on a touch screen of 915 by 412 or 932 by 430, and press "Begin the season".
+- Right answer: the player can watch the season pass and press to move the herd (SPEC.md).
+- What it did: the page stayed scrolled down about 370 pixels while the clock ran, with the date,
+  Pause and Move all above the screen. At 844 by 390 and 667 by 375, Move showed, but not the date or
+  Pause. Scrolling doesn't mend those two, since the date and Move are more than a screen apart.
+
+### For the owner to decide
+
+- **Should a replay that only ties wear the meadows without asking?** README.md allows it. In year
+  5, on whole meadows, move on 13 April, 27 April, 28 May, 9 June, 29 June and 9 July: 87%, two
+  flags, and every meadow whole. Replay with 13 April, 23 April, 28 May, 9 June, 27 June and 9 July:
+  87% and two flags again. It replaces the first with no choice offered, and leaves Birch Hollow at
+  43% and Raven Corrie at 67%. Neither can be whole after year 6, so that costs two flags.
+- **Should "Waiting for the calves" say that half rations will follow?** In year 6, on whole meadows,
+  move on 19 April, 17 May, 27 May and 2 June. It says "Waiting for the calves, who can go on
+  11 June", but the calf is fit on 5 June, and the rest of the wait is the river's. The herd goes on
+  half rations for those six days, and Dawa and Pema end small, at 67 and 68. Press Move on 11 June
+  instead, and it leaves on the same day, with both strong. Only the calf's "fit 5 Jun" and the
+  forecast's depths hint at this beforehand.
+- **Should there be a way out of a replay?** "Replay this spring" is beside "On to next spring", and
+  doesn't ask. Once it's pressed, neither Step back nor a reload returns to the report, and the only
+  way on to the next year is through all 120 days.
+- **Should every record be beatable?** In years 79 to 84, the welcome says "Beat Grandmother's record
+  of 28", but by the search, 28 is the most that any play can win. Year 81 allows only three strong
+  calves, and year 82 only two. Its best plan "matched" her on the page. The search beat each of the
+  other 19 records, starting from whole meadows.

@@ -24,6 +24,23 @@ pub fn finish_season(tab: BrowserTab) {
   wait(4m)
 }
 
+pub fn morning(tab: BrowserTab) -> Text {
+  "{tab.texts(css(".date"))[0]} of {tab.texts(css(".year"))[0].cut_text(" ·").0}"
+}
+
+pub fn is_behind(tab: BrowserTab) -> Bool { tab.count(css(".fallen-behind")) == 1 }
+
+pub fn take_up(tab: BrowserTab) { tab.click(css(".fallen-behind button")) }
+
+pub fn start_over(tab: BrowserTab) {
+  tab.click("Start over")
+  tab.click("Forget my springs")
+}
+
+pub fn all_saved(tab: BrowserTab) -> List<(Text, Text?)> {
+  tab.stored_keys(:local).map(key => (copy key, tab.stored(:local, key)))
+}
+
 pub fn springs(tab: BrowserTab) -> List<Text> { tab.texts(css(".past-springs .scored")) }
 
 // Each year's flags and the total, as they're listed, and how many hang on the summit.

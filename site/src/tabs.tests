@@ -1,15 +1,11 @@
 // Several tabs share one spring in progress.
 import test_tabs { BrowserTab, css, open_tab }
 
-import ./playing { finish_season, flags_shown, notices, open_year, pass_days, play, springs }
-
-with test_tabs
-
-fn morning(tab: BrowserTab) -> Text {
-  "{tab.texts(css(".date"))[0]} of {tab.texts(css(".year"))[0].cut_text(" ·").0}"
+import ./playing {
+  finish_season, flags_shown, is_behind, morning, notices, open_year, pass_days, play, springs,
 }
 
-fn is_behind(tab: BrowserTab) -> Bool { tab.count(css(".fallen-behind")) == 1 }
+with test_tabs
 
 test "the spring that's kept is the one last played, in whichever tab" {
   (first, second) = (open_tab("/"), open_tab("/"))

@@ -1,4 +1,5 @@
 // A tab falls behind once another has played, and then changes nothing that's saved.
+import random
 import test_tabs { BrowserTab, css, open_tab, wait }
 
 import ./playing {
@@ -109,4 +110,64 @@ test "a report that hasn't heard that it's behind changes nothing, whatever is p
   saved = all_saved(tab)
   tab.click(each(keep, "Replay this spring", "On to next spring", "Step back"))
   expect is_behind(tab) and all_saved(tab) == saved
+}
+
+table Press  | target: Str             | is_play: Bool {
+  next_day   | "Next day"              | true
+  step_back  | "Step back"             | true
+  order      | "Move to Juniper Bank"  | true
+  keep_lower | "Keep this one instead" | true
+  replay     | "Replay this spring"    | false
+  go_on      | "On to next spring"     | false
+}
+
+// What a player would lose if it were saved over.
+fn progress(tab: BrowserTab) -> List<Text> {
+  tab.texts(css(".date, .year, .orders button, .score b, .choice p, .past-springs .scored"))
+}
+
+test "whatever three tabs do, just those that have missed some play are behind, and they save nothing" {
+  set_time_limit(4m)
+  var rng = random.new(each(0..6))
+
+  // They begin on the last morning of a lower replay, where every kind of press is close at hand.
+  reloaded = open_tab("/")
+  play(reloaded, "1 April")
+  reloaded.click("Replay this spring")
+  play(reloaded, "", until: "29 July")
+  tabs = List.filled_by(3, _ => open_tab("/"))
+  var has_missed = [false; 3]
+
+  for turn in 0..60 {
+    i = rng.below(3)
+    (tab, before, was_behind) = (tabs[i], all_saved(reloaded), has_missed[i])
+    presses = Press.all.filter(it => tab.is_visible(it.target) and tab.is_enabled(it.target))
+    if was_behind and rng.below(2) == 0 {
+      if rng.below(3) == 0 { tab.reload() } else { take_up(tab) }
+      has_missed[i] = false
+      expect all_saved(tab) == before and progress(tab) == progress(reloaded)
+    } else if turn > 45 and rng.below(4) == 0 and (was_behind or tab.is_visible("Start over")) {
+      start_over(tab)
+      for other in 0..3 { has_missed[other] = other != i }
+      reloaded.reload()
+      expect morning(reloaded) == "1 April of Year 1" and springs(reloaded) == []
+    } else {
+      press = presses[rng.below(presses.size)]
+      tab.click(press.target)
+      reloaded.reload()
+      if was_behind {
+        expect all_saved(tab) == before
+
+        // Going on to the year that's saved takes it up.
+        if press == :go_on and morning(tab) == morning(reloaded) { has_missed[i] = false }
+      } else {
+        expect progress(reloaded) == progress(tab)
+        if press.is_play {
+          for other in 0..3 { has_missed[other] = other != i }
+        }
+      }
+    }
+
+    expect tabs.map(one => is_behind(one)) == has_missed and notices(reloaded) == []
+  }
 }

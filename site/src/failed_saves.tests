@@ -1,7 +1,9 @@
 // A tab whose save found no room falls behind like any other.
-import test_tabs { BrowserTab, open_tab }
+import test_tabs { BrowserTab, open_blank_tab, open_tab }
 
-import ./playing { is_behind, morning, notices, pass_days, play, springs, take_up }
+import ./playing {
+  all_saved, is_behind, morning, notices, pass_days, play, progress, springs, take_up,
+}
 
 with test_tabs
 
@@ -46,4 +48,54 @@ test "if no other tab has played, it saves once there's room" {
   tab.reload()
   expect morning(tab) == "2 April of Year 2" and springs(tab) == ["Year 1: 31%"]
   expect notices(tab) == []
+}
+
+fn open_on_29_july() -> BrowserTab {
+  tab = open_blank_tab()
+  steps = `"move_or_stay"` + `,"next_day"`.repeat(119)
+  tab.store(
+    :local,
+    "spring",
+    `{"year":1,"vigors":[100,100,100,100,100,100,100],"steps":[` + steps + "]}",
+  )
+  tab.visit("/")
+  tab
+}
+
+// From 29 July, these change the spring, finish the year, go on to the next, and forget them all.
+const ways_to_play: List<Text> = [
+  "Step back",
+  "Step back, Move to Birch Hollow, Next day, Next day",
+  "Next day, On to next spring, Next day",
+  "Start over, Forget my springs",
+]
+
+fn click_all(tab: BrowserTab, buttons: Str) {
+  for button in buttons.split_text(", ") { tab.click(button) }
+}
+
+fn play_on(tab: BrowserTab) {
+  tab.press(if tab.is_enabled("Next day") { "n" } else { "b" })
+}
+
+test "whatever failed to be saved, the tab is behind just if another has played since" {
+  set_time_limit(4m)
+  tab = open_on_29_july()
+  tab.set_storage_full(true)
+  click_all(tab, ways_to_play[each(0..4)])
+  tab.set_storage_full(false)
+  other = open_tab("/")
+  if ways_to_play.get(each(0..=4)) is some(buttons) {
+    click_all(other, buttons)
+    saved = all_saved(tab)
+    expect is_behind(tab)
+    play_on(tab)
+    take_up(tab)
+    expect all_saved(tab) == saved and progress(tab) == progress(other) and not is_behind(other)
+  }
+
+  play_on(tab)
+  expect not is_behind(tab) and is_behind(other)
+  other.reload()
+  expect progress(other) == progress(tab) and notices(other) == []
 }

@@ -3,7 +3,7 @@ import random
 import test_tabs { BrowserTab, css, open_tab, wait }
 
 import ./playing {
-  all_saved, is_behind, morning, notices, pass_days, play, springs, start_over, take_up,
+  all_saved, is_behind, morning, notices, pass_days, play, progress, springs, start_over, take_up,
 }
 
 with test_tabs
@@ -119,11 +119,6 @@ table Press  | target: Str             | is_play: Bool {
   keep_lower | "Keep this one instead" | true
   replay     | "Replay this spring"    | false
   go_on      | "On to next spring"     | false
-}
-
-// What a player would lose if it were saved over.
-fn progress(tab: BrowserTab) -> List<Text> {
-  tab.texts(css(".date, .year, .orders button, .score b, .choice p, .past-springs .scored"))
 }
 
 test "whatever three tabs do, just those that have missed some play are behind, and they save nothing" {

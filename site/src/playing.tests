@@ -28,6 +28,11 @@ pub fn morning(tab: BrowserTab) -> Text {
   "{tab.texts(css(".date"))[0]} of {tab.texts(css(".year"))[0].cut_text(" ·").0}"
 }
 
+// What a player would lose if it were saved over.
+pub fn progress(tab: BrowserTab) -> List<Text> {
+  tab.texts(css(".date, .year, .orders button, .score b, .choice p, .past-springs .scored"))
+}
+
 pub fn is_behind(tab: BrowserTab) -> Bool { tab.count(css(".fallen-behind")) == 1 }
 
 pub fn take_up(tab: BrowserTab) { tab.click(css(".fallen-behind button")) }

@@ -43,7 +43,21 @@ clock, costs nothing and never brings the welcome back. On 1 April with no order
 - Stepping back from a report that was kept makes the spring a replay of that result. So its score,
   flags and meadows stand until you finish again, and then the rule for replays decides.
 - That goes for a year that's "not counted" too, which counts once the new ending is kept.
-- A tab that has fallen behind can step back, but stays behind and saves nothing.
+
+## Several tabs
+
+No tab replaces play that it hasn't seen, unless you say yes to Start over.
+
+- **A tab falls behind** as soon as another has played, stepped back, kept a result or started over
+  since this one last opened, took up or saved its spring. Starting the clock is play, and so is a
+  day that's then stepped back. Only opening the page or a spring puts nobody behind. A page that
+  the browser's Back button brings back counts as a tab.
+- It pauses, says so, and offers **Take up the saved spring**, which brings what a reload would.
+  "On to next spring" takes that up too, if it's the next year.
+- Until then, you can still play, step back or replay there, but it stays behind and changes nothing
+  that's saved. It doesn't offer "Keep this one instead". Start over still works, after asking.
+- A tab whose save found no room falls behind like any other, and loses what it hadn't saved. If no
+  other tab has played, it saves with its next step once there's room.
 
 ## The rules, and what's proved
 
@@ -107,11 +121,12 @@ below names anything else that's only tested.
   makes a spring a replay, and only of its own result. That result, with its worn meadows, stands
   until another replaces it.
 
-Two things are proved of the page itself, by Stet's experimental model of pages. Start over runs
-only after you've said yes. And just five functions write to storage: those that start over, finish
-a spring, keep a lower replay, repeat a save that failed, and save the spring in progress. What they
-write, and when the last four run, are only tested. So it isn't proved that a save is never lost,
-and REVIEWS.md has ways in which a second tab can lose the spring in progress.
+Three things are proved of the page itself, by Stet's experimental model of pages. Start over runs
+only after you've said yes. Nothing else writes to storage unless it has just looked for another
+tab's play, and found none. And just six functions do the writing: those that start over, finish a
+spring, keep a lower replay, repeat a save that failed, save the spring in progress, and mark it as
+played. What they write, and whether that look finds another tab's play, are only tested. A browser
+has no lock on its storage, so of two tabs that save within a few milliseconds, either may be kept.
 
 **Checked at run time:** a saved year is read only if its scores are from 0 to 100, it has seven
 vigors from 40 to 100, and any count of strong calves is from 0 to 4.
@@ -119,6 +134,8 @@ vigors from 40 to 100, and any count of strong calves is from 0 to 4.
 **Only tested:** the chart, the forecast, the cards, the report, the controls, the notices, and
 saving, with several tabs at once too.
 
+- Three tabs are pressed at random, and after each press, who's behind and what's saved are checked.
+  Each kind of failed save is tried against each kind of play in another tab.
 - Keeping the years before a damaged one is tried with damage at every byte of a save.
 - At every camp in eight years, the dates on the calves' card are the days that the herd really
   sets out on.
@@ -154,8 +171,8 @@ The scenery, most colors and the animation were only looked at.
 
 ## What's saved
 
-- Finished years are saved in the browser, with one spring in progress: the one last played, in
-  whichever tab. Start over forgets both, and is offered from the first order or tick of the clock.
+- Finished years are saved in the browser, with one spring in progress. Start over forgets both. It's
+  offered from the first order or tick of the clock, and in any tab that's behind.
 - A reload brings back the same morning, paused, and a replay stays a replay. A report stays until
   you leave it. The welcome doesn't return once the clock has been started.
 - A replay replaces the earlier result if neither its score nor its number of flags is lower.
@@ -168,10 +185,6 @@ The scenery, most colors and the animation were only looked at.
 - A year is saved with its number of strong calves, and its meadows' flags follow from its vigors.
   One with more calves than four or fewer than none is damaged, and so is one with a field that the
   page doesn't know. Grandmother's records aren't saved, but worked out again.
-- If two tabs play the same spring, the first to finish is kept. The other says so as soon as it has
-  fallen behind, and saves nothing. So does a replay of a year that has since been forgotten.
-- A spring that you've only opened doesn't displace one that another tab is partway through. Going
-  on to the year that the other tab is playing takes it up from the same morning.
 - A damaged save keeps the years before the first damaged one. A spring in progress is dropped if
   it's damaged or doesn't follow from those years. A notice says what was lost, and opening the
   page overwrites nothing. So a notice about the years returns on each visit, until you finish a
@@ -180,8 +193,9 @@ The scenery, most colors and the animation were only looked at.
 ## The code
 
 In site/src, rules/ has no state or views, and game.stet has the state, the clock and the finished
-years. in_progress.stet saves the spring in progress. scene/ draws the mountain, panel/ the cards,
-the report and the reckoning, and chart/ the chart.
+years. in_progress.stet saves the spring in progress, and other_tabs.stet tells whether another tab
+has played. scene/ draws the mountain, panel/ the cards, the report and the reckoning, and chart/
+the chart.
 
 It uses Stet's look, icons, dialog, shortcuts, data_table and toasts. It leaves out tooltips, since
 each figure is labeled where it stands. Stet has no part for charts here, so that's drawn by hand.

@@ -7,6 +7,7 @@ import ./game
 import ./help { Help, Welcome }
 import ./in_progress
 import ./keys
+import ./other_tabs
 import ./panel/clock { ClockControls }
 import ./panel/goal { Goal }
 import ./panel/panel { Panel }
@@ -17,14 +18,25 @@ import ./scene/scene { Scene }
 // The saved springs are forgotten only after the player has said yes.
 claim before game.start_over() { dialog.confirm returned true }
 
-// Only that, a finished spring and the choice of a lower replay change the finished years. The last
-// two here repeat a save that failed, and save the spring in progress.
+// Nothing else saves but these four, which each claim that they've looked for another tab's play.
+claim never uses Storage.set except [
+  game.start_over,
+  game.play,
+  game.step_back,
+  game.keep_lower_replay,
+  game.open,
+]
+
+// Only Start over, a finished spring and the choice of a lower replay change the finished years.
+// The last three here repeat a save that failed, save the spring in progress, and mark it as
+// played.
 claim never uses Storage.set except [
   game.start_over,
   game.finish,
   game.keep_lower_replay,
   game.save_years_again,
   in_progress.save,
+  other_tabs.leave_behind,
 ]
 
 view Page() {
@@ -39,7 +51,7 @@ view Page() {
       if not game.has_begun { <Welcome/> }
     </div>
     <div class="panel">
-      if not game.is_kept { <FallenBehind/> }
+      if game.is_behind { <FallenBehind/> }
       if game.season.is_over() { <Report/> } else { <Panel/> }
       <PastSprings/>
     </div>

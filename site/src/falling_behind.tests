@@ -1,6 +1,6 @@
 // A tab falls behind once another has played, and then changes nothing that's saved.
 import random
-import test_tabs { BrowserTab, css, open_tab, wait }
+import test_tabs { BrowserTab, css, open_blank_tab, open_tab, wait }
 
 import ./playing {
   all_saved, is_behind, morning, notices, pass_days, play, progress, springs, start_over, take_up,
@@ -89,6 +89,15 @@ fn play_unheard(tab: BrowserTab, steps: fn(BrowserTab)) {
   for (key, text) in all_saved(other) { tab.store(:local, key, text, is_heard: false) }
 }
 
+test "a page that hasn't heard of a save that left no mark is behind all the same" {
+  tab = open_tab("/")
+  pass_days(tab, 1)
+  later = tab.stored(:local, "spring").map(text => text.replace("next_day", `next_day","next_day`))
+  tab.store(:local, "spring", later, is_heard: false)
+  tab.click("Step back")
+  expect is_behind(tab) and tab.stored(:local, "spring") == later
+}
+
 test "a page that comes back with its clock running pauses, even if the play that it missed was undone" {
   tab = open_tab("/")
   tab.click("Begin the season")
@@ -100,12 +109,24 @@ test "a page that comes back with its clock running pauses, even if the play tha
   expect is_behind(tab) and tab.is_visible("Paused") and all_saved(tab) == saved
 }
 
+// The first year stands at 31%, and a replay with no order has just scored 25%.
+fn open_on_lower_replay() -> BrowserTab {
+  result = `{"score":31,"rival_score":82,"strong_calves":1,"vigors":[100,40,100,100,100,100,100]}`
+  steps = List.filled(120, `"next_day"`).join(",")
+  tab = open_blank_tab()
+  tab.store(:local, "springs", "\{\"years\":[{result}]}")
+  tab.store(
+    :local,
+    "spring",
+    "\{\"year\":1,\"vigors\":[100{",100".repeat(6)}],\"replaces\":{result},\"steps\":[{steps}]}",
+  )
+  tab.visit("/")
+  tab
+}
+
 test "a report that hasn't heard that it's behind changes nothing, whatever is pressed" {
   set_time_limit(120s)
-  tab = open_tab("/")
-  play(tab, "1 April")
-  tab.click("Replay this spring")
-  play(tab, "")
+  tab = open_on_lower_replay()
   play_unheard(tab, other => other.click("Step back"))
   saved = all_saved(tab)
   tab.click(each(keep, "Replay this spring", "On to next spring", "Step back"))
@@ -123,17 +144,14 @@ table Press  | target: Str             | is_play: Bool {
 
 test "whatever three tabs do, just those that have missed some play are behind, and they save nothing" {
   set_time_limit(4m)
-  var rng = random.new(each(0..6))
+  var rng = random.new(each(0..8))
 
-  // They begin on the last morning of a lower replay, where every kind of press is close at hand.
-  reloaded = open_tab("/")
-  play(reloaded, "1 April")
-  reloaded.click("Replay this spring")
-  play(reloaded, "", until: "29 July")
+  // They begin on the report of a lower replay, where every kind of press is close at hand.
+  reloaded = open_on_lower_replay()
   tabs = List.filled_by(3, _ => open_tab("/"))
   var has_missed = [false; 3]
 
-  for turn in 0..60 {
+  for turn in 0..20 {
     i = rng.below(3)
     (tab, before, was_behind) = (tabs[i], all_saved(reloaded), has_missed[i])
     presses = Press.all.filter(it => tab.is_visible(it.target) and tab.is_enabled(it.target))
@@ -141,7 +159,7 @@ test "whatever three tabs do, just those that have missed some play are behind, 
       if rng.below(3) == 0 { tab.reload() } else { take_up(tab) }
       has_missed[i] = false
       expect all_saved(tab) == before and progress(tab) == progress(reloaded)
-    } else if turn > 45 and rng.below(4) == 0 and (was_behind or tab.is_visible("Start over")) {
+    } else if turn > 14 and rng.below(4) == 0 and (was_behind or tab.is_visible("Start over")) {
       start_over(tab)
       for other in 0..3 { has_missed[other] = other != i }
       reloaded.reload()

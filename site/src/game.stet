@@ -3,29 +3,36 @@ import storage
 import widgets/toasts
 
 import ./in_progress
+import ./other_tabs { years_key }
 import ./rules/flags { ends_six, first_of_six }
 import ./rules/grandmother
 import ./rules/history { History, read_save }
 import ./rules/playthrough { Playthrough, Step }
 
-const years_key = "springs"
-
+// The slot only saves. Once a save has failed, it would hide what other tabs have stored.
 live saved = storage.slot(years_key, History(), from_text: readable_years)
-pub live history = @saved.value
+pub var history = stored_years()
 pub live past_years = @history.years
 
-var spring = saved_spring() else next_spring()
+// Whether another tab has played since this one last opened, took up or saved its spring.
+pub var is_behind = false
+live listener = storage.watch("", on.outside_change: _ = is_up_to_date())
+
+var spring = spring_on_opening()
 pub live season = @spring.season
 pub live has_begun = @spring.has_begun()
 pub live can_step_back = @spring.can_step_back()
-pub live can_start_over = not @past_years.is_empty() or not @spring.bookmark.steps.is_empty()
+
+pub live can_start_over =
+  @is_behind or not @past_years.is_empty() or not @spring.bookmark.steps.is_empty()
+
 live replaced = @spring.bookmark.replaces
 pub var rival = grandmother.herd_for(@season.year, @season.mountain.vigors())
 
 // The flags that stand in the six that this season belongs to, and Grandmother's to beat. Hers take
 // six seasons to work out, so they follow `six`, which doesn't change from day to day.
 live six = first_of_six(@season.year)
-pub live tally = @saved.value.tally(@six)
+pub live tally = @history.tally(@six)
 pub live record = grandmother.record(@six)
 
 // Whether this season's report ends a six that has a reckoning.
@@ -43,18 +50,12 @@ pub live is_recorded =
 
 // After a replay with a lower score or fewer flags, the earlier result, which stands unless the
 // player says not.
-pub live better_result = if @season.is_over() and @saved.value.outdoes(@season, @replaced) {
+pub live better_result = if @season.is_over()
+    and not @is_behind
+    and @history.outdoes(@season, @replaced) {
   @replaced
 } else {
   none
-}
-
-// Whether this season has been saved, or still can be. Another tab may have played on or started
-// over.
-pub live is_kept = if @season.is_over() {
-  @is_recorded or @better_result is not none
-} else {
-  @saved.value.can_keep(@season, @replaced)
 }
 
 // Days on the trail are drawn out, so that there's time to watch the climb.
@@ -63,17 +64,16 @@ live seconds_a_day =
 
 fn readable_years(text: Str) -> History? { read_save(text).history }
 
+fn stored_years() -> History { read_save(Storage.get(:local, years_key) else "").history }
+
 fn saved_spring() -> Playthrough? {
-  found = Playthrough.at(try in_progress.bookmark)
-  if found.follows(@saved.value) { found } else { none }
+  found = Playthrough.at(try in_progress.bookmark())
+  if found.follows(@history) { found } else { none }
 }
 
-fn spring_under_way() -> Playthrough? {
-  found = try saved_spring()
-  if found.is_under_way() { found } else { none }
-}
+fn next_spring() -> Playthrough { Playthrough(@history.next_season(), none) }
 
-fn next_spring() -> Playthrough { Playthrough(@saved.value.next_season(), none) }
+fn spring_on_opening() -> Playthrough { saved_spring() else next_spring() }
 
 task tell_of_losses {
   var losses = List<Text>()
@@ -83,42 +83,50 @@ task tell_of_losses {
 
   if in_progress.is_unreadable {
     losses.push("Your spring in progress couldn't be read.")
-  } else if in_progress.bookmark is not none and saved_spring() is none {
+  } else if in_progress.bookmark() is not none and saved_spring() is none {
     losses.push("Your spring in progress was dropped, as it doesn't follow from the years kept.")
   }
 
   if not losses.is_empty() { toasts.show(losses.join(" "), kind: :warning, duration: 0s) }
 }
 
-// A tab that the browser has frozen may not have heard what the others have saved.
-fn catch_up() {
-  @saved.read_again()
-  in_progress.read_again()
+// Looks for another tab's play. A tab that has fallen behind pauses, and shows the stored years.
+fn is_up_to_date() -> Bool {
+  if not @is_behind {
+    if not other_tabs.have_played() { return true }
+    @is_behind = true
+    @is_playing = false
+  }
+
+  @history = stored_years()
+  false
 }
 
 // Every step is saved as it's taken, unless this tab has fallen behind.
 fn play(step: Step) {
-  catch_up()
-  was_kept = @is_kept
+  claim before Storage.set { last is_up_to_date() returned true }
+
   @spring.play(step)
-  if not was_kept { return }
+  if not is_up_to_date() { return }
   if @season.is_over() { finish() }
+  save_play()
+}
+
+fn save_play() {
   save_spring()
+  other_tabs.leave_behind()
 }
 
 fn save_spring() {
-  if not @is_kept { return }
   if @saved.has_failed { save_years_again() }
   in_progress.save(@spring.bookmark)
 }
 
 // A spring can't be brought back without the years before it, which may have found no room.
-fn save_years_again() {
-  @saved.change(_ => {})
-}
+fn save_years_again() { @saved.set(@history) }
 
 pub fn move_or_stay() {
-  if @season.is_over() or @season.herd.stage is :walking(_) { return }
+  if @season.is_over() or @season.herd.stage is :walking(_) or @season.herd.camp == :sky { return }
   play(:move_or_stay)
 
   // A walk takes the whole of its first day, however late the order came.
@@ -142,54 +150,70 @@ pub fn next_day() {
 }
 
 pub fn step_back() {
+  claim before Storage.set { last is_up_to_date() returned true }
+
   if not @can_step_back { return }
-  catch_up()
-  @spring.step_back(@saved.value)
+  @spring.step_back(@history)
   @is_playing = false
   @time_of_day = 0.0
-  save_spring()
+  if is_up_to_date() { save_play() }
 }
 
 fn finish() {
-  (played, hers, replaces) = (@season, @rival, @replaced)
-  @saved.change(it => it.record(played, hers, replaces))
+  @history.record(@season, @rival, @replaced)
+  @saved.set(@history)
 }
 
 pub fn keep_lower_replay() {
-  (played, hers, replaces) = (@season, @rival, @replaced)
-  @saved.change(it => it.record(played, hers, replaces, even_if_lower: true))
-  save_spring()
+  claim before Storage.set { last is_up_to_date() returned true }
+
+  if not is_up_to_date() { return }
+  @history.record(@season, @rival, @replaced, even_if_lower: true)
+  @saved.set(@history)
+  save_play()
 }
 
-// If another tab is partway through that year, this one takes it up from there.
+// If another tab has gone on to that year, this one takes it up from there.
 pub fn start_next_year() {
-  catch_up()
-  if spring_under_way() is some(other) and other.season.year > @past_years.size {
-    return begin(other)
-  }
-
-  begin(next_spring())
+  if not is_up_to_date() and spring_on_opening().season.year > @past_years.size { return take_up() }
+  open(next_spring())
 }
 
 pub fn replay() {
-  catch_up()
-  begin(Playthrough(@season, @past_years.get(@season.year - 1)))
+  open(Playthrough(@season, @past_years.get(@season.year - 1)))
+}
+
+// Opening a spring isn't play, so it leaves no other tab behind.
+fn open(take next: Playthrough) {
+  claim before Storage.set { last is_up_to_date() returned true }
+
+  show(next)
+  if not is_up_to_date() { return }
+  save_spring()
+  other_tabs.catch_up()
+}
+
+// Brings back what a reload would.
+pub fn take_up() {
+  other_tabs.catch_up()
+  @is_behind = false
+  @history = stored_years()
+  show(spring_on_opening())
 }
 
 pub fn start_over() {
-  @saved.set(History())
-  in_progress.save(none)
-  begin(next_spring())
+  @is_behind = false
+  @history = History()
+  @saved.set(@history)
+  show(next_spring())
+  save_play()
 }
 
-fn begin(take next: Playthrough) {
+fn show(take next: Playthrough) {
   @rival = grandmother.herd_for(next.bookmark.year, next.bookmark.vigors)
   @spring = next
   @is_playing = false
   @time_of_day = 0.0
-
-  // Until it's played, it doesn't take the place of one that has been.
-  if spring_under_way() is none { save_spring() }
 }
 
 task keep_time {

@@ -1,13 +1,18 @@
 // Saves the one spring in progress. It's written every day, so it has a slot of its own, in a file
 // that can't reach the finished years.
+import json
 import storage
 
 import ./rules/playthrough { Bookmark }
 
-live slot = storage.slot<Bookmark?>("spring", none)
-pub live bookmark = @slot.value
+const spring_key = "spring"
+
+live slot = storage.slot<Bookmark?>(spring_key, none)
 pub live is_unreadable = @slot.is_unreadable
 
-pub fn read_again() { @slot.read_again() }
+// This doesn't ask the slot, which stops following what's stored once a save has failed.
+pub fn bookmark() -> Bookmark? {
+  json.try_decode<Bookmark>(try Storage.get(:local, spring_key))
+}
 
-pub fn save(spring: Bookmark?) { @slot.set(spring) }
+pub fn save(take spring: Bookmark) { @slot.set(spring) }

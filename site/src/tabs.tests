@@ -3,17 +3,31 @@ import test_tabs { BrowserTab, css, open_tab }
 
 import ./playing {
   finish_season, flags_shown, is_behind, morning, notices, open_year, pass_days, play, springs,
+  take_up,
 }
 
 with test_tabs
 
-test "the spring that's kept is the one last played, in whichever tab" {
+test "the spring that's kept is that of the first tab to play, until another takes it up" {
   (first, second) = (open_tab("/"), open_tab("/"))
   pass_days(first, 5)
   pass_days(second, 2)
-  expect morning(first) == "6 April of Year 1" and morning(open_tab("/")) == "3 April of Year 1"
-  pass_days(first, 1)
+  expect morning(second) == "3 April of Year 1" and morning(open_tab("/")) == "6 April of Year 1"
+  take_up(second)
+  pass_days(second, 1)
+  pass_days(first, 3)
   expect morning(open_tab("/")) == "7 April of Year 1"
+}
+
+test "hurrying, asking for help and pressing M at the highest camp put nobody behind" {
+  set_time_limit(120s)
+  tab = open_tab("/")
+  play(tab, "1 April, 3 April, 4 April, 6 April, 7 April, 8 April", until: "1 July")
+  other = open_tab("/")
+  expect tab.texts(css(".here h2")) == ["Sky Meadow"]
+  for key in ["f", "m"] { tab.press(key) }
+  tab.click("Help")
+  expect not is_behind(other)
 }
 
 test "starting over forgets the spring in progress, and a tab that's behind doesn't put it back" {
@@ -72,7 +86,7 @@ test "leaving an old report doesn't lose the spring that another tab is partway 
   expect morning(left_open) == opens and morning(open_tab("/")) == "10 April of Year 2"
 }
 
-test "choosing a lower replay puts a tab that has gone on behind, and the report is what's kept" {
+test "choosing a lower replay puts a tab that has opened the next year behind, and is what's kept" {
   set_time_limit(120s)
   tab = open_tab("/")
   tab.click("Move to Juniper Bank")
@@ -81,7 +95,6 @@ test "choosing a lower replay puts a tab that has gone on behind, and the report
   finish_season(tab)
   gone_on = open_tab("/")
   gone_on.click("On to next spring")
-  pass_days(gone_on, 2)
   tab.click("Keep this one instead")
   later = open_tab("/")
   expect is_behind(gone_on) and notices(later) == []
@@ -95,6 +108,7 @@ test "flags count once, however many tabs win them, and a tab that's behind take
   for tab in [first, second] { play(tab, for_four_flags, until: "29 July") }
   for tab in [first, second] { pass_days(tab, 1) }
   finish_season(behind)
+  take_up(second)
   second.click("Replay this spring")
   play(second, for_four_flags)
   for tab in [first, second, behind, open_tab("/")] {
@@ -135,13 +149,13 @@ test "a tab that hasn't heard that it's behind saves nothing when it steps back"
   expect is_behind(tab) and tab.stored(:local, "spring") == saved
 }
 
-test "when two tabs step back from one report, the first to finish with a new result is kept" {
+test "when two tabs step back from one report, the first to do so has its new result kept" {
   set_time_limit(120s)
   first = open_tab("/")
   finish_season(first)
   second = open_tab("/")
   for tab in [first, second] { tab.click("Step back") }
-  expect not is_behind(first) and not is_behind(second)
+  expect not is_behind(first) and is_behind(second)
   for _ in 0..45 { first.press("b") }
   expect morning(open_tab("/")) == "14 June of Year 1"
   play(first, "14 June")

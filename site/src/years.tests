@@ -1,12 +1,13 @@
 import test_tabs { BrowserTab, css, open_tab, wait }
 
 import ./chart/lines { herd_line }
-import ./playing { finish_season, open_year, pass_days }
+import ./playing { finish_season, open_year, pass_days, take_up }
 import ./rules/grandmother
 
 with test_tabs
 
-const notice = "Another tab has changed your springs, so this one can't be kept."
+const notice =
+  "This tab has fallen behind. Another tab has changed your springs, so this one can't be kept."
 
 fn after_a_year_at_home() -> BrowserTab {
   tab = open_tab("/")
@@ -137,11 +138,12 @@ test "two tabs that play at once keep one result for each year" {
   second.click("Move to Juniper Bank")
   finish_season(second)
 
-  // The second tab finished later, so it has to replay the spring to replace the first's.
+  // The second tab began later, so it has to take up the first's result and replay it.
   score = second.texts(css(".score b"))[0]
   expect first.texts(css(".score b"))[0] == "25%" and score != "25%"
   expect first.texts(css(".past-springs .scored")) == ["Year 1: 25%"]
   expect second.is_visible(notice) and not first.is_visible(notice)
+  take_up(second)
   second.click("Replay this spring")
   expect not second.is_visible(notice)
   second.click("Move to Juniper Bank")
@@ -150,6 +152,7 @@ test "two tabs that play at once keep one result for each year" {
   expect first.is_visible(notice) and not second.is_visible(notice)
 
   // The next year starts from the spring that was kept, which spared Home Fields.
+  take_up(first)
   first.click("On to next spring")
   expect first.texts(css(".here dd"))[2] == "100%"
   finish_season(first)
@@ -162,7 +165,8 @@ test "two tabs that play at once keep one result for each year" {
   finish_season(second)
   expect second.texts(css(".score b"))[0] == "25%"
   expect second.texts(css(".past-springs .scored")) == both_years
-  second.click("Go to year 3")
+  take_up(second)
+  second.click("On to next spring")
   expect second.texts(css(".year")) == ["Year 3 · An early, warm spring"]
   expect not second.is_visible(notice)
 }

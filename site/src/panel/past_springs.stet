@@ -52,8 +52,10 @@ view PastReckoning(year: Year) {
 
 pub view FallenBehind() {
   <section class="sheet fallen-behind">
-    <p role="alert">"Another tab has changed your springs, so this one can't be kept."</p>
-    <button on.click={game.start_next_year()}>"Go to year {game.past_years.size + 1}"</button>
+    <p role="alert">
+      "This tab has fallen behind. Another tab has changed your springs, so this one can't be kept."
+    </p>
+    <button on.click={game.take_up()}>"Take up the saved spring"</button>
   </section>
 }
 

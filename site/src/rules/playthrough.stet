@@ -81,10 +81,6 @@ pub fn Playthrough.play(edit self, step: Step) {
 // Whether the clock has been started. An order can be given before that.
 pub fn Playthrough.has_begun(self) -> Bool { @bookmark.steps.any(step => step != :move_or_stay) }
 
-pub fn Playthrough.is_under_way(self) -> Bool {
-  not @bookmark.steps.is_empty() and not @season.is_over()
-}
-
 // Whether these steps end just as this day begins.
 spec fn is_dawn(steps: [Step], day: Int) -> Bool {
   days_in(steps) == day and (steps.is_empty() or steps.last() == :next_day)
@@ -112,7 +108,7 @@ spec fn ends_in_order(steps: [Step]) -> Bool {
   any i, step in steps { step == :move_or_stay and days_in(steps[i..]) == 0 }
 }
 
-// A press of M at the highest camp is saved as a step, but there's nothing to order there.
+// An older save may have a press of M at the highest camp, but there's nothing to order there.
 fn Playthrough.has_order_today(self) -> Bool {
   claim result
     == (not @season.is_over() and @season.herd.camp != :sky and ends_in_order(@bookmark.steps))

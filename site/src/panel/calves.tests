@@ -2,7 +2,7 @@
 // 10 April, Pema on 1 May, Nyima on 19 May and Tashi on 29 May.
 import test_tabs { BrowserTab, css, open_tab }
 
-import ../playing { hurry_to_juniper, open_year, pass_days, race_to, status }
+import ../playing { hurry_to_juniper, open_year, pass_days, play, race_to, status }
 import ../rules/mountain { full_vigor }
 import ../rules/route { Camp }
 
@@ -120,6 +120,38 @@ test "the card gives no day to leave on when the ford will be in flood" {
   expect status(tab) == "Waiting for the calves, who can go on 22 May."
   pass_days(tab, 5)
   expect status(tab) == "On the trail, arriving on 23 May."
+}
+
+test "a wait for the calves warns of the half rations that will follow it" {
+  set_time_limit(120s)
+  tab = open_year(6)
+  play(tab, "19 April, 17 May, 27 May", until: "2 June")
+  tab.click("Move to Poppy Slope")
+  for _ in 0..3 {
+    expect status(tab)
+      == "Waiting for the calves. Half rations start on 5 June, and the herd leaves on 11 June."
+    expect tab.is_visible("Today's meal gives 100.")
+    pass_days(tab, 1)
+  }
+
+  expect (today(tab), status(tab)) == ("5 June", "Waiting on half rations for the river to fall.")
+  expect tab.is_visible("Today's meal gives 50.")
+  pass_days(tab, 6)
+  expect status(tab) == "On the trail, arriving on 12 June."
+}
+
+test "at Willow Ford, it warns only if the river will be up when the calf is fit" {
+  (date, line) = each(
+    (
+      "19 May",
+      "Waiting for the calves. Half rations start on 22 May, and the herd leaves on 25 May.",
+    ),
+    ("1 May", "Waiting for the calves, who can go on 4 May."),
+  )
+  tab = open_tab("/")
+  play(tab, "13 April", until: date)
+  tab.click("Move to Birch Hollow")
+  expect status(tab) == line
 }
 
 // Finds the days on which the herd would really set out, by giving the order on a copy of each.

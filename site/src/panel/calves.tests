@@ -117,7 +117,8 @@ test "the card gives no day to leave on when the ford will be in flood" {
   expect advice_shown(tab) == "The herd can't leave until 22 May."
   tab.click("Move to Birch Hollow")
   pass_days(tab, 3)
-  expect status(tab) == "Waiting for the calves, who can go on 22 May."
+  expect status(tab)
+    == "Waiting for the calves. Half rations start on 20 May, and the herd leaves on 22 May."
   pass_days(tab, 5)
   expect status(tab) == "On the trail, arriving on 23 May."
 }

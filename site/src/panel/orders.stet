@@ -9,13 +9,18 @@ fn status(season: Season) -> Text {
   leg = leg_from(herd.camp) else return "This is the highest camp. The herd will summer here."
   match herd.stage {
     :grazing => grazing_status(season, leg)
-    :waiting_for_calves => {
-      ready_day = herd.ready_day(leg, season.day(), season.floods(leg))
-      "Waiting for the calves, who can go on {words.date(ready_day)}."
-    }
+    :waiting_for_calves => waiting_status(season, leg)
     :waiting_at_ford => "Waiting on half rations for the river to fall."
     :walking(start) => "On the trail, arriving on {words.date(start + leg.days)}."
   }
+}
+
+fn waiting_status(season: Season, leg: Leg) -> Text {
+  floods = season.floods(leg)
+  leaves = words.date(season.herd.ready_day(leg, season.day(), floods))
+  at_ford = season.herd.first_day_at_ford(leg, season.day(), floods)
+    else return "Waiting for the calves, who can go on {leaves}."
+  "Waiting for the calves. Half rations start on {words.date(at_ford)}, and the herd leaves on {leaves}."
 }
 
 fn grazing_status(season: Season, leg: Leg) -> Text {

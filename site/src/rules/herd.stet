@@ -126,6 +126,27 @@ pub fn Herd.ready_day(self, leg: Leg, from: Int, floods: [Int]) -> Int {
   day
 }
 
+// For a herd that keeps its order from today, the first day that it would stand at the ford, if it
+// would before it leaves. It goes there whenever the calves allow.
+pub fn Herd.first_day_at_ford(self, leg: Leg, today: Int, floods: [Int]) -> Int? {
+  claim if result is some(first) {
+    first >= today
+      and @calves_allow(leg, first)
+      and floods.has(first)
+      and every day in today..first { not @calves_allow(leg, day) }
+  }
+
+  // If there's none, the herd has left before any flood could hold it there.
+  claim result is not none or every flood in floods {
+    if flood >= today and @calves_allow(leg, flood) {
+      any day in today..flood { @can_leave(leg, day, floods) }
+    }
+  }
+
+  fit_day = @ready_day(leg, today, [])
+  if floods.has(fit_day) { fit_day } else { none }
+}
+
 pub data Deadline { last_day: Int, calf: Calf }
 
 // For a herd that could leave today: the last day that it still can before the next birth, and the

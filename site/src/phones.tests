@@ -1,0 +1,64 @@
+import test_tabs { BoundingBox, BrowserTab, css, open_blank_tab, wait }
+
+import ./playing { morning }
+
+with test_tabs
+
+data Phone { tab: BrowserTab, width: Int, height: Int }
+
+const screens: List<(Int, Int)> = [(320, 568), (390, 664), (667, 375), (844, 390), (915, 412)]
+
+// Opens the page on a touch screen, with these saves.
+fn open_phone(screen: (Int, Int), years: Str? = none, spring: Str? = none) -> Phone {
+  (width, height) = screen
+  tab = open_blank_tab()
+  tab.add_touch_screen()
+  tab.resize(width, height)
+  tab.store(:local, "springs", years)
+  tab.store(:local, "spring", spring)
+  tab.visit("/")
+  tab.set_frame_rate(4)
+  Phone { tab, width, height }
+}
+
+// A spring on whole meadows, saved after this many days, with Move pressed on these of them.
+fn saved_spring(year: Int, days: Int, moves: [Int] = []) -> Text {
+  steps = List.filled_by(days, day => if moves.has(day) {
+    `"move_or_stay","next_day"`
+  } else {
+    `"next_day"`
+  })
+
+  "\{\"year\":{year},\"vigors\":[100{",100".repeat(6)}],\"steps\":[{steps.join(",")}]}"
+}
+
+fn holds(outer: BoundingBox, inner: BoundingBox) -> Bool {
+  outer.x <= inner.x
+    and inner.x + inner.width <= outer.x + outer.width
+    and outer.y <= inner.y
+    and inner.y + inner.height <= outer.y + outer.height
+}
+
+// Which of the things that it takes to play aren't wholly on the screen.
+fn Phone.out_of_sight(self) -> List<Text> {
+  screen = BoundingBox { x: 0.0, y: 0.0, width: F64(@width), height: F64(@height) }
+  parts: List<Text> = [".date", ".play", ".scene", ".yak", ".orders p", ".orders button"]
+  parts.filter(part => not @tab.bounding_boxes(css(part)).all(box => holds(screen, box)))
+}
+
+test "when a season begins, the date, Pause, the herd and Move are on the screen together" {
+  set_time_limit(120s)
+  phone = open_phone(screens[each(0..5)])
+  phone.tab.tap("Begin the season")
+  wait(500ms)
+  expect phone.tab.is_visible("Pause") and phone.out_of_sight() == []
+}
+
+test "so they are when the next year begins" {
+  set_time_limit(120s)
+  phone = open_phone(screens[each(0..5)], spring: saved_spring(1, 119))
+  for button in ["Next day", "On to next spring", "Begin the season"] { phone.tab.tap(button) }
+  wait(500ms)
+  expect morning(phone.tab) == "1 April of Year 2"
+  expect phone.tab.is_visible("Pause") and phone.out_of_sight() == []
+}

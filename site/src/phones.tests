@@ -1,6 +1,6 @@
 import test_tabs { BoundingBox, BrowserTab, css, open_blank_tab, wait }
 
-import ./playing { morning }
+import ./playing { morning, status }
 
 with test_tabs
 
@@ -32,6 +32,12 @@ fn saved_spring(year: Int, days: Int, moves: [Int] = []) -> Text {
   "\{\"year\":{year},\"vigors\":[100{",100".repeat(6)}],\"steps\":[{steps.join(",")}]}"
 }
 
+// Five years that left every meadow whole.
+fn five_years() -> Text {
+  year = "\{\"score\":70,\"rival_score\":81,\"strong_calves\":4,\"vigors\":[100{",100".repeat(6)}]}"
+  "\{\"years\":[{List.filled(5, year).join(",")}]}"
+}
+
 fn holds(outer: BoundingBox, inner: BoundingBox) -> Bool {
   outer.x <= inner.x
     and inner.x + inner.width <= outer.x + outer.width
@@ -61,4 +67,27 @@ test "so they are when the next year begins" {
   wait(500ms)
   expect morning(phone.tab) == "1 April of Year 2"
   expect phone.tab.is_visible("Pause") and phone.out_of_sight() == []
+}
+
+// These add the smallest and largest phones, and those on either side of each change of layout.
+const more_screens: List<(Int, Int)> = screens
+  + [(360, 560), (375, 553), (430, 740), (540, 720), (568, 320), (799, 360), (800, 360), (956, 440)]
+
+test "on any phone, however a season is started and whatever the line says, it's all in sight" {
+  set_time_limit(120s)
+  screen = more_screens[each(0..more_screens.size)]
+
+  // This is the morning of 3 June, with the longest line that the herd can have.
+  phone =
+    open_phone(screen, years: five_years(), spring: saved_spring(6, 63, moves: [18, 46, 56, 62]))
+  expect status(phone.tab).contains("Half rations") and phone.out_of_sight() == []
+  expect not phone.tab.overflows_horizontally(css("html, .orders, .controls"))
+
+  for button in ["Begin the season", "Play", "Next day"] {
+    phone.tab.store(:local, "spring", none)
+    phone.tab.reload()
+    phone.tab.tap(button)
+    wait(500ms)
+    expect phone.out_of_sight() == []
+  }
 }

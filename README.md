@@ -150,6 +150,8 @@ saving, with several tabs at once too.
 - Grandmother reaches the top in each of the first 24 years, on healthy meadows.
 - The cards are measured at their tallest in a window of 1366 by 768, and the controls there and on
   touch screens from 320 pixels wide.
+- When a season begins, the date, Pause, the herd and Move are measured to be on the screen together
+  on thirteen phones, upright and sideways, from 320 by 568.
 
 The scenery, most colors and the animation were only looked at.
 
@@ -171,6 +173,8 @@ The scenery, most colors and the animation were only looked at.
 - For each spring's score, Grandmother plays on the player's meadows, as worn or as healthy as they
   are that year.
 - On a sixth report, the flags that she "had by now" include those for her meadows.
+- A window that's under 500 pixels high and 1,000 wide is laid out as a phone held sideways, with
+  the picture beside all the rest. On a phone, the page scrolls to its top when a season begins.
 - The herd never goes back down, and no animal dies.
 
 ## What's saved

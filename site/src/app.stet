@@ -39,6 +39,13 @@ claim never uses Storage.set except [
   other_tabs.leave_behind,
 ]
 
+// On a phone, the welcome or the report may have scrolled the controls and the picture away.
+task show_the_season {
+  run while game.has_begun and not game.season.is_over()
+
+  if Window.matches_media("(width < 900px), (pointer: coarse)") { Window.scroll("html", 0, 0) }
+}
+
 view Page() {
   <main class="light" on.keydown={keys.press(event)}>
     <header>

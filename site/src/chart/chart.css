@@ -32,3 +32,7 @@ polyline, .grid { fill: none; stroke-linejoin: round; vector-effect: non-scaling
 @media (width < 360px) {
   .milk div { padding: 0 1px; font-size: 0.56rem }
 }
+
+@media (height < 500px) and (520px <= width < 1000px) {
+  .chart { grid-column: 1 / -1 }
+}

@@ -22,6 +22,6 @@ b { font-size: 0.84rem }
 .holding { background: #fae1d6 }
 .ready { color: var(--madder); font-weight: 600 }
 
-@media (width < 440px) {
+@media (width < 440px), (height < 500px) and (width < 1000px) {
   ul { grid-template-columns: 1fr 1fr }
 }

@@ -22,6 +22,6 @@ button { min-height: 2.6rem }
 .meadows :global(th) { font-size: 0.75rem; white-space: normal }
 .meadows :global(td) { white-space: nowrap }
 
-@media (width < 440px) {
+@media (width < 440px), (height < 500px) and (width < 1000px) {
   .raised ul { grid-template-columns: 1fr 1fr; row-gap: 0.3rem }
 }

@@ -91,3 +91,17 @@ test "on any phone, however a season is started and whatever the line says, it's
     expect phone.out_of_sight() == []
   }
 }
+
+test "at 320 pixels wide, the report's buttons and figures are inside their cards" {
+  set_time_limit(120s)
+  tab = open_phone((320, 568), spring: saved_spring(1, 119)).tab
+  tab.tap("Next day")
+  expect not tab.overflows_horizontally(css("html"))
+  expect tab.bounding_boxes(css(".report > button"))
+      .map(it => holds(tab.bounding_box(css(".report")), it))
+    == [true, true]
+
+  home_fields = css("tbody tr:last-child > *")
+  expect tab.texts(home_fields) == ["Home Fields", "60,840", "101", "40%"]
+  expect tab.bounding_boxes(home_fields).all(it => holds(tab.bounding_box(css(".meadows")), it))
+}

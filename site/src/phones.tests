@@ -1,6 +1,6 @@
 import test_tabs { BoundingBox, BrowserTab, css, open_blank_tab, wait }
 
-import ./playing { morning, status }
+import ./playing { is_behind, morning, status }
 
 with test_tabs
 
@@ -32,9 +32,10 @@ fn saved_spring(year: Int, days: Int, moves: [Int] = []) -> Text {
   "\{\"year\":{year},\"vigors\":[100{",100".repeat(6)}],\"steps\":[{steps.join(",")}]}"
 }
 
-// Five years that left every meadow whole.
-fn five_years() -> Text {
-  year = "\{\"score\":70,\"rival_score\":81,\"strong_calves\":4,\"vigors\":[100{",100".repeat(6)}]}"
+// Five years that left every meadow whole, and were finished before there were flags or since.
+fn five_years(is_counted: Bool = true) -> Text {
+  calves = if is_counted { `"strong_calves":4,` } else { "" }
+  year = "\{\"score\":70,\"rival_score\":81,{calves}\"vigors\":[100{",100".repeat(6)}]}"
   "\{\"years\":[{List.filled(5, year).join(",")}]}"
 }
 
@@ -104,4 +105,25 @@ test "at 320 pixels wide, the report's buttons and figures are inside their card
   home_fields = css("tbody tr:last-child > *")
   expect tab.texts(home_fields) == ["Home Fields", "60,840", "101", "40%"]
   expect tab.bounding_boxes(home_fields).all(it => holds(tab.bounding_box(css(".meadows")), it))
+}
+
+// Whether nothing beside the picture spills out of its card, is cut off or has to be scrolled to.
+fn report_fits(tab: BrowserTab) -> Bool {
+  not tab.overflows_horizontally(css("html, .panel, .panel :not(.sr-only)"))
+}
+
+test "every kind of report fits a narrow phone, and the column of one that's held sideways" {
+  set_time_limit(120s)
+  (screen, is_counted) = (each((320, 568), (344, 700), (360, 740), (844, 390)), each(true, false))
+  sparing_sixth = saved_spring(6, 119, moves: [18, 46, 56, 83, 96, 110])
+  tab = open_phone(screen, years: five_years(is_counted: is_counted), spring: sparing_sixth).tab
+  tab.tap("Next day")
+  expect tab.is_visible(css(".reckoning")) and report_fits(tab)
+
+  // Without the last climb, it's a lower replay.
+  for _ in 0..10 { tab.press("b") }
+  for _ in 0..10 { tab.press("n") }
+  expect tab.is_visible(css(".choice")) and report_fits(tab)
+  tab.store(:local, "springs", none)
+  expect is_behind(tab) and report_fits(tab)
 }

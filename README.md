@@ -151,7 +151,8 @@ saving, with several tabs at once too.
 - The cards are measured at their tallest in a window of 1366 by 768, and the controls there and on
   touch screens from 320 pixels wide.
 - When a season begins, the date, Pause, the herd and Move are measured to be on the screen together
-  on thirteen phones, upright and sideways, from 320 by 568.
+  on thirteen phones, upright and sideways, from 320 by 568. Each kind of report is measured from
+  320 pixels wide.
 
 The scenery, most colors and the animation were only looked at.
 

@@ -28,7 +28,7 @@ h1 { margin-right: auto; font-size: 1.7rem }
   header { grid-column: 2 }
   h1 { font-size: 1.25rem }
   .stage { display: contents }
-  .stage > :global(:first-child) { position: sticky; top: 0.6rem; grid-area: 1 / 1 / span 3; align-self: start }
+  .stage > :global(:first-child) { position: sticky; top: 0.6rem; grid-area: 1 / 1 / span 4; align-self: start }
   .panel { grid-row: auto }
 }
 

@@ -93,6 +93,15 @@ test "on any phone, however a season is started and whatever the line says, it's
   }
 }
 
+test "sideways, the picture stays in sight as the cards scroll, and doesn't cover the chart" {
+  set_time_limit(120s)
+  tab = open_phone(each((667, 375), (915, 412)), spring: saved_spring(1, 1)).tab
+  tab.scroll_by(css(".orders"), 0.0, 2000.0)
+  wait(1s)
+  (scene, chart) = (tab.bounding_box(css(".scene")), tab.bounding_box(css(".chart")))
+  expect scene.y >= 0.0 and chart.y < scene.y + scene.height and not scene.overlaps(chart)
+}
+
 test "at 320 pixels wide, the report's buttons and figures are inside their cards" {
   set_time_limit(120s)
   tab = open_phone((320, 568), spring: saved_spring(1, 119)).tab

@@ -29,10 +29,6 @@ polyline, .grid { fill: none; stroke-linejoin: round; vector-effect: non-scaling
 .milk .is-strong { background: var(--leaf); color: #fff }
 .milk .is-small { background: #dcd6cb }
 
-@media (width < 360px) {
+@media (width < 360px), (height < 500px) and (width < 1000px) {
   .milk div { padding: 0 1px; font-size: 0.56rem }
-}
-
-@media (height < 500px) and (520px <= width < 1000px) {
-  .chart { grid-column: 1 / -1 }
 }

@@ -59,6 +59,13 @@ No tab replaces play that it hasn't seen, unless you say yes to Start over.
 - A tab whose save found no room falls behind like any other, and loses what it hadn't saved. If no
   other tab has played, it saves with its next step once there's room.
 
+## Limits
+
+- A replay that's no lower in score or flags is kept, even if it leaves the meadows worse.
+- A result that you stepped back from stands, with its wear, until another replaces it.
+- The way on from a replay is to finish it.
+- In a rare six, such as years 79 to 84, Grandmother's record can only be matched.
+
 ## The rules, and what's proved
 
 These are proved of the rules' code, in site/src/rules. The proofs leave out a number too large for

@@ -1,5 +1,8 @@
 # Reviews
 
+The bugs in both reviews of 9 January 2027 have been fixed, and their questions settled. README.md
+gives what holds now.
+
 ## 9 January 2027, of 3dfb449
 
 I played the built page in Chromium, with real keys, clicks and tabs. Nothing was changed.

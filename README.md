@@ -95,10 +95,10 @@ below names anything else that's only tested.
 - **The calves' dates are exact, given the days of flood.** "Fit" is the first day that a calf can
   go. "Can't leave until" is the first that they all can, with no flood in the way. "Leave by" is
   the last such day before the next birth. Finding the days of flood is only tested.
-- **A wait for the calves warns of half rations just when keeping the order would bring them,** given
-  the days of flood. The line then has the first such day and the day that the herd leaves. It's
-  proved that the warning's day is the first that the calves allow, and is given just if that's a
-  day of flood. That the herd then does as the line says is tested on every day of 24 years.
+- **A wait for the calves warns of half rations, given the days of flood,** just when the first day
+  that the calves could go is one of those. The line then gives that day, and the day that the herd
+  leaves. That keeping the order really brings half rations just then is only tested, at every camp
+  on every day of 24 years.
 - **Overgrazing has a price.** A day counts against a meadow just when the herd grazes it and leaves
   less than a third of its growth. The warning is due on just those days. If the result that stands
   has any such day, the meadow starts the next year with less vigor, down to 40%. Otherwise it has
@@ -187,8 +187,8 @@ The scenery, most colors and the animation were only looked at.
 
 ## What's saved
 
-- Finished years are saved in the browser, with one spring in progress. Start over forgets both. It's
-  offered from the first order or tick of the clock, and in any tab that's behind.
+- Finished years are saved in the browser, with one spring in progress. Start over forgets both.
+  It's offered from the first order or tick of the clock, and in any tab that's behind.
 - A reload brings back the same morning, paused, and a replay stays a replay. A report stays until
   you leave it. The welcome doesn't return once the clock has been started.
 - A replay replaces the earlier result if neither its score nor its number of flags is lower.

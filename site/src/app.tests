@@ -1,6 +1,6 @@
 import test_tabs { BrowserTab, css, open_blank_tab, open_tab, wait }
 
-import ./playing { hurry_to_juniper, pass_days, race_to, status }
+import ./testing/playing { hurry_to_juniper, pass_days, race_to, status }
 
 with test_tabs
 

@@ -1,25 +1,21 @@
-import test_tabs { BrowserTab, css, open_blank_tab, open_tab, wait }
+import test_tabs { css, open_tab, wait }
 
-import ./playing { finish_season, notices, pass_days, springs }
+import ./testing/playing { finish_season, notices, pass_days, springs }
+import ./testing/saves { open_with }
 
 with test_tabs
 
-fn year_text(score: Int, vigor_at_home: Int = 100) -> Text {
-  "\{\"score\":{score},\"rival_score\":81,\"vigors\":[{vigor_at_home},100,100,100,100,100,100]}"
-}
-
-fn save_of(years: [Text]) -> Text { `{"years":[` + years.join(",") + "]}" }
-
-fn open_with(save: Str) -> BrowserTab {
-  tab = open_blank_tab()
-  tab.store(:local, "springs", save)
-  tab.visit("/")
-  tab
-}
+const worn_home: List<Int> = [70, 100, 100, 100, 100, 100, 100]
 
 test "a score of 101 in the third year of four leaves the first two" {
   set_time_limit(120s)
-  tab = open_with(save_of([year_text(70), year_text(75, 70), year_text(101), year_text(80)]))
+  years = saves.years([
+    saves.old_year(score: 70),
+    saves.old_year(score: 75, vigors: worn_home),
+    saves.old_year(score: 101),
+    saves.old_year(score: 80),
+  ])
+  tab = open_with(years: years)
   expect tab.texts(css(".date, .year")) == ["1 April", "Year 3 · An early, warm spring"]
   expect springs(tab) == ["Year 1: 70%", "Year 2: 75%"]
   expect tab.texts(css(".here dd"))[2] == "70%"
@@ -32,32 +28,32 @@ test "a score of 101 in the third year of four leaves the first two" {
 
 test "whichever year is damaged, and however, those before it are kept and the loss is told" {
   set_time_limit(120s)
-  whole = year_text(60)
+  whole = saves.old_year(score: 60)
   damaged = each(
-    year_text(-1),
-    year_text(60, 39),
+    saves.old_year(score: -1),
+    saves.old_year(score: 60, vigors: [39, 100, 100, 100, 100, 100, 100]),
     whole.replace("60", "6o"),
     whole.replace("score", "scare"),
     whole.replace(",100]", "]"),
     whole.replace("}", ""),
     whole.first_bytes(20),
-    whole.replace(`"vigors"`, `"strong_calves":5,"vigors"`),
-    whole.replace(`"vigors"`, `"strong_calves":-1,"vigors"`),
-    whole.replace(`"vigors"`, `"strong_halves":3,"vigors"`),
+    saves.year(5, score: 60),
+    saves.year(-1, score: 60),
+    saves.year(3, score: 60).replace("calves", "halves"),
     "null",
   )
   kept = each(0..3)
-  var years = List.filled_by(3, i => year_text(70 + i))
+  var years = List.filled_by(3, i => saves.old_year(score: 70 + i))
   years[kept] = damaged
-  tab = open_with(save_of(years))
+  tab = open_with(years: saves.years(years))
   expect springs(tab) == List.filled_by(kept, i => "Year {i + 1}: {70 + i}%")
   expect tab.has_text(css(".year"), "Year {kept + 1} ")
   expect notices(tab) == ["Your springs from year {kept + 1} on couldn't be read."]
-  expect tab.stored(:local, "springs") == save_of(years)
+  expect tab.stored(:local, "springs") == saves.years(years)
 }
 
 test "a save that can't be read at all is left as it is, with a notice that stays until dismissed" {
-  tab = open_with("oops")
+  tab = open_with(years: "oops")
   wait(10m)
   expect tab.texts(css(".year")) == ["Year 1 · A gentle spring"]
   expect notices(tab) == ["Your springs from year 1 on couldn't be read."]
@@ -69,7 +65,7 @@ test "a save that can't be read at all is left as it is, with a notice that stay
 test "there's no notice when nothing is saved, or when the save is whole" {
   tab = open_tab("/")
   expect notices(tab) == [] and tab.stored_keys(:local) == []
-  tab.store(:local, "springs", save_of(List.filled(each(0, 2), year_text(70))))
+  tab.store(:local, "springs", saves.years(List.filled(each(0, 2), saves.old_year(score: 70))))
   tab.reload()
   expect notices(tab) == []
 }
@@ -78,8 +74,8 @@ const unreadable = "Your spring in progress couldn't be read."
 const dropped = "Your spring in progress was dropped, as it doesn't follow from the years kept."
 
 test "a spring in progress that's damaged, or doesn't follow, is dropped alone, with a notice" {
-  years = save_of([year_text(70), year_text(75, 70)])
-  tab = open_with(years)
+  years = saves.years([saves.old_year(score: 70), saves.old_year(score: 75, vigors: worn_home)])
+  tab = open_with(years: years)
   pass_days(tab, 2)
   whole = tab.stored(:local, "spring") else panic("the spring wasn't saved")
   (damaged, notice) = each(
@@ -108,9 +104,9 @@ test "a spring in progress that's damaged, or doesn't follow, is dropped alone, 
 }
 
 test "a damaged year takes the spring in progress with it, and the notice tells of both" {
-  tab = open_with(save_of([year_text(70), year_text(75)]))
+  tab = open_with(years: saves.years([saves.old_year(score: 70), saves.old_year(score: 75)]))
   pass_days(tab, 2)
-  damaged = save_of([year_text(70), year_text(101)])
+  damaged = saves.years([saves.old_year(score: 70), saves.old_year(score: 101)])
   tab.store(:local, "springs", damaged)
   tab.reload()
   expect tab.texts(css(".date, .year")) == ["1 April", "Year 2 · A late, snowy spring"]

@@ -1,9 +1,10 @@
 // A tab whose save found no room falls behind like any other.
-import test_tabs { BrowserTab, open_blank_tab, open_tab }
+import test_tabs { BrowserTab, open_tab }
 
-import ./playing {
+import ./testing/playing {
   all_saved, is_behind, morning, notices, pass_days, play, progress, springs, take_up,
 }
+import ./testing/saves { open_with }
 
 with test_tabs
 
@@ -50,18 +51,6 @@ test "if no other tab has played, it saves once there's room" {
   expect notices(tab) == []
 }
 
-fn open_on_29_july() -> BrowserTab {
-  tab = open_blank_tab()
-  steps = `"move_or_stay"` + `,"next_day"`.repeat(119)
-  tab.store(
-    :local,
-    "spring",
-    `{"year":1,"vigors":[100,100,100,100,100,100,100],"steps":[` + steps + "]}",
-  )
-  tab.visit("/")
-  tab
-}
-
 // From 29 July, these change the spring, finish the year, go on to the next, and forget them all.
 const ways_to_play: List<Text> = [
   "Step back",
@@ -80,7 +69,7 @@ fn play_on(tab: BrowserTab) {
 
 test "whatever failed to be saved, the tab is behind just if another has played since" {
   set_time_limit(4m)
-  tab = open_on_29_july()
+  tab = open_with(spring: saves.spring("1 April", until: "29 July"))
   tab.set_storage_full(true)
   click_all(tab, ways_to_play[each(0..4)])
   tab.set_storage_full(false)

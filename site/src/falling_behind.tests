@@ -1,10 +1,11 @@
 // A tab falls behind once another has played, and then changes nothing that's saved.
 import random
-import test_tabs { BrowserTab, css, open_blank_tab, open_tab, wait }
+import test_tabs { BrowserTab, open_tab, wait }
 
-import ./playing {
+import ./testing/playing {
   all_saved, is_behind, morning, notices, pass_days, play, progress, springs, start_over, take_up,
 }
+import ./testing/saves { open_with }
 
 with test_tabs
 
@@ -92,7 +93,7 @@ fn play_unheard(tab: BrowserTab, steps: fn(BrowserTab)) {
 test "a page that hasn't heard of a save that left no mark is behind all the same" {
   tab = open_tab("/")
   pass_days(tab, 1)
-  later = tab.stored(:local, "spring").map(text => text.replace("next_day", `next_day","next_day`))
+  later = saves.spring("", until: "3 April")
   tab.store(:local, "spring", later, is_heard: false)
   tab.click("Step back")
   expect is_behind(tab) and tab.stored(:local, "spring") == later
@@ -111,17 +112,8 @@ test "a page that comes back with its clock running pauses, even if the play tha
 
 // The first year stands at 31%, and a replay with no order has just scored 25%.
 fn open_on_lower_replay() -> BrowserTab {
-  result = `{"score":31,"rival_score":82,"strong_calves":1,"vigors":[100,40,100,100,100,100,100]}`
-  steps = List.filled(120, `"next_day"`).join(",")
-  tab = open_blank_tab()
-  tab.store(:local, "springs", "\{\"years\":[{result}]}")
-  tab.store(
-    :local,
-    "spring",
-    "\{\"year\":1,\"vigors\":[100{",100".repeat(6)}],\"replaces\":{result},\"steps\":[{steps}]}",
-  )
-  tab.visit("/")
-  tab
+  earlier = saves.year(1, score: 31, rival_score: 82, vigors: [100, 40, 100, 100, 100, 100, 100])
+  open_with(years: saves.years([earlier]), spring: saves.spring("", replaces: earlier))
 }
 
 test "a report that hasn't heard that it's behind changes nothing, whatever is pressed" {

@@ -1,30 +1,19 @@
 // Saves as the page wrote them before there were flags.
-import test_tabs { BrowserTab, css, open_blank_tab }
+import test_tabs { css }
 
-import ./playing { flags_shown, notices, play, springs }
+import ./testing/playing { flags_shown, notices, play, springs }
+import ./testing/saves { open_with }
 
 with test_tabs
 
-const scored_31 = `{"score":31,"rival_score":82,"vigors":[100,40,100,100,100,100,100]}`
-const first_year = `{"years":[` + scored_31 + "]}"
+// In the first year, a move on the first morning scores 31%, and no move 25%.
+const scored_31 =
+  saves.old_year(score: 31, rival_score: 82, vigors: [100, 40, 100, 100, 100, 100, 100])
 
-// The first year, played for this many days. A move on the first morning scores 31%, and none 25%.
-fn old_spring(first_step: Str, days: Int, is_replay: Bool = false) -> Text {
-  `{"year":1,"vigors":[100,100,100,100,100,100,100],`
-    + (if is_replay { "\"replaces\":{scored_31}," } else { "" })
-    + "\"steps\":[\"{first_step}\"{`,"next_day"`.repeat(days)}]}"
-}
-
-fn open_with(years: Str, spring: Str) -> BrowserTab {
-  tab = open_blank_tab()
-  tab.store(:local, "springs", years)
-  tab.store(:local, "spring", spring)
-  tab.visit("/")
-  tab
-}
+const first_year = saves.years([scored_31])
 
 test "an old save opens on its report, with no notice, and is left as it is" {
-  tab = open_with(first_year, old_spring("move_or_stay", 120))
+  tab = open_with(years: first_year, spring: saves.spring("1 April"))
   expect notices(tab) == [] and tab.count(css(".fallen-behind, .choice")) == 0
   expect tab.texts(css(".score b")) == ["31%", "82%"] and tab.is_visible("Vigor next year")
   expect flags_shown(tab) == (["not counted", "Years 1 to 6: 0 flags in all"], 0)
@@ -34,7 +23,8 @@ test "an old save opens on its report, with no notice, and is left as it is" {
 }
 
 test "an old save's lower replay still offers its choice" {
-  tab = open_with(first_year, old_spring("start_clock", 120, is_replay: true))
+  replay = saves.spring("", replaces: scored_31, starts_clock: true)
+  tab = open_with(years: first_year, spring: replay)
   expect notices(tab) == [] and tab.texts(css(".score b")) == ["25%", "82%"]
   tab.click("Keep this one instead")
   expect springs(tab) == ["Year 1: 25%"]
@@ -42,23 +32,23 @@ test "an old save's lower replay still offers its choice" {
 
 test "an old save's spring in progress goes on, and is counted, even if it's a replay" {
   set_time_limit(120s)
-  is_replay = each(false, true)
-  years = if is_replay { first_year } else { `{"years":[]}` }
-  tab = open_with(years, old_spring("start_clock", 14, is_replay: is_replay))
+  (years, replaces) = each<(Text, Text?)>((saves.years([]), none), (first_year, scored_31))
+  spring = saves.spring("", until: "15 April", replaces: replaces, starts_clock: true)
+  tab = open_with(years: years, spring: spring)
   expect notices(tab) == [] and tab.texts(css(".date")) == ["15 April"]
   play(tab, "15 April, 21 April, 15 May, 18 June, 28 June, 13 July")
   expect flags_shown(tab) == (["4 flags", "Years 1 to 6: 4 flags in all"], 4)
 }
 
 test "an old save's spring in progress can be stepped back to its first morning" {
-  tab = open_with(`{"years":[]}`, old_spring("move_or_stay", 3))
+  tab = open_with(years: saves.years([]), spring: saves.spring("1 April", until: "4 April"))
   for _ in 0..3 { tab.click("Step back") }
   expect tab.texts(css(".date, .orders button")) == ["1 April", "Move to Juniper Bank"]
   expect tab.is_disabled("Step back") and not tab.is_visible("Begin the season")
 }
 
 test "an old save's report can be stepped back from, and its year counts once it's kept again" {
-  tab = open_with(first_year, old_spring("move_or_stay", 120))
+  tab = open_with(years: first_year, spring: saves.spring("1 April"))
   tab.click("Step back")
   tab.reload()
   expect tab.texts(css(".date")) == ["29 July"] and notices(tab) == []

@@ -1,6 +1,7 @@
 import test_tabs { BoundingBox, BrowserTab, css, open_blank_tab, wait }
 
-import ./playing { is_behind, morning, status }
+import ./testing/playing { is_behind, morning, sparing_sixth, status }
+import ./testing/saves { visit_with }
 
 with test_tabs
 
@@ -14,29 +15,9 @@ fn open_phone(screen: (Int, Int), years: Str? = none, spring: Str? = none) -> Ph
   tab = open_blank_tab()
   tab.add_touch_screen()
   tab.resize(width, height)
-  tab.store(:local, "springs", years)
-  tab.store(:local, "spring", spring)
-  tab.visit("/")
+  visit_with(tab, years: years, spring: spring)
   tab.set_frame_rate(4)
   Phone { tab, width, height }
-}
-
-// A spring on whole meadows, saved after this many days, with Move pressed on these of them.
-fn saved_spring(year: Int, days: Int, moves: [Int] = []) -> Text {
-  steps = List.filled_by(days, day => if moves.has(day) {
-    `"move_or_stay","next_day"`
-  } else {
-    `"next_day"`
-  })
-
-  "\{\"year\":{year},\"vigors\":[100{",100".repeat(6)}],\"steps\":[{steps.join(",")}]}"
-}
-
-// Five years that left every meadow whole, and were finished before there were flags or since.
-fn five_years(is_counted: Bool = true) -> Text {
-  calves = if is_counted { `"strong_calves":4,` } else { "" }
-  year = "\{\"score\":70,\"rival_score\":81,{calves}\"vigors\":[100{",100".repeat(6)}]}"
-  "\{\"years\":[{List.filled(5, year).join(",")}]}"
 }
 
 fn holds(outer: BoundingBox, inner: BoundingBox) -> Bool {
@@ -63,7 +44,7 @@ test "when a season begins, the date, Pause, the herd and Move are on the screen
 
 test "so they are when the next year begins" {
   set_time_limit(120s)
-  phone = open_phone(screens[each(0..5)], spring: saved_spring(1, 119))
+  phone = open_phone(screens[each(0..5)], spring: saves.spring("", until: "29 July"))
   for button in ["Next day", "On to next spring", "Begin the season"] { phone.tab.tap(button) }
   wait(500ms)
   expect morning(phone.tab) == "1 April of Year 2"
@@ -78,9 +59,9 @@ test "on any phone, however a season is started and whatever the line says, it's
   set_time_limit(120s)
   screen = more_screens[each(0..more_screens.size)]
 
-  // This is the morning of 3 June, with the longest line that the herd can have.
-  phone =
-    open_phone(screen, years: five_years(), spring: saved_spring(6, 63, moves: [18, 46, 56, 62]))
+  // This morning has the longest line that the herd can have.
+  spring = saves.spring("19 April, 17 May, 27 May, 2 June", until: "3 June", year: 6)
+  phone = open_phone(screen, years: saves.years(List.filled(5, saves.year(4))), spring: spring)
   expect status(phone.tab).contains("Half rations") and phone.out_of_sight() == []
   expect not phone.tab.overflows_horizontally(css("html, .orders, .controls"))
 
@@ -95,7 +76,7 @@ test "on any phone, however a season is started and whatever the line says, it's
 
 test "sideways, the picture stays in sight as the cards scroll, and doesn't cover the chart" {
   set_time_limit(120s)
-  tab = open_phone(each((667, 375), (915, 412)), spring: saved_spring(1, 1)).tab
+  tab = open_phone(each((667, 375), (915, 412)), spring: saves.spring("", until: "2 April")).tab
   tab.scroll_by(css(".orders"), 0.0, 2000.0)
   wait(1s)
   (scene, chart) = (tab.bounding_box(css(".scene")), tab.bounding_box(css(".chart")))
@@ -104,7 +85,7 @@ test "sideways, the picture stays in sight as the cards scroll, and doesn't cove
 
 test "at 320 pixels wide, the report's buttons and figures are inside their cards" {
   set_time_limit(120s)
-  tab = open_phone((320, 568), spring: saved_spring(1, 119)).tab
+  tab = open_phone((320, 568), spring: saves.spring("", until: "29 July")).tab
   tab.tap("Next day")
   expect not tab.overflows_horizontally(css("html"))
   expect tab.bounding_boxes(css(".report > button"))
@@ -123,9 +104,10 @@ fn report_fits(tab: BrowserTab) -> Bool {
 
 test "every kind of report fits a narrow phone, and the column of one that's held sideways" {
   set_time_limit(120s)
-  (screen, is_counted) = (each((320, 568), (344, 700), (360, 740), (844, 390)), each(true, false))
-  sparing_sixth = saved_spring(6, 119, moves: [18, 46, 56, 83, 96, 110])
-  tab = open_phone(screen, years: five_years(is_counted: is_counted), spring: sparing_sixth).tab
+  screen = each((320, 568), (344, 700), (360, 740), (844, 390))
+  years = saves.years(List.filled(5, each(saves.year(4), saves.old_year())))
+  spring = saves.spring(sparing_sixth, until: "29 July", year: 6)
+  tab = open_phone(screen, years: years, spring: spring).tab
   tab.tap("Next day")
   expect tab.is_visible(css(".reckoning")) and report_fits(tab)
 

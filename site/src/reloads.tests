@@ -1,7 +1,7 @@
 import random
 import test_tabs { BrowserTab, css, open_tab, wait }
 
-import ./playing { finish_season, notices, pass_days, springs, status }
+import ./testing/playing { finish_season, notices, pass_days, springs, status }
 
 with test_tabs
 

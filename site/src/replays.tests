@@ -1,6 +1,6 @@
 import test_tabs { BrowserTab, css, open_tab }
 
-import ./playing { finish_season, flags_shown, pass_days, play, springs }
+import ./testing/playing { finish_season, flags_shown, pass_days, play, springs }
 
 with test_tabs
 

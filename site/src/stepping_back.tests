@@ -1,9 +1,10 @@
 import random
 import test_tabs { BrowserTab, css, open_tab, wait }
 
-import ./playing {
-  finish_season, flags_shown, notices, open_after, pass_days, play, reckoning, springs, status,
+import ./testing/playing {
+  finish_season, flags_shown, notices, pass_days, play, reckoning, springs, status,
 }
+import ./testing/saves { open_after }
 
 with test_tabs
 

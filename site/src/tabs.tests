@@ -1,10 +1,10 @@
 // Several tabs share one spring in progress.
-import test_tabs { BrowserTab, css, open_tab }
+import test_tabs { css, open_tab }
 
-import ./playing {
-  finish_season, flags_shown, is_behind, morning, notices, open_year, pass_days, play, springs,
-  take_up,
+import ./testing/playing {
+  finish_season, flags_shown, is_behind, morning, notices, pass_days, play, springs, take_up,
 }
+import ./testing/saves { open_old_save_in }
 
 with test_tabs
 
@@ -31,7 +31,7 @@ test "hurrying, asking for help and pressing M at the highest camp put nobody be
 }
 
 test "starting over forgets the spring in progress, and a tab that's behind doesn't put it back" {
-  first = open_year(2)
+  first = open_old_save_in(2)
   pass_days(first, each(0, 3))
   second = open_tab("/")
   first.click("Start over")
@@ -66,8 +66,8 @@ test "a tab that's behind saves nothing, even if it ends with the same result" {
 }
 
 test "a tab that hasn't heard that it's behind still saves nothing" {
-  tab = open_year(2)
-  tab.store(:local, "springs", `{"years":[]}`, is_heard: false)
+  tab = open_old_save_in(2)
+  tab.store(:local, "springs", saves.years([]), is_heard: false)
   pass_days(tab, 1)
   expect is_behind(tab) and tab.stored(:local, "spring") is none
 }
@@ -141,10 +141,10 @@ test "a report that has fallen behind can be stepped back from, but saves nothin
 }
 
 test "a tab that hasn't heard that it's behind saves nothing when it steps back" {
-  tab = open_year(2)
+  tab = open_old_save_in(2)
   pass_days(tab, 2)
   saved = tab.stored(:local, "spring")
-  tab.store(:local, "springs", `{"years":[]}`, is_heard: false)
+  tab.store(:local, "springs", saves.years([]), is_heard: false)
   tab.click("Step back")
   expect is_behind(tab) and tab.stored(:local, "spring") == saved
 }

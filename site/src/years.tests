@@ -1,8 +1,9 @@
 import test_tabs { BrowserTab, css, open_tab, wait }
 
 import ./chart/lines { herd_line }
-import ./playing { finish_season, open_year, pass_days, take_up }
 import ./rules/grandmother
+import ./testing/playing { finish_season, pass_days, take_up }
+import ./testing/saves { open_old_save_in, open_with }
 
 with test_tabs
 
@@ -57,13 +58,7 @@ test "a replayed spring starts from the same meadows, and replaces its score" {
 }
 
 test "starting over asks first" {
-  tab = open_tab("/")
-  tab.store(
-    :local,
-    "springs",
-    `{"years":[{"score":70,"rival_score":81,"vigors":[55,100,100,100,100,100,100]}]}`,
-  )
-  tab.reload()
+  tab = open_old_save_in(2, vigors: [55, 100, 100, 100, 100, 100, 100])
   tab.click("Start over")
   tab.press("escape")
   expect tab.texts(css(".here dd"))[2] == "55%"
@@ -89,30 +84,24 @@ test "the first spring can be started over as soon as it has begun" {
 }
 
 test "a damaged save starts from the first year" {
-  outcome = each(
-    `"score":70,"rival_score":81,"vigors":[55]`,
-    `"score":70,"rival_score":81,"vigors":[39,100,100,100,100,100,100]`,
-    `"score":-7000,"rival_score":81,"vigors":[55,100,100,100,100,100,100]`,
-    `"score":-1,"rival_score":81,"vigors":[55,100,100,100,100,100,100]`,
-    `"score":101,"rival_score":81,"vigors":[55,100,100,100,100,100,100]`,
-    `"score":70,"rival_score":-1,"vigors":[55,100,100,100,100,100,100]`,
-    `"score":70,"rival_score":101,"vigors":[55,100,100,100,100,100,100]`,
+  damaged = each(
+    saves.old_year(vigors: [55]),
+    saves.old_year(vigors: [39, 100, 100, 100, 100, 100, 100]),
+    saves.old_year(score: -7000),
+    saves.old_year(score: -1),
+    saves.old_year(score: 101),
+    saves.old_year(rival_score: -1),
+    saves.old_year(rival_score: 101),
   )
-  tab = open_tab("/")
-  tab.store(:local, "springs", `{"years":[{` + outcome + "}]}")
-  tab.reload()
+  tab = open_with(years: saves.years([damaged]))
   expect tab.texts(css(".year")) == ["Year 1 · A gentle spring"]
   expect tab.count(css(".past-springs .scored")) == 0
 }
 
 test "saved scores of 0 and 100 are kept, and only a win over Grandmother is marked" {
-  tab = open_tab("/")
-  years = [(0, 100), (100, 0), (82, 82)].map(((score, hers)) => {
-    "\{\"score\":{score},\"rival_score\":{hers},\"vigors\":[100,100,100,100,100,100,100]}"
-  })
-
-  tab.store(:local, "springs", `{"years":[` + years.join(",") + "]}")
-  tab.reload()
+  scores = [(0, 100), (100, 0), (82, 82)]
+  years = scores.map(((yours, hers)) => saves.old_year(score: yours, rival_score: hers))
+  tab = open_with(years: saves.years(years))
   expect tab.texts(css(".past-springs .scored")) == ["Year 1: 0%", "Year 2: 100%", "Year 3: 82%"]
   expect tab.texts(css(".past-springs .success")) == ["Year 2: 100%"]
   expect tab.is_visible("Every meadow is in full health, and there are new calves on the way.")
@@ -173,7 +162,7 @@ test "two tabs that play at once keep one result for each year" {
 
 test "a spring from a game that was forgotten isn't added to the new one" {
   set_time_limit(120s)
-  forgotten = open_year(2, vigors: [40, 40, 40, 40, 40, 40, 40])
+  forgotten = open_old_save_in(2, vigors: [40, 40, 40, 40, 40, 40, 40])
   tab = open_tab("/")
   tab.click("Start over")
   tab.click("Forget my springs")
@@ -210,7 +199,7 @@ test "the years go on while the storage is full, and are saved once there's room
 
 test "a later spring is replayed on the worn meadows that it started with" {
   set_time_limit(120s)
-  tab = open_year(2, vigors: [55, 70, 100, 100, 100, 100, 100])
+  tab = open_old_save_in(2, vigors: [55, 70, 100, 100, 100, 100, 100])
   finish_season(tab)
   tab.click("Replay this spring")
   expect tab.texts(css(".year")) == ["Year 2 · A late, snowy spring"]
@@ -219,7 +208,8 @@ test "a later spring is replayed on the worn meadows that it started with" {
 
 test "the report and the save give each meadow its own figures, and each herder her own score" {
   set_time_limit(120s)
-  tab = open_year(2, vigors: [55, 70, 100, 40, 90, 61, 85])
+  first = saves.old_year(vigors: [55, 70, 100, 40, 90, 61, 85])
+  tab = open_with(years: saves.years([first]))
   tab.click("Move to Juniper Bank")
   finish_season(tab)
 
@@ -230,12 +220,11 @@ test "the report and the save give each meadow its own figures, and each herder 
   expect overgrazed_days.map(days => days != "0")
     == [false, false, false, false, false, true, false]
 
-  scores = tab.texts(css(".score b")).map(score => score.replace("%", ""))
-  saved = tab.stored(:local, "springs") else panic("nothing was saved")
+  scores = tab.texts(css(".score b")).filter_map(score => score.replace("%", "").to_int())
   expect scores[0] != scores[1]
-  expect saved.ends_with(
-    "\"score\":{scores[0]},\"rival_score\":{scores[1]},\"strong_calves\":0,\"vigors\":[70,40,100,55,100,76,100]}]}"
-  )
+  left = [70, 40, 100, 55, 100, 76, 100]
+  second = saves.year(0, score: scores[0], rival_score: scores[1], vigors: left)
+  expect tab.stored(:local, "springs") == saves.years([first, second])
 }
 
 test "a year that found the storage full is saved with the next day's play, once there's room" {

@@ -1,8 +1,8 @@
 import test_tabs { BrowserTab, css, open_tab }
 
-import ../playing { pass_days, play }
 import ../rules/grandmother
 import ../rules/mountain { full_vigor }
+import ../testing/playing { pass_days, play }
 
 with test_tabs
 

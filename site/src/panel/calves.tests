@@ -2,9 +2,10 @@
 // 10 April, Pema on 1 May, Nyima on 19 May and Tashi on 29 May.
 import test_tabs { BrowserTab, css, open_tab }
 
-import ../playing { hurry_to_juniper, open_year, pass_days, play, race_to, status }
 import ../rules/mountain { full_vigor }
 import ../rules/route { Camp }
+import ../testing/playing { hurry_to_juniper, pass_days, play, race_to, status }
+import ../testing/saves { open_old_save_in }
 
 with test_tabs
 
@@ -81,7 +82,7 @@ test "before the last climb, the herd waits until its youngest calf is 30 days o
 
 test "the last climb has to start three days before a birth" {
   // In the second year, Karma is born on 12 April, and the last calf on 30 May.
-  tab = open_year(2)
+  tab = open_old_save_in(2)
   race_to(tab, :raven)
   pass_days(tab, 1)
   expect (today(tab), advice_shown(tab)) == ("9 April", "Leave by 9 April, or wait for Karma.")
@@ -109,7 +110,7 @@ test "the card gives no day to leave on when the ford will be in flood" {
   set_time_limit(120s)
 
   // In the second year, Metok is born on 17 May, and Willow Ford floods from the 14th to the 21st.
-  tab = open_year(2)
+  tab = open_old_save_in(2)
   race_to(tab, :juniper)
   pass_days(tab, 40)
   expect (today(tab), advice_shown(tab)) == ("13 May", "Leave by 13 May, or wait for Metok.")
@@ -125,7 +126,7 @@ test "the card gives no day to leave on when the ford will be in flood" {
 
 test "a wait for the calves warns of the half rations that will follow it" {
   set_time_limit(120s)
-  tab = open_year(6)
+  tab = open_old_save_in(6)
   play(tab, "19 April, 17 May, 27 May", until: "2 June")
   tab.click("Move to Poppy Slope")
   for _ in 0..3 {

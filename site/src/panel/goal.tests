@@ -1,6 +1,7 @@
 import test_tabs { css, open_tab }
 
-import ../playing { goal, open_after, open_year }
+import ../testing/playing { goal }
+import ../testing/saves { open_after, open_old_save_in }
 
 with test_tabs
 
@@ -11,7 +12,7 @@ test "the record shows from the first morning, beside the player's flags" {
 
 test "the record is the same however worn the player's meadows are" {
   (year, record) = each((2, 22), (6, 22), (7, 27), (12, 27))
-  expect goal(open_year(year, vigors: List.filled(7, each(40, 100))))
+  expect goal(open_old_save_in(year, vigors: List.filled(7, each(40, 100))))
     == "You have 0 flags. Grandmother's record is {record}."
 }
 
@@ -21,7 +22,7 @@ test "the welcome and the help explain the goal" {
     (6, "each meadow that you leave at 100% vigor. Grandmother's record is 22."),
     (7, "whole after year 12. Beat Grandmother's record of 27 by then."),
   )
-  tab = open_year(year)
+  tab = open_old_save_in(year)
   expect tab.has_text(css(".welcome"), sentence)
   tab.click("Help")
   expect tab.has_text(css(".guide"), "a prayer flag for every strong calf")

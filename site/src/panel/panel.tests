@@ -1,8 +1,9 @@
 import test_tabs { BrowserTab, css, open_tab }
 
-import ../playing { hurry_to_juniper, open_year, pass_days, race_to, status }
 import ../rules/route { Camp }
 import ../rules/season { Season }
+import ../testing/playing { hurry_to_juniper, pass_days, race_to, status }
+import ../testing/saves { open_old_save_in }
 
 with test_tabs
 
@@ -54,7 +55,7 @@ test "the herder is warned before the first meal that costs a meadow vigor" {
 
 test "whatever the herd is doing, a warning shows on just the mornings that count against it" {
   set_time_limit(120s)
-  tab = open_year(3, vigors: [40, 55, 70, 85, 70, 55, 40])
+  tab = open_old_save_in(3, vigors: [40, 55, 70, 85, 70, 55, 40])
   var season = Season(3, [40, 55, 70, 85, 70, 55, 40]), stages_warned = Set<Text>()
   while not season.is_over() {
     if season.day() % 14 == 0 and season.day() > 0 {
@@ -164,7 +165,7 @@ test "a meadow's card still shows its vigor after the first meal" {
 test "through a whole climb, both cards show their own meadow's vigor, whatever its state" {
   set_time_limit(120s)
   vigors = [40, 55, 70, 85, 100, 61, 97]
-  tab = open_year(3, vigors: vigors)
+  tab = open_old_save_in(3, vigors: vigors)
   for day in 0..100 {
     if day % 14 == 13 { tab.press("m") }
     for card in [".here", ".next"] {

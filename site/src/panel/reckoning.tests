@@ -1,10 +1,9 @@
 import test_tabs { BrowserTab, css, open_tab }
 
-import ../playing { flags_shown, goal, notices, open_after, open_year, play, reckoning, springs }
+import ../testing/playing { flags_shown, goal, notices, play, reckoning, sparing_sixth, springs }
+import ../testing/saves { open_after, open_old_save_in }
 
 with test_tabs
-
-const sparing_sixth = "19 April, 17 May, 27 May, 23 June, 6 July, 20 July"
 
 fn table_column(tab: BrowserTab, n: Int) -> Text {
   tab.texts(css(".tallies tbody tr > :nth-child({n})")).join(", ")
@@ -118,7 +117,7 @@ test "as many flags as hers match the record" {
 
 test "a reckoning says how many of its springs were from before there were flags" {
   set_time_limit(120s)
-  tab = open_year(6)
+  tab = open_old_save_in(6)
   expect notices(tab) == [] and flags_shown(tab).0[..5] == List.filled(5, "not counted")
   play(tab, sparing_sixth)
   expect reckoning(tab)
@@ -130,12 +129,12 @@ test "a reckoning says how many of its springs were from before there were flags
 
 test "a six that ended before there were flags has no reckoning, in the list or on its report" {
   set_time_limit(120s)
-  tab = open_year(8)
+  tab = open_old_save_in(8)
   expect tab.has_text(css(".year"), "Year 8 ") and listed(tab) == [] and notices(tab) == []
   expect goal(tab) == "You have 0 flags. Grandmother's record is 27."
 
   tab.close()
-  sixth = open_year(6)
+  sixth = open_old_save_in(6)
   play(sixth, sparing_sixth)
   years = sixth.stored(:local, "springs") else panic("nothing was saved")
   sixth.store(:local, "springs", years.replace(`"strong_calves":4,`, ""))

@@ -1,6 +1,6 @@
 import test_tabs { BrowserTab, css, open_tab }
 
-import ../playing { play, race_to }
+import ../testing/playing { play, race_to }
 
 with test_tabs
 

@@ -1,10 +1,11 @@
 // A player reads a meadow's state from its picture, so these read the picture back.
 import test_tabs { BrowserTab, css, open_tab }
 
-import ../playing { open_year, pass_days }
 import ../rules/grandmother
 import ../rules/mountain { full_vigor }
 import ../rules/season { Season }
+import ../testing/playing { pass_days }
+import ../testing/saves { open_old_save_in }
 import ./geometry { y_of }
 
 with test_tabs
@@ -64,7 +65,7 @@ test "each day of overgrazing leaves a scar, up to twenty, on that meadow alone"
 
 test "a meadow starts the year scarred just when it's short of vigor" {
   // A single day of overgrazing leaves 97%.
-  tab = open_year(2, vigors: [40, 100, 97, 55, 99, 96, 95])
+  tab = open_old_save_in(2, vigors: [40, 100, 97, 55, 99, 96, 95])
   expect Camp.all.map(camp => marks(tab, camp, "scars")) == [15, 0, 1, 12, 1, 1, 2]
 }
 

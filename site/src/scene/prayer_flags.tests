@@ -1,6 +1,7 @@
 import test_tabs { css, wait }
 
-import ../playing { flags_shown, open_after, pass_days }
+import ../testing/playing { flags_shown, pass_days }
+import ../testing/saves { open_after }
 
 with test_tabs
 

@@ -1,7 +1,7 @@
 import test_tabs { BrowserTab, css, open_tab, wait }
 
-import ../playing { hurry_to_juniper, pass_days }
 import ../rules/route { leg_from }
+import ../testing/playing { hurry_to_juniper, pass_days }
 
 with test_tabs
 

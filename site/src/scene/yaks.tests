@@ -1,7 +1,7 @@
 import test_tabs { BrowserTab, css, open_tab, wait }
 
-import ../playing { hurry_to_juniper, pass_days, race_to, status }
 import ../rules/route { Camp }
+import ../testing/playing { hurry_to_juniper, pass_days, race_to, status }
 
 with test_tabs
 

@@ -1,19 +1,28 @@
 // Steps that the page tests share.
-import test_tabs { BrowserTab, css, open_tab, wait }
+import test_tabs { BrowserTab, css, wait }
 
-import ./rules/route { Camp }
-import ./words
+import ../rules/route { Camp }
+import ../words
+
+// In year 6, on whole meadows, these moves raise four strong calves and wear no meadow.
+pub const sparing_sixth = "19 April, 17 May, 27 May, 23 June, 6 July, 20 July"
 
 pub fn pass_days(tab: BrowserTab, days: Int) {
   for _ in 0..days { tab.click("Next day") }
 }
 
+// The report comes on the morning of 30 July.
+pub fn day_of(date: Str) -> Int {
+  List.filled_by(121, day => words.date(day)).find(date) else panic("there's no {date}")
+}
+
+// Whether this day is in a list such as "13 April, 8 May".
+pub fn is_among(day: Int, dates: Str) -> Bool { dates.split_text(", ").list().has(words.date(day)) }
+
 // Plays on to the morning of `until`, and presses Move on each of these mornings on the way.
 pub fn play(tab: BrowserTab, moves: Str, until: Str = "30 July") {
-  dates = List.filled_by(121, day => words.date(day))
-  (from, to) = (dates.find(tab.texts(css(".date"))[0]), dates.find(until))
-  for date in dates[(from else panic("there's no date"))..(to else panic("there's no {until}"))] {
-    if moves.split_text(", ").list().has(date) { tab.press("m") }
+  for day in day_of(tab.texts(css(".date"))[0])..day_of(until) {
+    if is_among(day, moves) { tab.press("m") }
     tab.press("n")
   }
 }
@@ -72,27 +81,6 @@ pub fn hurry_to_juniper(tab: BrowserTab) {
   pass_days(tab, 3)
   tab.click("Move to Juniper Bank")
   pass_days(tab, 2)
-}
-
-// Opens the page on a later spring, with these vigors from the valley up.
-pub fn open_year(year: Int, vigors: [Int] = [100, 100, 100, 100, 100, 100, 100]) -> BrowserTab {
-  outcome = `{"score":70,"rival_score":81,"vigors":[` + vigors.map(n => "{n}").join(",") + "]}"
-  tab = open_tab("/")
-  tab.store(:local, "springs", `{"years":[` + List.filled(year - 1, outcome).join(",") + "]}")
-  tab.reload()
-  tab
-}
-
-// Opens the page after years that raised this many strong calves, and left every meadow whole.
-pub fn open_after(strong_calves: [Int]) -> BrowserTab {
-  years = strong_calves.map(count => {
-    "\{\"score\":70,\"rival_score\":81,\"strong_calves\":{count},\"vigors\":[100{",100".repeat(6)}]}"
-  })
-
-  tab = open_tab("/")
-  tab.store(:local, "springs", `{"years":[` + years.join(",") + "]}")
-  tab.reload()
-  tab
 }
 
 // In the first two years, nothing stops a herd that leaves at once. It reaches Marmot Flat on

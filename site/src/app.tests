@@ -1,22 +1,23 @@
 import test_tabs { BrowserTab, css, open_blank_tab, open_tab, wait }
 
-import ./testing/playing { hurry_to_juniper, pass_days, race_to, status }
+import ./testing/playing { hurry_to_juniper, pass_days, race_to }
+import ./testing/reading { status, today }
 
 with test_tabs
 
 test "the days pass only while the season is playing" {
   tab = open_tab("/")
   wait(5s)
-  expect tab.texts(css(".date")) == ["1 April"]
+  expect today(tab) == "1 April"
   tab.click("Play")
   wait(5s)
-  expect tab.texts(css(".date")) == ["4 April"]
+  expect today(tab) == "4 April"
   expect not tab.is_visible("Paused")
   tab.click("Pause")
   expect tab.is_visible("Paused")
   wait(5s)
   tab.click("Next day")
-  expect tab.texts(css(".date")) == ["5 April"]
+  expect today(tab) == "5 April"
 }
 
 test "a fast season runs three times as quickly" {
@@ -24,7 +25,7 @@ test "a fast season runs three times as quickly" {
   tab.click("Fast")
   tab.click("Play")
   wait(3300ms)
-  expect tab.texts(css(".date")) == ["7 April"]
+  expect today(tab) == "7 April"
 }
 
 test "pressing again on the trail doesn't move the herd twice" {
@@ -89,7 +90,7 @@ test "the welcome starts the season, and the help pauses it" {
   tab.press("m")
   wait(10s)
   tab.click("Back to the herd")
-  expect tab.texts(css(".date")) == ["2 April"] and tab.is_visible("Move to Juniper Bank")
+  expect today(tab) == "2 April" and tab.is_visible("Move to Juniper Bank")
   expect not tab.is_visible("Begin the season")
 }
 
@@ -124,7 +125,7 @@ test "the keys move the herd and the clock" {
   tab.press("f")
   tab.press("p")
   wait(2200ms)
-  expect tab.texts(css(".date")) == ["4 April"]
+  expect today(tab) == "4 April"
 }
 
 test "a key that's held down steps the days, but moves the herd only once" {
@@ -133,7 +134,7 @@ test "a key that's held down steps the days, but moves the herd only once" {
   tab.key_down("n")
   tab.key_repeat("n")
   tab.key_repeat("m")
-  expect tab.texts(css(".date")) == ["3 April"] and tab.is_visible("Move to Birch Hollow")
+  expect today(tab) == "3 April" and tab.is_visible("Move to Birch Hollow")
 }
 
 test "a key that's held down on the Move button gives one order, and the next press another" {

@@ -1,6 +1,7 @@
 import test_tabs { css, open_tab, wait }
 
-import ./testing/playing { finish_season, notices, pass_days, springs }
+import ./testing/playing { finish_season, pass_days }
+import ./testing/reading { notices, springs, today }
 import ./testing/saves { open_with }
 
 with test_tabs
@@ -100,7 +101,7 @@ test "a spring in progress that's damaged, or doesn't follow, is dropped alone, 
 
   pass_days(tab, 1)
   tab.reload()
-  expect tab.texts(css(".date")) == ["2 April"] and notices(tab) == []
+  expect today(tab) == "2 April" and notices(tab) == []
 }
 
 test "a damaged year takes the spring in progress with it, and the notice tells of both" {
@@ -115,5 +116,5 @@ test "a damaged year takes the spring in progress with it, and the notice tells 
   // Playing on leaves the finished years alone until the spring is over.
   pass_days(tab, 1)
   tab.reload()
-  expect tab.texts(css(".date")) == ["2 April"] and tab.stored(:local, "springs") == damaged
+  expect today(tab) == "2 April" and tab.stored(:local, "springs") == damaged
 }

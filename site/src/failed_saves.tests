@@ -1,9 +1,8 @@
 // A tab whose save found no room falls behind like any other.
 import test_tabs { BrowserTab, open_tab }
 
-import ./testing/playing {
-  all_saved, is_behind, morning, notices, pass_days, play, progress, springs, take_up,
-}
+import ./testing/playing { pass_days, play, take_up }
+import ./testing/reading { all_saved, is_behind, morning, notices, progress, springs }
 import ./testing/saves { open_with }
 
 with test_tabs

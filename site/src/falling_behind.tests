@@ -2,14 +2,11 @@
 import random
 import test_tabs { BrowserTab, open_tab, wait }
 
-import ./testing/playing {
-  all_saved, is_behind, morning, notices, pass_days, play, progress, springs, start_over, take_up,
-}
+import ./testing/playing { keep, pass_days, play, start_over, take_up }
+import ./testing/reading { all_saved, is_behind, morning, notices, progress, springs }
 import ./testing/saves { open_with }
 
 with test_tabs
-
-const keep = "Keep this one instead"
 
 test "a tab that was left running pauses, and offers the spring that another tab played" {
   set_time_limit(120s)

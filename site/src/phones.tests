@@ -1,6 +1,7 @@
 import test_tabs { BoundingBox, BrowserTab, css, open_blank_tab, wait }
 
-import ./testing/playing { is_behind, morning, sparing_sixth, status }
+import ./testing/playing { sparing_sixth }
+import ./testing/reading { is_behind, morning, status }
 import ./testing/saves { visit_with }
 
 with test_tabs

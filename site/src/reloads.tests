@@ -1,7 +1,8 @@
 import random
 import test_tabs { BrowserTab, css, open_tab, wait }
 
-import ./testing/playing { finish_season, notices, pass_days, springs, status }
+import ./testing/playing { finish_season, pass_days }
+import ./testing/reading { notices, springs, status, today }
 
 with test_tabs
 
@@ -31,8 +32,7 @@ test "a spring that's reloaded on the trail ends as it would have, and its repor
   tab.reload()
   pass_days(tab, 6)
   tab.reload()
-  expect tab.texts(css(".date")) == ["14 May"]
-    and status(tab) == "On the trail, arriving on 15 May."
+  expect today(tab) == "14 May" and status(tab) == "On the trail, arriving on 15 May."
   pass_days(tab, 1)
   tab.reload()
   finish_season(tab)

@@ -1,11 +1,10 @@
 import test_tabs { BrowserTab, css, open_tab }
 
-import ./testing/playing { finish_season, flags_shown, pass_days, play, springs }
+import ./testing/playing { finish_season, for_82_and_four, keep, pass_days, play }
+import ./testing/reading { flags_shown, is_behind, springs }
 
 with test_tabs
 
-const keep = "Keep this one instead"
-const for_82_and_four = "15 April, 21 April, 15 May, 18 June, 28 June, 13 July"
 const for_88_and_three = "13 April, 24 April, 17 May, 6 June, 30 June, 12 July"
 
 // Scores 31% and a flag by wearing out Juniper Bank, and starts a replay.
@@ -32,7 +31,7 @@ test "after a lower replay, the earlier result stands, with the meadows that it 
     "Next spring starts from that earlier result's meadows, with Juniper Bank at 40%.",
   ]
   expect tab.texts(css("th:last-child")) == ["Vigor if kept"]
-  expect tab.count(css(".fallen-behind")) == 0
+  expect not is_behind(tab)
   tab.click("On to next spring")
   expect tab.texts(css(".year")) == ["Year 2 · A late, snowy spring"]
   expect vigors_shown(tab) == ("100%", "40%")
@@ -44,7 +43,7 @@ test "a lower replay is kept if the player chooses it, and then its meadows are 
   finish_season(tab)
   tab.click(keep)
   expect springs(tab) == ["Year 1: 25%"]
-  expect not tab.is_visible(keep) and tab.count(css(".fallen-behind")) == 0
+  expect not tab.is_visible(keep) and not is_behind(tab)
   expect tab.texts(css("th:last-child")) == ["Vigor next year"]
   tab.click("On to next spring")
   expect vigors_shown(tab) == ("40%", "100%")
@@ -64,7 +63,7 @@ test "the choice is withdrawn once another tab has finished the next year" {
   other = open_tab("/")
   other.click("On to next spring")
   finish_season(other)
-  expect not tab.is_visible(keep) and tab.count(css(".fallen-behind")) == 1
+  expect not tab.is_visible(keep) and is_behind(tab)
   expect springs(tab)[0] == "Year 1: 31%" and springs(tab).size == 2
 }
 

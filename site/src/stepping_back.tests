@@ -1,8 +1,9 @@
 import random
 import test_tabs { BrowserTab, css, open_tab, wait }
 
-import ./testing/playing {
-  finish_season, flags_shown, notices, pass_days, play, reckoning, springs, status,
+import ./testing/playing { finish_season, keep, pass_days, play, sparing_sixth }
+import ./testing/reading {
+  flags_shown, is_behind, meal, notices, reckoning, springs, status, today,
 }
 import ./testing/saves { open_after }
 
@@ -12,14 +13,12 @@ fn step_back(tab: BrowserTab, presses: Int = 1) {
   for _ in 0..presses { tab.click("Step back") }
 }
 
-fn date(tab: BrowserTab) -> Text { tab.texts(css(".date"))[0] }
-
-// The date, the herd's camp, and the order that's on offer.
-fn morning(tab: BrowserTab) -> Text { tab.texts(css(".date, .orders button, .here h2")).join(", ") }
+// The date, the order that's on offer, and the herd's camp.
+fn whereabouts(tab: BrowserTab) -> Text {
+  tab.texts(css(".date, .orders button, .here h2")).join(", ")
+}
 
 fn mouthfuls(tab: BrowserTab) -> Text { tab.texts(css(".here dd"))[1] }
-
-fn meal(tab: BrowserTab) -> Text { tab.texts(css(".meal"))[0] }
 
 fn calf(tab: BrowserTab, n: Int) -> Text {
   tab.texts(css(".calves li:nth-child({n}) :is(b, .strength)")).join(" ")
@@ -31,21 +30,21 @@ test "the first step back takes back this morning's order, and the next goes bac
   tab.click("Move to Juniper Bank")
   expect status(tab) == "On the trail, arriving on 8 April."
   step_back(tab)
-  expect (date(tab), status(tab), mouthfuls(tab))
+  expect (today(tab), status(tab), mouthfuls(tab))
     == ("6 April", "The herd is grazing at Home Fields.", "8,000")
   step_back(tab)
-  expect (date(tab), mouthfuls(tab)) == ("5 April", "7,700")
+  expect (today(tab), mouthfuls(tab)) == ("5 April", "7,700")
 }
 
 test "a herd that was already walking still is, until the morning of its order" {
   tab = open_tab("/")
   play(tab, "13 April", until: "15 April")
-  expect morning(tab) == "15 April, Move to Birch Hollow, Juniper Bank"
+  expect whereabouts(tab) == "15 April, Move to Birch Hollow, Juniper Bank"
   step_back(tab)
-  expect (date(tab), status(tab), meal(tab))
+  expect (today(tab), status(tab), meal(tab))
     == ("14 April", "On the trail, arriving on 15 April.", "Today's meal gives 0.")
   step_back(tab)
-  expect (morning(tab), mouthfuls(tab), meal(tab))
+  expect (whereabouts(tab), mouthfuls(tab), meal(tab))
     == ("13 April, Move to Juniper Bank, Home Fields", "9,980", "Today's meal gives 79.")
 }
 
@@ -53,17 +52,17 @@ test "a herd that was already waiting still is, and a reload changes nothing" {
   tab = open_tab("/")
   play(tab, "13 April, 8 May", until: "10 May")
   step_back(tab)
-  expect (date(tab), status(tab)) == ("9 May", "Waiting on half rations for the river to fall.")
+  expect (today(tab), status(tab)) == ("9 May", "Waiting on half rations for the river to fall.")
   expect (meal(tab), calf(tab, 1))
     == ("Today's meal gives 23.", "Dawa 72/75 growing needs 79 a day")
   step_back(tab)
-  expect (morning(tab), meal(tab))
+  expect (whereabouts(tab), meal(tab))
     == ("8 May, Move to Birch Hollow, Juniper Bank", "Today's meal gives 49.")
   screen = tab.screen()
   tab.reload()
   expect tab.screen() == screen
   step_back(tab)
-  expect (date(tab), mouthfuls(tab)) == ("7 May", "19,860")
+  expect (today(tab), mouthfuls(tab)) == ("7 May", "19,860")
 }
 
 test "an order that was called off is taken back like any other" {
@@ -72,9 +71,9 @@ test "an order that was called off is taken back like any other" {
   tab.click("Move to Birch Hollow")
   tab.click("Go back to camp")
   step_back(tab)
-  expect morning(tab) == "8 May, Move to Birch Hollow, Juniper Bank"
+  expect whereabouts(tab) == "8 May, Move to Birch Hollow, Juniper Bank"
   step_back(tab)
-  expect date(tab) == "7 May"
+  expect today(tab) == "7 May"
 }
 
 test "a small calf and an overgrazed meadow are both undone" {
@@ -85,7 +84,7 @@ test "a small calf and an overgrazed meadow are both undone" {
   expect (tab.attribute(css(".pasture.poppy .scars"), "d") else "").bytes.count(it => it == 'M')
     == 3
   step_back(tab, presses: 7)
-  expect (morning(tab), calf(tab, 3))
+  expect (whereabouts(tab), calf(tab, 3))
     == ("6 June, Move to Poppy Slope, Marmot Flat", "Nyima 51/75 growing needs 59 a day")
   play(tab, "15 June, 2 July, 13 July")
   expect tab.texts(css(".score b"))[0] == "90%"
@@ -101,13 +100,13 @@ test "B pauses the clock, and stops at 1 April without the welcome" {
   expect tab.is_disabled("Step back") and tab.screen() == opening and tab.stored_keys(:local) == []
   tab.click("Begin the season")
   wait(3500ms)
-  expect date(tab) == "3 April"
+  expect today(tab) == "3 April"
   tab.press("b")
   wait(5s)
-  expect date(tab) == "2 April" and tab.is_visible("Paused")
+  expect today(tab) == "2 April" and tab.is_visible("Paused")
   tab.press("b")
   for _ in 0..2 {
-    expect date(tab) == "1 April" and tab.is_disabled("Step back")
+    expect today(tab) == "1 April" and tab.is_disabled("Step back")
     expect not tab.is_visible("Begin the season")
     tab.reload()
   }
@@ -120,7 +119,7 @@ test "an order on 1 April can be taken back, which leaves the welcome as it was"
   pass_days(tab, days)
   step_back(tab)
   for _ in 0..2 {
-    expect morning(tab) == "1 April, Move to Juniper Bank, Home Fields"
+    expect whereabouts(tab) == "1 April, Move to Juniper Bank, Home Fields"
     expect tab.is_disabled("Step back") and tab.is_visible("Begin the season") == (days == 0)
     tab.reload()
   }
@@ -133,9 +132,9 @@ test "the morning that's stepped back to has its whole day ahead of it" {
   step_back(tab)
   tab.click("Play")
   wait(1300ms)
-  expect date(tab) == "2 April"
+  expect today(tab) == "2 April"
   wait(400ms)
-  expect date(tab) == "3 April"
+  expect today(tab) == "3 April"
 }
 
 test "holding B repeats, and Help mentions it" {
@@ -144,7 +143,7 @@ test "holding B repeats, and Help mentions it" {
   tab.key_down("b")
   for _ in 0..2 { tab.key_repeat("b") }
   tab.key_up("b")
-  expect date(tab) == "3 April"
+  expect today(tab) == "3 April"
   tab.click("Help")
   expect tab.has_text(css(".guide"), "Step back takes back this morning's orders")
   expect tab.texts(css(".guide kbd")).has("B")
@@ -158,7 +157,7 @@ test "the keys still work once the button that had the focus is unavailable" {
   pass_days(tab, 1)
   step_back(tab)
   tab.press("n")
-  expect date(tab) == "2 April"
+  expect today(tab) == "2 April"
 }
 
 test "from the report it's 29 July, without that morning's order, and the result still stands" {
@@ -168,17 +167,17 @@ test "from the report it's 29 July, without that morning's order, and the result
   years = tab.stored(:local, "springs")
   step_back(tab)
   for _ in 0..2 {
-    expect morning(tab) == "29 July, Move to Birch Hollow, Juniper Bank"
+    expect whereabouts(tab) == "29 July, Move to Birch Hollow, Juniper Bank"
       and tab.is_visible("Paused")
-    expect tab.count(css(".report, .rival-line, .fallen-behind")) == 0 and notices(tab) == []
+    expect not is_behind(tab) and tab.count(css(".report, .rival-line")) == 0 and notices(tab) == []
     expect springs(tab) == ["Year 1: 31%"] and tab.stored(:local, "springs") == years
     tab.reload()
   }
 
   step_back(tab)
-  expect date(tab) == "28 July"
+  expect today(tab) == "28 July"
   play(tab, "")
-  expect tab.count(css(".choice, .fallen-behind")) == 0 and springs(tab) == ["Year 1: 31%"]
+  expect not is_behind(tab) and tab.count(css(".choice")) == 0 and springs(tab) == ["Year 1: 31%"]
   expect flags_shown(tab) == (["1 flag", "Years 1 to 6: 1 flag in all"], 1)
 }
 
@@ -201,16 +200,16 @@ test "after a step back from the report, a better ending is kept, and a worse on
     expect springs(tab) == ["Year 1: 90%"]
   }
 
-  tab.click("Keep this one instead")
+  tab.click(keep)
   step_back(tab)
   pass_days(tab, 1)
-  expect springs(tab) == ["Year 1: 79%"] and tab.count(css(".choice, .fallen-behind")) == 0
+  expect springs(tab) == ["Year 1: 79%"] and not is_behind(tab) and tab.count(css(".choice")) == 0
 }
 
 test "stepping back from a reckoning loses no flag, and finishing again wins none twice" {
   set_time_limit(120s)
   tab = open_after([1, 4, 4, 4, 2])
-  play(tab, "19 April, 17 May, 27 May, 23 June, 6 July, 20 July")
+  play(tab, sparing_sixth)
   report = tab.screen()
   tab.press("b")
   expect reckoning(tab) == [] and tab.count(css(".wind-horses")) == 0 and flags_shown(tab).1 == 26
@@ -228,7 +227,7 @@ test "a replay steps back to 1 April, and is still a replay" {
   play(tab, "2 April", until: "4 April")
   step_back(tab, presses: 3)
   tab.reload()
-  expect date(tab) == "1 April" and tab.is_disabled("Step back")
+  expect today(tab) == "1 April" and tab.is_disabled("Step back")
   finish_season(tab)
   expect tab.texts(css(".choice p"))[0]
     == "This replay scored 25% with 0 flags, so your earlier 31% with 1 flag stands."

@@ -2,8 +2,9 @@
 import test_tabs { css, open_tab }
 
 import ./testing/playing {
-  finish_season, flags_shown, is_behind, morning, notices, pass_days, play, springs, take_up,
+  finish_season, for_82_and_four, keep, pass_days, play, start_over, take_up,
 }
+import ./testing/reading { flags_shown, is_behind, morning, notices, springs }
 import ./testing/saves { open_old_save_in }
 
 with test_tabs
@@ -34,8 +35,7 @@ test "starting over forgets the spring in progress, and a tab that's behind does
   first = open_old_save_in(2)
   pass_days(first, each(0, 3))
   second = open_tab("/")
-  first.click("Start over")
-  first.click("Forget my springs")
+  start_over(first)
   pass_days(second, 1)
   expect is_behind(second)
   third = open_tab("/")
@@ -49,8 +49,7 @@ test "starting over forgets a replay of the first year too" {
   replaying.click("Replay this spring")
   pass_days(replaying, 3)
   tab = open_tab("/")
-  tab.click("Start over")
-  tab.click("Forget my springs")
+  start_over(tab)
   pass_days(replaying, 1)
   expect is_behind(replaying) and morning(open_tab("/")) == "1 April of Year 1"
 }
@@ -95,7 +94,7 @@ test "choosing a lower replay puts a tab that has opened the next year behind, a
   finish_season(tab)
   gone_on = open_tab("/")
   gone_on.click("On to next spring")
-  tab.click("Keep this one instead")
+  tab.click(keep)
   later = open_tab("/")
   expect is_behind(gone_on) and notices(later) == []
   expect later.texts(css(".score b"))[0] == "25%" and springs(later) == ["Year 1: 25%"]
@@ -103,14 +102,13 @@ test "choosing a lower replay puts a tab that has opened the next year behind, a
 
 test "flags count once, however many tabs win them, and a tab that's behind takes none away" {
   set_time_limit(120s)
-  for_four_flags = "15 April, 21 April, 15 May, 18 June, 28 June, 13 July"
   (first, second, behind) = (open_tab("/"), open_tab("/"), open_tab("/"))
-  for tab in [first, second] { play(tab, for_four_flags, until: "29 July") }
+  for tab in [first, second] { play(tab, for_82_and_four, until: "29 July") }
   for tab in [first, second] { pass_days(tab, 1) }
   finish_season(behind)
   take_up(second)
   second.click("Replay this spring")
-  play(second, for_four_flags)
+  play(second, for_82_and_four)
   for tab in [first, second, behind, open_tab("/")] {
     expect flags_shown(tab) == (["4 flags", "Years 1 to 6: 4 flags in all"], 4)
   }
@@ -122,7 +120,7 @@ test "a report that has fallen behind can be stepped back from, but saves nothin
   finish_season(tab)
   other = open_tab("/")
   match each("forgets it", "does better", "finishes the next year") {
-    "forgets it" => for button in ["Start over", "Forget my springs"] { other.click(button) }
+    "forgets it" => start_over(other)
     "does better" => {
       for button in ["Replay this spring", "Move to Juniper Bank"] { other.click(button) }
       finish_season(other)

@@ -2,13 +2,11 @@ import test_tabs { BrowserTab, css, open_tab, wait }
 
 import ./chart/lines { herd_line }
 import ./rules/grandmother
-import ./testing/playing { finish_season, pass_days, take_up }
+import ./testing/playing { finish_season, keep, pass_days, start_over, take_up }
+import ./testing/reading { is_behind, springs }
 import ./testing/saves { open_old_save_in, open_with }
 
 with test_tabs
-
-const notice =
-  "This tab has fallen behind. Another tab has changed your springs, so this one can't be kept."
 
 fn after_a_year_at_home() -> BrowserTab {
   tab = open_tab("/")
@@ -40,7 +38,7 @@ test "the report counts the damage, and the meadow grows less the next year, eve
   for _ in 0..2 {
     expect tab.texts(css(".year")) == ["Year 2 · A late, snowy spring"]
     expect tab.texts(css(".here dd")) == ["100%", "2,600", "40%"]
-    expect tab.texts(css(".past-springs .scored")) == ["Year 1: 25%"]
+    expect springs(tab) == ["Year 1: 25%"]
     tab.reload()
   }
 }
@@ -54,7 +52,7 @@ test "a replayed spring starts from the same meadows, and replaces its score" {
   tab.click("Move to Juniper Bank")
   finish_season(tab)
   score = tab.texts(css(".score b"))[0]
-  expect score != "25%" and tab.texts(css(".past-springs .scored")) == ["Year 1: {score}"]
+  expect score != "25%" and springs(tab) == ["Year 1: {score}"]
 }
 
 test "starting over asks first" {
@@ -62,8 +60,7 @@ test "starting over asks first" {
   tab.click("Start over")
   tab.press("escape")
   expect tab.texts(css(".here dd"))[2] == "55%"
-  tab.click("Start over")
-  tab.click("Forget my springs")
+  start_over(tab)
   expect tab.texts(css(".here dd"))[2] == "100%" and not tab.is_visible("Start over")
 }
 
@@ -72,8 +69,7 @@ test "the first spring can be started over as soon as it has begun" {
   expect not tab.is_visible("Start over")
   (button, presses) = each(("Next day", 3), ("Begin the season", 1), ("Move to Juniper Bank", 1))
   for _ in 0..presses { tab.click(button) }
-  tab.click("Start over")
-  tab.click("Forget my springs")
+  start_over(tab)
   for _ in 0..2 {
     wait(5s)
     expect tab.texts(css(".calendar p")) == ["1 April", "Year 1 · A gentle spring"]
@@ -95,14 +91,14 @@ test "a damaged save starts from the first year" {
   )
   tab = open_with(years: saves.years([damaged]))
   expect tab.texts(css(".year")) == ["Year 1 · A gentle spring"]
-  expect tab.count(css(".past-springs .scored")) == 0
+  expect springs(tab) == []
 }
 
 test "saved scores of 0 and 100 are kept, and only a win over Grandmother is marked" {
   scores = [(0, 100), (100, 0), (82, 82)]
   years = scores.map(((yours, hers)) => saves.old_year(score: yours, rival_score: hers))
   tab = open_with(years: saves.years(years))
-  expect tab.texts(css(".past-springs .scored")) == ["Year 1: 0%", "Year 2: 100%", "Year 3: 82%"]
+  expect springs(tab) == ["Year 1: 0%", "Year 2: 100%", "Year 3: 82%"]
   expect tab.texts(css(".past-springs .success")) == ["Year 2: 100%"]
   expect tab.is_visible("Every meadow is in full health, and there are new calves on the way.")
 }
@@ -130,46 +126,45 @@ test "two tabs that play at once keep one result for each year" {
   // The second tab began later, so it has to take up the first's result and replay it.
   score = second.texts(css(".score b"))[0]
   expect first.texts(css(".score b"))[0] == "25%" and score != "25%"
-  expect first.texts(css(".past-springs .scored")) == ["Year 1: 25%"]
-  expect second.is_visible(notice) and not first.is_visible(notice)
+  expect springs(first) == ["Year 1: 25%"]
+  expect is_behind(second) and not is_behind(first)
   take_up(second)
   second.click("Replay this spring")
-  expect not second.is_visible(notice)
+  expect not is_behind(second)
   second.click("Move to Juniper Bank")
   finish_season(second)
-  expect first.texts(css(".past-springs .scored")) == ["Year 1: {score}"]
-  expect first.is_visible(notice) and not second.is_visible(notice)
+  expect springs(first) == ["Year 1: {score}"]
+  expect is_behind(first) and not is_behind(second)
 
   // The next year starts from the spring that was kept, which spared Home Fields.
   take_up(first)
   first.click("On to next spring")
   expect first.texts(css(".here dd"))[2] == "100%"
   finish_season(first)
-  both_years = first.texts(css(".past-springs .scored"))
+  both_years = springs(first)
   expect both_years.size == 2
 
   // It's now too late for the other tab to play the first year again.
   second.click("Replay this spring")
-  expect second.is_visible(notice)
+  expect is_behind(second)
   finish_season(second)
   expect second.texts(css(".score b"))[0] == "25%"
-  expect second.texts(css(".past-springs .scored")) == both_years
+  expect springs(second) == both_years
   take_up(second)
   second.click("On to next spring")
   expect second.texts(css(".year")) == ["Year 3 · An early, warm spring"]
-  expect not second.is_visible(notice)
+  expect not is_behind(second)
 }
 
 test "a spring from a game that was forgotten isn't added to the new one" {
   set_time_limit(120s)
   forgotten = open_old_save_in(2, vigors: [40, 40, 40, 40, 40, 40, 40])
   tab = open_tab("/")
-  tab.click("Start over")
-  tab.click("Forget my springs")
+  start_over(tab)
   finish_season(tab)
   finish_season(forgotten)
-  expect tab.texts(css(".past-springs .scored")) == ["Year 1: 25%"]
-  expect forgotten.is_visible(notice) and not tab.is_visible(notice)
+  expect springs(tab) == ["Year 1: 25%"]
+  expect is_behind(forgotten) and not is_behind(tab)
 }
 
 test "a tab that was left open doesn't overwrite a spring that was finished in another" {
@@ -177,10 +172,10 @@ test "a tab that was left open doesn't overwrite a spring that was finished in a
   (left_open, tab) = (open_tab("/"), open_tab("/"))
   tab.click("Move to Juniper Bank")
   finish_season(tab)
-  expect tab.texts(css(".past-springs .scored")) == ["Year 1: 31%"]
-  was_told_in_time = left_open.is_visible(notice)
+  expect springs(tab) == ["Year 1: 31%"]
+  was_told_in_time = is_behind(left_open)
   finish_season(left_open)
-  expect tab.texts(css(".past-springs .scored")) == ["Year 1: 31%"]
+  expect springs(tab) == ["Year 1: 31%"]
   expect was_told_in_time
 }
 
@@ -190,11 +185,11 @@ test "the years go on while the storage is full, and are saved once there's room
   tab.set_storage_full(true)
   finish_season(tab)
   tab.click("On to next spring")
-  expect not tab.is_visible(notice)
+  expect not is_behind(tab)
   tab.set_storage_full(false)
   finish_season(tab)
   tab.reload()
-  expect tab.texts(css(".past-springs .scored")) == ["Year 1: 25%", "Year 2: 12%"]
+  expect springs(tab) == ["Year 1: 25%", "Year 2: 12%"]
 }
 
 test "a later spring is replayed on the worn meadows that it started with" {

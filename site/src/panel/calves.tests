@@ -4,12 +4,11 @@ import test_tabs { BrowserTab, css, open_tab }
 
 import ../rules/mountain { full_vigor }
 import ../rules/route { Camp }
-import ../testing/playing { hurry_to_juniper, pass_days, play, race_to, status }
+import ../testing/playing { hurry_to_juniper, pass_days, play, race_to }
+import ../testing/reading { status, today }
 import ../testing/saves { open_old_save_in }
 
 with test_tabs
-
-fn today(tab: BrowserTab) -> Text { tab.texts(css(".date")).join("") }
 
 fn advice_shown(tab: BrowserTab) -> Text { tab.texts(css(".calves p")).join("") }
 

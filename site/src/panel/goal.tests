@@ -1,6 +1,6 @@
 import test_tabs { css, open_tab }
 
-import ../testing/playing { goal }
+import ../testing/reading { goal }
 import ../testing/saves { open_after, open_old_save_in }
 
 with test_tabs

@@ -2,7 +2,8 @@ import test_tabs { BrowserTab, css, open_tab }
 
 import ../rules/route { Camp }
 import ../rules/season { Season }
-import ../testing/playing { hurry_to_juniper, pass_days, race_to, status }
+import ../testing/playing { hurry_to_juniper, pass_days, race_to }
+import ../testing/reading { status }
 import ../testing/saves { open_old_save_in }
 
 with test_tabs

@@ -1,6 +1,7 @@
 import test_tabs { BrowserTab, css, open_tab }
 
-import ../testing/playing { flags_shown, goal, notices, play, reckoning, sparing_sixth, springs }
+import ../testing/playing { keep, play, sparing_sixth, start_over }
+import ../testing/reading { flags_shown, goal, notices, reckoning, springs }
 import ../testing/saves { open_after, open_old_save_in }
 
 with test_tabs
@@ -77,7 +78,7 @@ test "the reckoning follows whichever result stands" {
   celebration = css(".wind-horses, .reckoning.won, .cheer")
   expect tab.count(celebration) == 3
 
-  tab.click("Keep this one instead")
+  tab.click(keep)
   expect tab.count(celebration) == 0
   expect reckoning(tab) == ["You fell short of Grandmother's record", "21", "22"]
   expect table_column(tab, 2) == "1, 4, 4, 4, 2, 4, 19, 2" and springs(tab)[5] == "Year 6: 92%"
@@ -161,8 +162,7 @@ test "starting over takes down the flags and the reckoning, in every tab" {
   play(tab, sparing_sixth)
   other = open_tab("/")
   expect reckoning(other).size == 3
-  tab.click("Start over")
-  tab.click("Forget my springs")
+  start_over(tab)
   for one in [tab, other] {
     expect reckoning(one) == [] and listed(one) == [] and flags_shown(one).1 == 0
     expect goal(one) == "You have 0 flags. Grandmother's record is 22."

@@ -1,12 +1,11 @@
 import test_tabs { BrowserTab, css, open_tab }
 
 import ../testing/playing { play, race_to }
+import ../testing/reading { meal }
 
 with test_tabs
 
 fn strengths(tab: BrowserTab) -> List<Text> { tab.texts(css(".strength")) }
-
-fn meal(tab: BrowserTab) -> Text { tab.texts(css(".meal")).join("") }
 
 test "the page follows each calf from its birthday to the report, and says what today's meal will give" {
   set_time_limit(120s)

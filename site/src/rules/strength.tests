@@ -19,7 +19,7 @@ test "a calf that gathers 2,248 is small at 74" {
   expect strong_calves(season) == 3
 }
 
-// The ticket's words, worked out by trying every meal.
+// The README's rule for a calf's strength, worked out by trying every meal.
 fn plain_state(meals: [Int]) -> State {
   if meals.sum() / 30 >= 75 { return :strong }
   for needs in 0..=100 {

@@ -1,6 +1,7 @@
 import test_tabs { css, wait }
 
-import ../testing/playing { flags_shown, pass_days }
+import ../testing/playing { pass_days }
+import ../testing/reading { flags_shown }
 import ../testing/saves { open_after }
 
 with test_tabs

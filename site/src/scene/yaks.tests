@@ -1,7 +1,8 @@
 import test_tabs { BrowserTab, css, open_tab, wait }
 
 import ../rules/route { Camp }
-import ../testing/playing { hurry_to_juniper, pass_days, race_to, status }
+import ../testing/playing { hurry_to_juniper, pass_days, race_to }
+import ../testing/reading { status }
 
 with test_tabs
 

@@ -1,8 +1,14 @@
-// Steps that the page tests share.
+// What the page tests press, and the plans that several of them follow.
 import test_tabs { BrowserTab, css, wait }
 
 import ../rules/route { Camp }
 import ../words
+import ./reading { today }
+
+pub const keep = "Keep this one instead"
+
+// In year 1, these moves score 82% and win four flags.
+pub const for_82_and_four = "15 April, 21 April, 15 May, 18 June, 28 June, 13 July"
 
 // In year 6, on whole meadows, these moves raise four strong calves and wear no meadow.
 pub const sparing_sixth = "19 April, 17 May, 27 May, 23 June, 6 July, 20 July"
@@ -21,7 +27,7 @@ pub fn is_among(day: Int, dates: Str) -> Bool { dates.split_text(", ").list().ha
 
 // Plays on to the morning of `until`, and presses Move on each of these mornings on the way.
 pub fn play(tab: BrowserTab, moves: Str, until: Str = "30 July") {
-  for day in day_of(tab.texts(css(".date"))[0])..day_of(until) {
+  for day in day_of(today(tab))..day_of(until) {
     if is_among(day, moves) { tab.press("m") }
     tab.press("n")
   }
@@ -33,48 +39,12 @@ pub fn finish_season(tab: BrowserTab) {
   wait(4m)
 }
 
-pub fn morning(tab: BrowserTab) -> Text {
-  "{tab.texts(css(".date"))[0]} of {tab.texts(css(".year"))[0].cut_text(" ·").0}"
-}
-
-// What a player would lose if it were saved over.
-pub fn progress(tab: BrowserTab) -> List<Text> {
-  tab.texts(css(".date, .year, .orders button, .score b, .choice p, .past-springs .scored"))
-}
-
-pub fn is_behind(tab: BrowserTab) -> Bool { tab.count(css(".fallen-behind")) == 1 }
-
 pub fn take_up(tab: BrowserTab) { tab.click(css(".fallen-behind button")) }
 
 pub fn start_over(tab: BrowserTab) {
   tab.click("Start over")
   tab.click("Forget my springs")
 }
-
-pub fn all_saved(tab: BrowserTab) -> List<(Text, Text?)> {
-  tab.stored_keys(:local).map(key => (copy key, tab.stored(:local, key)))
-}
-
-pub fn springs(tab: BrowserTab) -> List<Text> { tab.texts(css(".past-springs .scored")) }
-
-// Each year's flags and the total, as they're listed, and how many hang on the summit.
-pub fn flags_shown(tab: BrowserTab) -> (List<Text>, Int) {
-  (tab.texts(css(".past-springs .won, .past-springs .total")), tab.count(css(".prayer-flag")))
-}
-
-pub fn goal(tab: BrowserTab) -> Text { tab.texts(css(".goal span")).join(" ") }
-
-// The reckoning's verdict, its two totals, and any notes.
-pub fn reckoning(tab: BrowserTab) -> List<Text> {
-  tab.texts(css(".reckoning h2, .reckoning .count b, .reckoning .note"))
-}
-
-// Each one's text, without the × that dismisses it.
-pub fn notices(tab: BrowserTab) -> List<Text> {
-  tab.texts(css(".toast")).map(text => text.replace(" ×", ""))
-}
-
-pub fn status(tab: BrowserTab) -> Text { tab.texts(css(".orders p")).join("") }
 
 // In the first year, this reaches Juniper Bank on 6 April, the day before Willow Ford floods.
 pub fn hurry_to_juniper(tab: BrowserTab) {

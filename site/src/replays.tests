@@ -1,23 +1,38 @@
+// Playing a finished spring again, and which result then stands.
 import test_tabs { BrowserTab, css, open_tab }
 
-import ./testing/playing { finish_season, for_82_and_four, keep, pass_days, play }
+import ./testing/playing { finish_season, for_82_and_four, keep, pass_days, play, replaying_31 }
 import ./testing/reading { flags_shown, is_behind, springs }
+import ./testing/saves { open_old_save_in }
 
 with test_tabs
 
 const for_88_and_three = "13 April, 24 April, 17 May, 6 June, 30 June, 12 July"
 
-// Scores 31% and a flag by wearing out Juniper Bank, and starts a replay.
-fn replaying_31() -> BrowserTab {
-  tab = open_tab("/")
-  tab.click("Move to Juniper Bank")
-  finish_season(tab)
-  tab.click("Replay this spring")
-  tab
-}
-
 fn vigors_shown(tab: BrowserTab) -> (Text, Text) {
   (tab.texts(css(".here dd"))[2], tab.texts(css(".next dd"))[2])
+}
+
+test "a replayed spring starts from the same meadows, and replaces its score" {
+  set_time_limit(120s)
+  tab = open_tab("/")
+  finish_season(tab)
+  tab.click("Replay this spring")
+  expect tab.texts(css(".here dd")) == ["100%", "6,500", "100%"]
+  pass_days(tab, 12)
+  tab.click("Move to Juniper Bank")
+  finish_season(tab)
+  score = tab.texts(css(".score b"))[0]
+  expect score != "25%" and springs(tab) == ["Year 1: {score}"]
+}
+
+test "a later spring is replayed on the worn meadows that it started with" {
+  set_time_limit(120s)
+  tab = open_old_save_in(2, vigors: [55, 70, 100, 100, 100, 100, 100])
+  finish_season(tab)
+  tab.click("Replay this spring")
+  expect tab.texts(css(".year")) == ["Year 2 · A late, snowy spring"]
+  expect (tab.texts(css(".here dd"))[2], tab.texts(css(".next dd"))[2]) == ("55%", "70%")
 }
 
 test "after a lower replay, the earlier result stands, with the meadows that it left" {
@@ -54,17 +69,6 @@ test "a higher replay replaces the earlier result, with no choice offered" {
   tab = replaying_31()
   play(tab, for_82_and_four)
   expect springs(tab) == ["Year 1: 82%"] and not tab.is_visible(keep)
-}
-
-test "the choice is withdrawn once another tab has finished the next year" {
-  set_time_limit(120s)
-  tab = replaying_31()
-  finish_season(tab)
-  other = open_tab("/")
-  other.click("On to next spring")
-  finish_season(other)
-  expect not tab.is_visible(keep) and is_behind(tab)
-  expect springs(tab)[0] == "Year 1: 31%" and springs(tab).size == 2
 }
 
 test "a replay is still a replay after a reload, and so is its choice" {

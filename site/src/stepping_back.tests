@@ -1,7 +1,7 @@
 import random
 import test_tabs { BrowserTab, css, open_tab, wait }
 
-import ./testing/playing { finish_season, keep, pass_days, play, sparing_sixth }
+import ./testing/playing { finish_season, keep, pass_days, play, replaying_31, sparing_sixth }
 import ./testing/reading {
   flags_shown, is_behind, meal, notices, reckoning, springs, status, today,
 }
@@ -219,10 +219,7 @@ test "stepping back from a reckoning loses no flag, and finishing again wins non
 
 test "a replay steps back to 1 April, and is still a replay" {
   set_time_limit(120s)
-  tab = open_tab("/")
-  tab.click("Move to Juniper Bank")
-  finish_season(tab)
-  tab.click("Replay this spring")
+  tab = replaying_31()
   expect tab.is_disabled("Step back")
   play(tab, "2 April", until: "4 April")
   step_back(tab, presses: 3)

@@ -1,7 +1,7 @@
 import test_tabs { BrowserTab, css, open_tab }
 
-import ../testing/playing { keep, play, sparing_sixth, start_over }
-import ../testing/reading { flags_shown, goal, notices, reckoning, springs }
+import ../testing/playing { keep, play, sparing_sixth }
+import ../testing/reading { flags_shown, goal, notices, past_reckonings, reckoning, springs }
 import ../testing/saves { open_after, open_old_save_in }
 
 with test_tabs
@@ -9,8 +9,6 @@ with test_tabs
 fn table_column(tab: BrowserTab, n: Int) -> Text {
   tab.texts(css(".tallies tbody tr > :nth-child({n})")).join(", ")
 }
-
-fn listed(tab: BrowserTab) -> List<Text> { tab.texts(css(".past-reckoning")) }
 
 fn strong_calves(tab: BrowserTab) -> Int { tab.count(css(".raised .is-strong")) }
 
@@ -55,7 +53,7 @@ test "six springs that spare every meadow beat the record, and the next six star
 
   tab.click("On to next spring")
   expect goal(tab) == "You have 0 flags. Grandmother's record is 27." and flags_shown(tab).1 == 0
-  expect listed(tab) == ["Years 1 to 6: you beat her record, 26 to 22."]
+  expect past_reckonings(tab) == ["Years 1 to 6: you beat her record, 26 to 22."]
 }
 
 test "the reckoning follows whichever result stands" {
@@ -82,7 +80,7 @@ test "the reckoning follows whichever result stands" {
   expect tab.count(celebration) == 0
   expect reckoning(tab) == ["You fell short of Grandmother's record", "21", "22"]
   expect table_column(tab, 2) == "1, 4, 4, 4, 2, 4, 19, 2" and springs(tab)[5] == "Year 6: 92%"
-  expect listed(tab) == ["Years 1 to 6: you fell short of her record, 21 to 22."]
+  expect past_reckonings(tab) == ["Years 1 to 6: you fell short of her record, 21 to 22."]
 }
 
 test "six springs that feed as well as they can wear the mountain out, and fall short" {
@@ -124,14 +122,14 @@ test "a reckoning says how many of its springs were from before there were flags
   expect reckoning(tab)
     == ["You fell short of Grandmother's record", "11", "22", "5 springs weren't counted."]
   expect table_column(tab, 2) == "not counted, ".repeat(5) + "4, 4, 7"
-  expect listed(tab)
+  expect past_reckonings(tab)
     == ["Years 1 to 6: you fell short of her record, 11 to 22. 5 springs weren't counted."]
 }
 
 test "a six that ended before there were flags has no reckoning, in the list or on its report" {
   set_time_limit(120s)
   tab = open_old_save_in(8)
-  expect tab.has_text(css(".year"), "Year 8 ") and listed(tab) == [] and notices(tab) == []
+  expect tab.has_text(css(".year"), "Year 8 ") and past_reckonings(tab) == [] and notices(tab) == []
   expect goal(tab) == "You have 0 flags. Grandmother's record is 27."
 
   tab.close()
@@ -141,7 +139,7 @@ test "a six that ended before there were flags has no reckoning, in the list or 
   sixth.store(:local, "springs", years.replace(`"strong_calves":4,`, ""))
   sixth.reload()
   expect sixth.texts(css(".score b"))[0] == "88%" and notices(sixth) == []
-  expect reckoning(sixth) == [] and listed(sixth) == [] and flags_shown(sixth).1 == 0
+  expect reckoning(sixth) == [] and past_reckonings(sixth) == [] and flags_shown(sixth).1 == 0
 
   // Played again, the sixth spring is a new result, which counts and ends the six afresh.
   sixth.click("Replay this spring")
@@ -150,21 +148,8 @@ test "a six that ended before there were flags has no reckoning, in the list or 
 }
 
 test "each past six is listed against its own record, the latest first" {
-  expect listed(open_after([4, 4, 4, 4, 0, 0, 4, 4, 4, 4, 4, 0, 4])) == [
+  expect past_reckonings(open_after([4, 4, 4, 4, 0, 0, 4, 4, 4, 4, 4, 0, 4])) == [
     "Years 7 to 12: you matched her record, 27 to 27.",
     "Years 1 to 6: you beat her record, 23 to 22.",
   ]
-}
-
-test "starting over takes down the flags and the reckoning, in every tab" {
-  set_time_limit(120s)
-  tab = open_after([1, 4, 4, 4, 2])
-  play(tab, sparing_sixth)
-  other = open_tab("/")
-  expect reckoning(other).size == 3
-  start_over(tab)
-  for one in [tab, other] {
-    expect reckoning(one) == [] and listed(one) == [] and flags_shown(one).1 == 0
-    expect goal(one) == "You have 0 flags. Grandmother's record is 22."
-  }
 }

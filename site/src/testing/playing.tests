@@ -1,5 +1,5 @@
 // What the page tests press, and the plans that several of them follow.
-import test_tabs { BrowserTab, css, wait }
+import test_tabs { BrowserTab, css, open_tab, wait }
 
 import ../rules/route { Camp }
 import ../words
@@ -60,4 +60,13 @@ pub fn race_to(tab: BrowserTab, camp: Camp) {
     tab.click(css(".orders button"))
     pass_days(tab, days)
   }
+}
+
+// Scores 31% and a flag by wearing out Juniper Bank, and starts a replay.
+pub fn replaying_31() -> BrowserTab {
+  tab = open_tab("/")
+  tab.click("Move to Juniper Bank")
+  finish_season(tab)
+  tab.click("Replay this spring")
+  tab
 }

@@ -26,6 +26,8 @@ pub fn reckoning(tab: BrowserTab) -> List<Text> {
   tab.texts(css(".reckoning h2, .reckoning .count b, .reckoning .note"))
 }
 
+pub fn past_reckonings(tab: BrowserTab) -> List<Text> { tab.texts(css(".past-reckoning")) }
+
 // Each one's text, without the × that dismisses it.
 pub fn notices(tab: BrowserTab) -> List<Text> {
   tab.texts(css(".toast")).map(text => text.replace(" ×", ""))

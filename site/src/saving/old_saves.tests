@@ -1,9 +1,9 @@
 // Saves as the page wrote them before there were flags.
 import test_tabs { css }
 
-import ./testing/playing { for_82_and_four, keep, play }
-import ./testing/reading { flags_shown, is_behind, notices, springs, today }
-import ./testing/saves { open_with }
+import ../testing/playing { for_82_and_four, keep, play }
+import ../testing/reading { flags_shown, is_behind, notices, springs, today }
+import ../testing/saves { open_with }
 
 with test_tabs
 

@@ -1,8 +1,9 @@
+// A reload brings back the spring in progress.
 import random
 import test_tabs { BrowserTab, css, open_tab, wait }
 
-import ./testing/playing { finish_season, pass_days }
-import ./testing/reading { notices, springs, status, today }
+import ../testing/playing { finish_season, pass_days }
+import ../testing/reading { notices, springs, status, today }
 
 with test_tabs
 

@@ -1,8 +1,9 @@
+// What's kept of a damaged save, and what the player is told.
 import test_tabs { css, open_tab, wait }
 
-import ./testing/playing { finish_season, pass_days }
-import ./testing/reading { notices, springs, today }
-import ./testing/saves { open_with }
+import ../testing/playing { finish_season, pass_days }
+import ../testing/reading { notices, springs, today }
+import ../testing/saves { open_with }
 
 with test_tabs
 
@@ -51,6 +52,30 @@ test "whichever year is damaged, and however, those before it are kept and the l
   expect tab.has_text(css(".year"), "Year {kept + 1} ")
   expect notices(tab) == ["Your springs from year {kept + 1} on couldn't be read."]
   expect tab.stored(:local, "springs") == saves.years(years)
+}
+
+test "a damaged save starts from the first year" {
+  damaged = each(
+    saves.old_year(vigors: [55]),
+    saves.old_year(vigors: [39, 100, 100, 100, 100, 100, 100]),
+    saves.old_year(score: -7000),
+    saves.old_year(score: -1),
+    saves.old_year(score: 101),
+    saves.old_year(rival_score: -1),
+    saves.old_year(rival_score: 101),
+  )
+  tab = open_with(years: saves.years([damaged]))
+  expect tab.texts(css(".year")) == ["Year 1 · A gentle spring"]
+  expect springs(tab) == []
+}
+
+test "saved scores of 0 and 100 are kept, and only a win over Grandmother is marked" {
+  scores = [(0, 100), (100, 0), (82, 82)]
+  years = scores.map(((yours, hers)) => saves.old_year(score: yours, rival_score: hers))
+  tab = open_with(years: saves.years(years))
+  expect springs(tab) == ["Year 1: 0%", "Year 2: 100%", "Year 3: 82%"]
+  expect tab.texts(css(".past-springs .success")) == ["Year 2: 100%"]
+  expect tab.is_visible("Every meadow is in full health, and there are new calves on the way.")
 }
 
 test "a save that can't be read at all is left as it is, with a notice that stays until dismissed" {

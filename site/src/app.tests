@@ -1,6 +1,7 @@
-import test_tabs { BrowserTab, css, open_blank_tab, open_tab, wait }
+// The clock, the orders, the welcome and the keys.
+import test_tabs { BrowserTab, css, open_tab, wait }
 
-import ./testing/playing { hurry_to_juniper, pass_days, race_to }
+import ./testing/playing { hurry_to_juniper, pass_days }
 import ./testing/reading { status, today }
 
 with test_tabs
@@ -155,62 +156,4 @@ test "a key that's held down on the Move button gives one order, and the next pr
 test "random presses never break the page" {
   set_time_limit(120s)
   open_tab("/").run_random_steps(60)
-}
-
-test "the page fits a phone" {
-  tab = open_tab("/")
-  tab.resize(360, 740)
-  expect not tab.overflows_horizontally(css("html"))
-}
-
-test "the five controls fit on one line, and a pause moves none of them" {
-  set_time_limit(120s)
-  (width, height) = each((320, 640), (360, 740), (520, 800), (1280, 720), (1366, 768))
-  is_laptop = width >= 1280
-
-  // A touch screen has larger buttons, and more room between them.
-  tab = open_blank_tab()
-  if not is_laptop { tab.add_touch_screen() }
-  tab.resize(width, height)
-  tab.visit("/")
-  tab.set_frame_rate(4)
-  pass_days(tab, 1)
-  buttons = tab.bounding_boxes(css(".controls button"))
-  expect buttons.size == 5 and not tab.overflows_horizontally(css("html"))
-  expect buttons.all(it => it.y == buttons[0].y and it.x + it.width <= F64(width))
-
-  // On a laptop, they share that line with the title.
-  title = tab.bounding_box(css("h1"))
-  expect (buttons[0].y < title.y + title.height) == is_laptop
-  tab.click("Play")
-  expect tab.bounding_boxes(css(".controls button")) == buttons
-}
-
-test "on a phone, the date isn't written over the snow of the top meadow" {
-  set_time_limit(120s)
-  tab = open_tab("/")
-  tab.resize(360, 740)
-  race_to(tab, :birch)
-  wait(2s)
-  expect not tab.bounding_box(css(".calendar")).overlaps(tab.bounding_box(css(".pasture.sky")))
-}
-
-test "at any width and any camp, the date covers no meadow, and a pause moves no button" {
-  set_time_limit(120s)
-  tab = open_tab("/")
-  tab.resize(each(320, 639, 640, 1280), 800)
-  tab.set_frame_rate(4)
-  pass_days(tab, 1)
-  for days in [2, 1, 2, 1, 1] {
-    tab.click(css(".orders button"))
-    pass_days(tab, days)
-    wait(2s)
-    calendar = tab.bounding_box(css(".calendar"))
-    expect not tab.bounding_boxes(css(".pasture")).any(meadow => meadow.overlaps(calendar))
-  }
-
-  paused_at = tab.bounding_box(css(".orders button"))
-  tab.press("p")
-  expect tab.bounding_box(css(".orders button")) == paused_at
-  expect not tab.overflows_horizontally(css("html"))
 }

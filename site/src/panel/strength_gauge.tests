@@ -1,6 +1,6 @@
 import test_tabs { BrowserTab, css, open_tab }
 
-import ../testing/playing { play, race_to }
+import ../testing/playing { play }
 import ../testing/reading { meal }
 
 with test_tabs
@@ -41,35 +41,4 @@ test "the page follows each calf from its birthday to the report, and says what 
     "This spring wins 0 flags. You have 0 in this six.",
     "When she was young, Grandmother had 1 by now. Her record is 22.",
   ]
-}
-
-test "at 1366 by 768, the order button and all the cards fit, even at their tallest" {
-  set_time_limit(4m)
-  tab = open_tab("/")
-  tab.resize(1366, 768)
-  race_to(tab, :marmot)
-  var has_met_tallest = false, has_met_half_rations = false
-  for _ in 0..60 {
-    calves = tab.bounding_box(css(".calves"))
-    expect calves.y + calves.height <= 768.0 and tab.bounding_box(css(".orders")).y >= 0.0
-
-    // That's with snow on grazed grass, a warning, and a growing calf that holds the herd back.
-    has_met_tallest = has_met_tallest
-      or [".here dl > :nth-child(5)", ".warning", ".holding .needs"].all(
-        it => tab.count(css(it)) > 0
-      )
-
-    // A warning of half rations takes a second line.
-    if tab.count(css(".holding")) > 0 {
-      tab.press("m")
-      waiting = tab.bounding_box(css(".calves"))
-      expect waiting.y + waiting.height <= 768.0 and not tab.overflows_horizontally(css(".orders"))
-      has_met_half_rations = has_met_half_rations or tab.has_text(css(".orders p"), "Half rations")
-      tab.press("m")
-    }
-
-    tab.press("n")
-  }
-
-  expect has_met_tallest and has_met_half_rations
 }

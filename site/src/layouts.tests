@@ -1,10 +1,100 @@
-import test_tabs { BoundingBox, BrowserTab, css, open_blank_tab, wait }
+// How the page fits each window. What's inside the picture is measured in scene/.
+import test_tabs { BoundingBox, BrowserTab, css, open_blank_tab, open_tab, wait }
 
-import ./testing/playing { sparing_sixth }
+import ./testing/playing { pass_days, race_to, sparing_sixth }
 import ./testing/reading { is_behind, morning, status }
 import ./testing/saves { visit_with }
 
 with test_tabs
+
+test "the page fits a phone" {
+  tab = open_tab("/")
+  tab.resize(360, 740)
+  expect not tab.overflows_horizontally(css("html"))
+}
+
+test "the five controls fit on one line, and a pause moves none of them" {
+  set_time_limit(120s)
+  (width, height) = each((320, 640), (360, 740), (520, 800), (1280, 720), (1366, 768))
+  is_laptop = width >= 1280
+
+  // A touch screen has larger buttons, and more room between them.
+  tab = open_blank_tab()
+  if not is_laptop { tab.add_touch_screen() }
+  tab.resize(width, height)
+  tab.visit("/")
+  tab.set_frame_rate(4)
+  pass_days(tab, 1)
+  buttons = tab.bounding_boxes(css(".controls button"))
+  expect buttons.size == 5 and not tab.overflows_horizontally(css("html"))
+  expect buttons.all(it => it.y == buttons[0].y and it.x + it.width <= F64(width))
+
+  // On a laptop, they share that line with the title.
+  title = tab.bounding_box(css("h1"))
+  expect (buttons[0].y < title.y + title.height) == is_laptop
+  tab.click("Play")
+  expect tab.bounding_boxes(css(".controls button")) == buttons
+}
+
+test "on a phone, the date isn't written over the snow of the top meadow" {
+  set_time_limit(120s)
+  tab = open_tab("/")
+  tab.resize(360, 740)
+  race_to(tab, :birch)
+  wait(2s)
+  expect not tab.bounding_box(css(".calendar")).overlaps(tab.bounding_box(css(".pasture.sky")))
+}
+
+test "at any width and any camp, the date covers no meadow, and a pause moves no button" {
+  set_time_limit(120s)
+  tab = open_tab("/")
+  tab.resize(each(320, 639, 640, 1280), 800)
+  tab.set_frame_rate(4)
+  pass_days(tab, 1)
+  for days in [2, 1, 2, 1, 1] {
+    tab.click(css(".orders button"))
+    pass_days(tab, days)
+    wait(2s)
+    calendar = tab.bounding_box(css(".calendar"))
+    expect not tab.bounding_boxes(css(".pasture")).any(meadow => meadow.overlaps(calendar))
+  }
+
+  paused_at = tab.bounding_box(css(".orders button"))
+  tab.press("p")
+  expect tab.bounding_box(css(".orders button")) == paused_at
+  expect not tab.overflows_horizontally(css("html"))
+}
+
+test "at 1366 by 768, the order button and all the cards fit, even at their tallest" {
+  set_time_limit(4m)
+  tab = open_tab("/")
+  tab.resize(1366, 768)
+  race_to(tab, :marmot)
+  var has_met_tallest = false, has_met_half_rations = false
+  for _ in 0..60 {
+    calves = tab.bounding_box(css(".calves"))
+    expect calves.y + calves.height <= 768.0 and tab.bounding_box(css(".orders")).y >= 0.0
+
+    // That's with snow on grazed grass, a warning, and a growing calf that holds the herd back.
+    has_met_tallest = has_met_tallest
+      or [".here dl > :nth-child(5)", ".warning", ".holding .needs"].all(
+        it => tab.count(css(it)) > 0
+      )
+
+    // A warning of half rations takes a second line.
+    if tab.count(css(".holding")) > 0 {
+      tab.press("m")
+      waiting = tab.bounding_box(css(".calves"))
+      expect waiting.y + waiting.height <= 768.0 and not tab.overflows_horizontally(css(".orders"))
+      has_met_half_rations = has_met_half_rations or tab.has_text(css(".orders p"), "Half rations")
+      tab.press("m")
+    }
+
+    tab.press("n")
+  }
+
+  expect has_met_tallest and has_met_half_rations
+}
 
 data Phone { tab: BrowserTab, width: Int, height: Int }
 
@@ -43,7 +133,7 @@ test "when a season begins, the date, Pause, the herd and Move are on the screen
   expect phone.tab.is_visible("Pause") and phone.out_of_sight() == []
 }
 
-test "so they are when the next year begins" {
+test "when the next year begins, the date, Pause, the herd and Move are together again" {
   set_time_limit(120s)
   phone = open_phone(screens[each(0..5)], spring: saves.spring("", until: "29 July"))
   for button in ["Next day", "On to next spring", "Begin the season"] { phone.tab.tap(button) }

@@ -2,7 +2,8 @@
 import test_tabs { BrowserTab, css, open_tab, wait }
 
 import ./testing/playing { hurry_to_juniper, pass_days }
-import ./testing/reading { status, today }
+import ./testing/reading { is_behind, status, today }
+import ./testing/saves { open_with }
 
 with test_tabs
 
@@ -21,12 +22,39 @@ test "the days pass only while the season is playing" {
   expect today(tab) == "5 April"
 }
 
+test "no time passes in a hidden tab, which goes on when it's shown" {
+  tab = open_tab("/")
+  tab.click("Begin the season")
+  wait(3500ms)
+  expect today(tab) == "3 April"
+  tab.hide()
+  wait(1m)
+  tab.show()
+  expect today(tab) == "3 April" and not tab.is_visible("Paused") and not is_behind(tab)
+  wait(1500ms)
+  expect today(tab) == "4 April"
+}
+
 test "a fast season runs three times as quickly" {
   tab = open_tab("/")
   tab.click("Fast")
   tab.click("Play")
   wait(3300ms)
   expect today(tab) == "7 April"
+}
+
+test "Fast lasts into the next spring, but not through a reload" {
+  tab = open_with(spring: saves.spring("", until: "29 July"))
+  for button in ["Fast", "Next day", "On to next spring"] { tab.click(button) }
+  expect tab.attribute("Fast", "aria-pressed") == "true"
+  tab.click("Begin the season")
+  wait(3300ms)
+  expect today(tab) == "7 April"
+  tab.reload()
+  expect tab.attribute("Fast", "aria-pressed") == "false"
+  tab.click("Play")
+  wait(3300ms)
+  expect today(tab) == "9 April"
 }
 
 test "pressing again on the trail doesn't move the herd twice" {

@@ -165,6 +165,21 @@ test "on any phone, however a season is started and whatever the line says, it's
   }
 }
 
+test "a window is laid out sideways just if it's under 500 pixels high and 1,000 wide" {
+  set_time_limit(120s)
+  (width, height, is_sideways) = each((999, 499, true), (999, 500, false), (1000, 499, false))
+  tab = open_tab("/")
+  tab.resize(width, height)
+  tab.click("Next day")
+  (scene, chart) = (tab.bounding_box(css(".scene")), tab.bounding_box(css(".chart")))
+  heading = tab.bounding_boxes(css("h1, .controls"))
+  if is_sideways {
+    expect (heading + [chart]).all(box => box.x >= scene.x + scene.width)
+  } else {
+    expect heading.all(box => box.y + box.height <= scene.y) and chart.y >= scene.y + scene.height
+  }
+}
+
 test "sideways, the picture stays in sight as the cards scroll, and doesn't cover the chart" {
   set_time_limit(120s)
   tab = open_phone(each((667, 375), (915, 412)), spring: saves.spring("", until: "2 April")).tab

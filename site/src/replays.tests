@@ -9,6 +9,11 @@ with test_tabs
 
 const for_88_and_three = "13 April, 24 April, 17 May, 6 June, 30 June, 12 July"
 
+fn replay(tab: BrowserTab, moves: Str) {
+  tab.click("Replay this spring")
+  play(tab, moves)
+}
+
 fn vigors_shown(tab: BrowserTab) -> (Text, Text) {
   (tab.texts(css(".here dd"))[2], tab.texts(css(".next dd"))[2])
 }
@@ -52,6 +57,18 @@ test "after a lower replay, the earlier result stands, with the meadows that it 
   expect vigors_shown(tab) == ("100%", "40%")
 }
 
+test "the choice says so when the earlier result left every meadow whole" {
+  set_time_limit(120s)
+  tab = open_tab("/")
+  play(tab, "13 April, 7 May, 8 June, 15 June, 3 July, 13 July")
+  expect tab.texts(css(".report h2, .score b")) == ["Grandmother nods", "79%", "82%"]
+  replay(tab, "")
+  expect tab.texts(css(".choice p")) == [
+    "This replay scored 25% with 0 flags, so your earlier 79% with 1 flag stands.",
+    "Next spring starts from that earlier result's meadows, all in full health.",
+  ]
+}
+
 test "a lower replay is kept if the player chooses it, and then its meadows are next year's" {
   set_time_limit(120s)
   tab = replaying_31()
@@ -88,11 +105,6 @@ test "a replay is still a replay after a reload, and so is its choice" {
   tab.reload()
   expect tab.texts(css(".score b")) == ["25%", "82%"] and springs(tab) == ["Year 1: 25%"]
   expect not tab.is_visible(keep)
-}
-
-fn replay(tab: BrowserTab, moves: Str) {
-  tab.click("Replay this spring")
-  play(tab, moves)
 }
 
 test "a replay with a higher score but fewer flags is kept only if it's chosen" {

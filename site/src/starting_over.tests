@@ -2,6 +2,7 @@
 import test_tabs { css, open_tab, wait }
 
 import ./testing/playing { start_over }
+import ./testing/reading { today }
 import ./testing/saves { open_old_save_in }
 
 with test_tabs
@@ -13,6 +14,20 @@ test "starting over asks first" {
   expect tab.texts(css(".here dd"))[2] == "55%"
   start_over(tab)
   expect tab.texts(css(".here dd"))[2] == "100%" and not tab.is_visible("Start over")
+}
+
+test "asking pauses the clock, and saying no leaves it paused" {
+  tab = open_tab("/")
+  tab.click("Begin the season")
+  wait(3500ms)
+  tab.click("Start over")
+  wait(10s)
+  tab.press("escape")
+  for _ in 0..2 {
+    wait(5s)
+    expect today(tab) == "3 April" and tab.is_visible("Paused")
+    tab.reload()
+  }
 }
 
 test "the first spring can be started over as soon as it has begun" {

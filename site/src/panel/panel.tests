@@ -2,7 +2,7 @@ import test_tabs { BrowserTab, css, open_tab }
 
 import ../rules/route { Camp }
 import ../rules/season { Season }
-import ../testing/playing { hurry_to_juniper, pass_days, race_to }
+import ../testing/playing { hurry_to_juniper, pass_days, play, race_to }
 import ../testing/reading { status }
 import ../testing/saves { open_old_save_in }
 
@@ -177,4 +177,21 @@ test "through a whole climb, both cards show their own meadow's vigor, whatever 
 
     pass_days(tab, 1)
   }
+}
+
+test "the cards follow the herd to its next camp, and the forecast stops at the season's end" {
+  set_time_limit(120s)
+  tab = open_tab("/")
+  expect tab.texts(css(".outlook strong")) == ["An easy walk of 2 days"]
+  play(tab, "", until: "13 April")
+  tab.click("Move to Juniper Bank")
+  expect tab.texts(css(".here .eyebrow, .here h2")) == ["Behind you", "Home Fields"]
+  play(tab, "", until: "15 April")
+  expect tab.texts(css(".here .eyebrow, .here h2")) == ["This camp", "Juniper Bank"]
+  play(tab, "", until: "27 July")
+  expect tab.texts(css(".here .growth")) == ["Gone coarse"]
+  expect figure(tab, ".here", "Goodness") == "25%"
+  expect tab.texts(css(".outlook small")) == ["Today", "28 Jul", "29 Jul"]
+  play(tab, "", until: "29 July")
+  expect tab.texts(css(".outlook small")) == ["Today"]
 }

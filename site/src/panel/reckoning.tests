@@ -2,7 +2,7 @@ import test_tabs { BrowserTab, css, open_tab }
 
 import ../testing/playing { keep, play, sparing_sixth }
 import ../testing/reading { flags_shown, goal, notices, past_reckonings, reckoning, springs }
-import ../testing/saves { open_after, open_old_save_in }
+import ../testing/saves { open_after, open_old_save_in, open_with }
 
 with test_tabs
 
@@ -124,6 +124,16 @@ test "a reckoning says how many of its springs were from before there were flags
   expect table_column(tab, 2) == "not counted, ".repeat(5) + "4, 4, 7"
   expect past_reckonings(tab)
     == ["Years 1 to 6: you fell short of her record, 11 to 22. 5 springs weren't counted."]
+}
+
+test "a six can be won with one spring that wasn't counted" {
+  set_time_limit(120s)
+  tab = open_with(years: saves.years([saves.old_year()] + List.filled(4, saves.year(4))))
+  play(tab, sparing_sixth)
+  expect reckoning(tab)
+    == ["You beat Grandmother's record!", "27", "22", "1 spring wasn't counted."]
+  expect past_reckonings(tab)
+    == ["Years 1 to 6: you beat her record, 27 to 22. 1 spring wasn't counted."]
 }
 
 test "a six that ended before there were flags has no reckoning, in the list or on its report" {

@@ -9,7 +9,7 @@ import ../testing/playing {
 }
 import ../testing/reading {
   all_saved, flags_shown, goal, is_behind, morning, notices, past_reckonings, progress, reckoning,
-  springs,
+  springs, today,
 }
 import ../testing/saves { open_after, open_old_save_in, open_with }
 import ./full_storage { in_year_2_with_nothing_saved }
@@ -252,6 +252,20 @@ test "an old report's lower replay can't be kept once another tab has gone on" {
 }
 
 // Start over reaches every tab.
+
+test "a tab that's behind offers Start over, and only a yes puts it ahead" {
+  (first, second) = (open_tab("/"), open_tab("/"))
+  expect not first.is_visible("Start over")
+  play(second, "", until: "11 April")
+  expect is_behind(first) and first.is_visible("Start over")
+  first.click("Start over")
+  first.press("escape")
+  expect is_behind(first) and today(open_tab("/")) == "11 April"
+  start_over(first)
+  expect not is_behind(first) and is_behind(second)
+  take_up(second)
+  expect today(second) == "1 April" and second.is_visible("Begin the season")
+}
 
 test "starting over forgets the spring in progress, and a tab that's behind doesn't put it back" {
   first = open_old_save_in(2)

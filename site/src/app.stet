@@ -8,7 +8,7 @@ import ./help { Help, Welcome }
 import ./in_progress
 import ./keys
 import ./other_tabs
-import ./panel/clock { ClockControls }
+import ./panel/clock_controls { ClockControls }
 import ./panel/goal { Goal }
 import ./panel/panel { Panel }
 import ./panel/past_springs { FallenBehind, PastSprings }

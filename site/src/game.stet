@@ -1,7 +1,8 @@
-// The state of the game, and the clock that drives it.
+// The state of the game.
 import storage
 import widgets/toasts
 
+import ./clock
 import ./in_progress
 import ./other_tabs { years_key }
 import ./rules/flags { ends_six, first_of_six }
@@ -38,12 +39,6 @@ pub live record = grandmother.record(@six)
 // Whether this season's report ends a six that has a reckoning.
 pub live is_reckoning = @season.is_over() and ends_six(@season.year) and @tally.has_reckoning()
 
-pub var is_playing = false
-pub var is_fast = false
-
-// How much of today has gone, from 0 to 1. The rules know only whole days.
-pub var time_of_day = 0.0
-
 // Whether this season is over, and is the result that's saved for its year.
 pub live is_recorded =
   @season.is_over() and (@past_years.get(@season.year - 1)?.is_of(@season, @rival) else false)
@@ -58,9 +53,8 @@ pub live better_result = if @season.is_over()
   none
 }
 
-// Days on the trail are drawn out, so that there's time to watch the climb.
-live seconds_a_day =
-  (if @season.herd.stage is :walking(_) { 3.0 } else { 1.5 }) / (if @is_fast { 3.0 } else { 1.0 })
+live is_walking = @season.herd.stage is :walking(_)
+live timekeeper = clock.timekeeper(@is_walking, on.day_over: next_day())
 
 fn readable_years(text: Str) -> History? { read_save(text).history }
 
@@ -95,7 +89,7 @@ fn is_up_to_date() -> Bool {
   if not @is_behind {
     if not other_tabs.have_played() { return true }
     @is_behind = true
-    @is_playing = false
+    clock.pause()
   }
 
   @history = stored_years()
@@ -126,27 +120,24 @@ fn save_spring() {
 fn save_years_again() { @saved.set(@history) }
 
 pub fn move_or_stay() {
-  if @season.is_over() or @season.herd.stage is :walking(_) or @season.herd.camp == :sky { return }
+  if @season.is_over() or @is_walking or @season.herd.camp == :sky { return }
   play(:move_or_stay)
 
   // A walk takes the whole of its first day, however late the order came.
-  if @season.herd.stage is :walking(_) { @time_of_day = 0.0 }
+  if @is_walking { clock.begin_day() }
 }
 
-pub fn pause() { @is_playing = false }
-
-pub fn toggle_fast() { @is_fast = not @is_fast }
-
 pub fn toggle_playing() {
-  @is_playing = not @is_playing and not @season.is_over()
-  if @is_playing { play(:start_clock) }
+  if clock.is_playing or @season.is_over() { return clock.pause() }
+  clock.start()
+  play(:start_clock)
 }
 
 pub fn next_day() {
   if @season.is_over() { return }
-  @time_of_day = 0.0
+  clock.begin_day()
   play(:next_day)
-  if @season.is_over() { @is_playing = false }
+  if @season.is_over() { clock.pause() }
 }
 
 pub fn step_back() {
@@ -154,8 +145,8 @@ pub fn step_back() {
 
   if not @can_step_back { return }
   @spring.step_back(@history)
-  @is_playing = false
-  @time_of_day = 0.0
+  clock.pause()
+  clock.begin_day()
   if is_up_to_date() { save_play() }
 }
 
@@ -212,21 +203,6 @@ pub fn start_over() {
 fn show(take next: Playthrough) {
   @rival = grandmother.herd_for(next.bookmark.year, next.bookmark.vigors)
   @spring = next
-  @is_playing = false
-  @time_of_day = 0.0
-}
-
-task keep_time {
-  run while @is_playing
-
-  var last_frame = await Window.next_frame()
-  loop {
-    now = await Window.next_frame()
-
-    // A hidden tab gets no frames, and the season shouldn't run on without the player.
-    seconds = min(now - last_frame, 250.0) / 1000.0
-    last_frame = now
-    @time_of_day += seconds / @seconds_a_day
-    if @time_of_day >= 1.0 { next_day() }
-  }
+  clock.pause()
+  clock.begin_day()
 }

@@ -2,6 +2,7 @@
 import widgets/dialog
 import widgets/shortcuts
 
+import ./clock
 import ./game
 import ./keys
 import ./rules/flags { ends_six, last_of_six }
@@ -48,7 +49,7 @@ pub view Help() {
   var is_open = false
 
   fn open() {
-    game.pause()
+    clock.pause()
     @is_open = true
   }
 

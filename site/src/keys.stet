@@ -1,6 +1,7 @@
 // The keyboard's shortcuts.
 import widgets/shortcuts { Command }
 
+import ./clock
 import ./game
 
 pub type Shortcut = move | play | step_back | next_day | fast
@@ -25,6 +26,6 @@ pub fn press(event: KeyEvent) {
     :play => game.toggle_playing()
     :step_back => game.step_back()
     :next_day => game.next_day()
-    :fast => game.toggle_fast()
+    :fast => clock.toggle_fast()
   }
 }

@@ -1,6 +1,7 @@
 // The scores and flags of the springs so far.
 import widgets/dialog
 
+import ../clock
 import ../game
 import ../rules/flags { ends_six }
 import ../rules/grandmother
@@ -60,7 +61,7 @@ pub view FallenBehind() {
 }
 
 fn ask_to_start_over() {
-  game.pause()
+  clock.pause()
   is_sure = await dialog.confirm(
     "Start again from the first year?",
     detail: "This spring, your scores and your flags will be forgotten, and every meadow will be whole again.",

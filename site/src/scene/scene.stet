@@ -1,4 +1,5 @@
 // The picture of the mountain, in layers from back to front.
+import ../clock
 import ../game
 import ../rules/route { Camp, Ford }
 import ../rules/year { spring_of }
@@ -44,7 +45,7 @@ pub view Scene() {
     <div class="calendar">
       <p class="date">{words.date(game.season.day())}</p>
       <p class="year">"Year {game.season.year} · {spring_of(game.season.year).title}"</p>
-      if game.has_begun and not game.is_playing and not game.season.is_over() {
+      if game.has_begun and not clock.is_playing and not game.season.is_over() {
         <p><b>"Paused"</b></p>
       }
     </div>

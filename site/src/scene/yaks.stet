@@ -1,4 +1,5 @@
 // The herd in the picture. It spreads out to graze, and falls into a line on the trail.
+import ../clock
 import ../game
 import ../rules/herd { grown_yaks }
 import ./geometry { Point, place_of }
@@ -18,7 +19,7 @@ const calves_lane = 22.0
 // `rank` is the animal's place in the line, and `spot` is where it grazes.
 data Animal { key id: Int, rank: F64, spot: Point, is_calf: Bool }
 
-live goal = trail.distance_of(game.season, game.time_of_day)
+live goal = trail.distance_of(game.season, clock.time_of_day)
 live calves_born = game.season.herd.calves.count(calf => calf.is_born(game.season.day()))
 
 // They're drawn from back to front, and the calves last, so that none is ever hidden.

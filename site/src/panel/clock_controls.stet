@@ -1,13 +1,14 @@
 // The buttons that run, step and hurry the season.
 import icons { Icon }
 
+import ../clock
 import ../game
 
 pub view ClockControls() {
   live is_over = game.season.is_over()
 
   <button class="play" disabled={@is_over} on.click={game.toggle_playing()}>
-    if game.is_playing {
+    if clock.is_playing {
       <Icon name={icons.pause}/>"Pause"
     } else {
       <Icon name={icons.play}/>"Play"
@@ -19,7 +20,7 @@ pub view ClockControls() {
   <button class="ghost" disabled={@is_over} on.click={game.next_day()}>
     <Icon name={icons.step_forward}/>"Next day"
   </button>
-  <button class="ghost" aria-pressed={game.is_fast} on.click={game.toggle_fast()}>
+  <button class="ghost" aria-pressed={clock.is_fast} on.click={clock.toggle_fast()}>
     <Icon name={icons.fast_forward}/>"Fast"
   </button>
 }

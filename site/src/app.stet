@@ -5,14 +5,15 @@ import widgets/toasts
 import ./chart/chart { Chart }
 import ./game
 import ./help { Help, Welcome }
-import ./in_progress
 import ./keys
-import ./other_tabs
 import ./panel/clock_controls { ClockControls }
 import ./panel/goal { Goal }
 import ./panel/panel { Panel }
 import ./panel/past_springs { FallenBehind, PastSprings }
 import ./panel/report { Report }
+import ./saving/finished_years
+import ./saving/in_progress
+import ./saving/other_tabs
 import ./scene/scene { Scene }
 
 // The saved springs are forgotten only after the player has said yes.
@@ -32,9 +33,8 @@ claim never uses Storage.set except [
 // played.
 claim never uses Storage.set except [
   game.start_over,
-  game.finish,
-  game.keep_lower_replay,
-  game.save_years_again,
+  finished_years.keep,
+  finished_years.repeat_failed_save,
   in_progress.save,
   other_tabs.leave_behind,
 ]

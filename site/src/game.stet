@@ -3,17 +3,14 @@ import storage
 import widgets/toasts
 
 import ./clock
-import ./in_progress
-import ./other_tabs { years_key }
 import ./rules/flags { ends_six, first_of_six }
 import ./rules/grandmother
-import ./rules/history { History, read_save }
 import ./rules/playthrough { Playthrough, Step }
+import ./saving/finished_years
+import ./saving/in_progress
+import ./saving/other_tabs
 
-// The slot only saves. Once a save has failed, it would hide what other tabs have stored.
-live saved = storage.slot(years_key, History(), from_text: readable_years)
-pub var history = stored_years()
-pub live past_years = @history.years
+pub live past_years = finished_years.history.years
 
 // Whether another tab has played since this one last opened, took up or saved its spring.
 pub var is_behind = false
@@ -33,7 +30,7 @@ pub var rival = grandmother.herd_for(@season.year, @season.mountain.vigors())
 // The flags that stand in the six that this season belongs to, and Grandmother's to beat. Hers take
 // six seasons to work out, so they follow `six`, which doesn't change from day to day.
 live six = first_of_six(@season.year)
-pub live tally = @history.tally(@six)
+pub live tally = finished_years.history.tally(@six)
 pub live record = grandmother.record(@six)
 
 // Whether this season's report ends a six that has a reckoning.
@@ -47,7 +44,7 @@ pub live is_recorded =
 // player says not.
 pub live better_result = if @season.is_over()
     and not @is_behind
-    and @history.outdoes(@season, @replaced) {
+    and finished_years.history.outdoes(@season, @replaced) {
   @replaced
 } else {
   none
@@ -56,22 +53,18 @@ pub live better_result = if @season.is_over()
 live is_walking = @season.herd.stage is :walking(_)
 live timekeeper = clock.timekeeper(@is_walking, on.day_over: next_day())
 
-fn readable_years(text: Str) -> History? { read_save(text).history }
-
-fn stored_years() -> History { read_save(Storage.get(:local, years_key) else "").history }
-
 fn saved_spring() -> Playthrough? {
   found = Playthrough.at(try in_progress.bookmark())
-  if found.follows(@history) { found } else { none }
+  if found.follows(finished_years.history) { found } else { none }
 }
 
-fn next_spring() -> Playthrough { Playthrough(@history.next_season(), none) }
+fn next_spring() -> Playthrough { Playthrough(finished_years.history.next_season(), none) }
 
 fn spring_on_opening() -> Playthrough { saved_spring() else next_spring() }
 
 task tell_of_losses {
   var losses = List<Text>()
-  if Storage.get(:local, years_key) is some(text) and not read_save(text).is_whole {
+  if finished_years.is_damaged() {
     losses.push("Your springs from year {@past_years.size + 1} on couldn't be read.")
   }
 
@@ -92,7 +85,7 @@ fn is_up_to_date() -> Bool {
     clock.pause()
   }
 
-  @history = stored_years()
+  finished_years.read_again()
   false
 }
 
@@ -102,7 +95,7 @@ fn play(step: Step) {
 
   @spring.play(step)
   if not is_up_to_date() { return }
-  if @season.is_over() { finish() }
+  if @season.is_over() { finished_years.keep(@season, @rival, @replaced) }
   save_play()
 }
 
@@ -112,12 +105,10 @@ fn save_play() {
 }
 
 fn save_spring() {
-  if @saved.has_failed { save_years_again() }
+  // A spring can't be brought back without the years before it, which may have found no room.
+  finished_years.repeat_failed_save()
   in_progress.save(@spring.bookmark)
 }
-
-// A spring can't be brought back without the years before it, which may have found no room.
-fn save_years_again() { @saved.set(@history) }
 
 pub fn move_or_stay() {
   if @season.is_over() or @is_walking or @season.herd.camp == :sky { return }
@@ -144,23 +135,17 @@ pub fn step_back() {
   claim before Storage.set { last is_up_to_date() returned true }
 
   if not @can_step_back { return }
-  @spring.step_back(@history)
+  @spring.step_back(finished_years.history)
   clock.pause()
   clock.begin_day()
   if is_up_to_date() { save_play() }
-}
-
-fn finish() {
-  @history.record(@season, @rival, @replaced)
-  @saved.set(@history)
 }
 
 pub fn keep_lower_replay() {
   claim before Storage.set { last is_up_to_date() returned true }
 
   if not is_up_to_date() { return }
-  @history.record(@season, @rival, @replaced, even_if_lower: true)
-  @saved.set(@history)
+  finished_years.keep(@season, @rival, @replaced, even_if_lower: true)
   save_play()
 }
 
@@ -188,14 +173,13 @@ fn open(take next: Playthrough) {
 pub fn take_up() {
   other_tabs.catch_up()
   @is_behind = false
-  @history = stored_years()
+  finished_years.read_again()
   show(spring_on_opening())
 }
 
 pub fn start_over() {
   @is_behind = false
-  @history = History()
-  @saved.set(@history)
+  finished_years.forget()
   show(next_spring())
   save_play()
 }

@@ -6,6 +6,7 @@ import ../game
 import ../rules/flags { ends_six }
 import ../rules/grandmother
 import ../rules/year { Year }
+import ../saving/finished_years
 import ../words
 
 pub view PastSprings() {
@@ -33,7 +34,7 @@ pub view PastSprings() {
     </ol>
     <p class="total">"{words.six(game.season.year)}: {words.flags(game.tally.total())} in all"</p>
     for year in reverse 1..=game.past_years.size {
-      if ends_six(year) and game.history.tally(year).has_reckoning() {
+      if ends_six(year) and finished_years.history.tally(year).has_reckoning() {
         <PastReckoning year={year}/>
       }
     }
@@ -41,7 +42,7 @@ pub view PastSprings() {
 }
 
 view PastReckoning(year: Year) {
-  live yours = game.history.tally(year)
+  live yours = finished_years.history.tally(year)
   live hers = grandmother.record(year)
   live verdict = @yours.against(@hers)
 

@@ -3,7 +3,7 @@
 import json
 import storage
 
-import ./rules/playthrough { Bookmark }
+import ../rules/playthrough { Bookmark }
 
 const spring_key = "spring"
 

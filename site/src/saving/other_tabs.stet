@@ -2,10 +2,9 @@
 // waiting for the Back button, isn't told of other tabs' saves.
 import page
 
+import ../rules/playthrough { Bookmark }
+import ./finished_years
 import ./in_progress
-import ./rules/playthrough { Bookmark }
-
-pub const years_key = "springs"
 
 // All play stores a new mark, so it shows even if it leaves the same save, as a day and a step back
 // do. The saves are compared too, for a tab that found no room for its mark or has an older page.
@@ -18,7 +17,7 @@ var seen = stored()
 fn stored() -> Saves {
   Saves {
     mark: Storage.get(:local, mark_key),
-    years: Storage.get(:local, years_key),
+    years: finished_years.stored_text(),
     spring: in_progress.bookmark(),
   }
 }

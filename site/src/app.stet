@@ -7,30 +7,26 @@ import ./game
 import ./help { Help, Welcome }
 import ./keys
 import ./panel/clock_controls { ClockControls }
+import ./panel/fallen_behind { FallenBehind }
 import ./panel/goal { Goal }
 import ./panel/panel { Panel }
-import ./panel/past_springs { FallenBehind, PastSprings }
+import ./panel/past_springs { PastSprings }
 import ./panel/report { Report }
 import ./saving/finished_years
 import ./saving/in_progress
 import ./saving/other_tabs
+import ./saving/saving
 import ./scene/scene { Scene }
 
 // The saved springs are forgotten only after the player has said yes.
 claim before game.start_over() { dialog.confirm returned true }
 
-// Nothing else saves but these four, which each claim that they've looked for another tab's play.
-claim never uses Storage.set except [
-  game.start_over,
-  game.play,
-  game.step_back,
-  game.keep_lower_replay,
-  game.open,
-]
+// When a tab may write. Start over needn't look for another tab's play. Every other write is made
+// by a function that claims to have just looked, and found none.
+claim never uses Storage.set except [game.start_over, saving.save_play, saving.save_opening]
 
-// Only Start over, a finished spring and the choice of a lower replay change the finished years.
-// The last three here repeat a save that failed, save the spring in progress, and mark it as
-// played.
+// What does the writing. Only Start over, keeping a result and repeating a failed save reach the
+// finished years, so the daily save of the spring and its mark can't harm them.
 claim never uses Storage.set except [
   game.start_over,
   finished_years.keep,
@@ -58,7 +54,7 @@ view Page() {
       if not game.has_begun { <Welcome/> }
     </div>
     <div class="panel">
-      if game.is_behind { <FallenBehind/> }
+      if other_tabs.is_behind { <FallenBehind/> }
       if game.season.is_over() { <Report/> } else { <Panel/> }
       <PastSprings/>
     </div>

@@ -1,28 +1,21 @@
 // The state of the game.
-import storage
-import widgets/toasts
-
 import ./clock
 import ./rules/flags { ends_six, first_of_six }
 import ./rules/grandmother
 import ./rules/playthrough { Playthrough, Step }
 import ./saving/finished_years
-import ./saving/in_progress
 import ./saving/other_tabs
+import ./saving/saving
 
 pub live past_years = finished_years.history.years
 
-// Whether another tab has played since this one last opened, took up or saved its spring.
-pub var is_behind = false
-live listener = storage.watch("", on.outside_change: _ = is_up_to_date())
-
-var spring = spring_on_opening()
+var spring = saving.spring_on_opening()
 pub live season = @spring.season
 pub live has_begun = @spring.has_begun()
 pub live can_step_back = @spring.can_step_back()
 
 pub live can_start_over =
-  @is_behind or not @past_years.is_empty() or not @spring.bookmark.steps.is_empty()
+  other_tabs.is_behind or not @past_years.is_empty() or not @spring.bookmark.steps.is_empty()
 
 live replaced = @spring.bookmark.replaces
 pub var rival = grandmother.herd_for(@season.year, @season.mountain.vigors())
@@ -43,7 +36,7 @@ pub live is_recorded =
 // After a replay with a lower score or fewer flags, the earlier result, which stands unless the
 // player says not.
 pub live better_result = if @season.is_over()
-    and not @is_behind
+    and not other_tabs.is_behind
     and finished_years.history.outdoes(@season, @replaced) {
   @replaced
 } else {
@@ -53,61 +46,10 @@ pub live better_result = if @season.is_over()
 live is_walking = @season.herd.stage is :walking(_)
 live timekeeper = clock.timekeeper(@is_walking, on.day_over: next_day())
 
-fn saved_spring() -> Playthrough? {
-  found = Playthrough.at(try in_progress.bookmark())
-  if found.follows(finished_years.history) { found } else { none }
-}
-
-fn next_spring() -> Playthrough { Playthrough(finished_years.history.next_season(), none) }
-
-fn spring_on_opening() -> Playthrough { saved_spring() else next_spring() }
-
-task tell_of_losses {
-  var losses = List<Text>()
-  if finished_years.is_damaged() {
-    losses.push("Your springs from year {@past_years.size + 1} on couldn't be read.")
-  }
-
-  if in_progress.is_unreadable {
-    losses.push("Your spring in progress couldn't be read.")
-  } else if in_progress.bookmark() is not none and saved_spring() is none {
-    losses.push("Your spring in progress was dropped, as it doesn't follow from the years kept.")
-  }
-
-  if not losses.is_empty() { toasts.show(losses.join(" "), kind: :warning, duration: 0s) }
-}
-
-// Looks for another tab's play. A tab that has fallen behind pauses, and shows the stored years.
-fn is_up_to_date() -> Bool {
-  if not @is_behind {
-    if not other_tabs.have_played() { return true }
-    @is_behind = true
-    clock.pause()
-  }
-
-  finished_years.read_again()
-  false
-}
-
 // Every step is saved as it's taken, unless this tab has fallen behind.
 fn play(step: Step) {
-  claim before Storage.set { last is_up_to_date() returned true }
-
   @spring.play(step)
-  if not is_up_to_date() { return }
-  if @season.is_over() { finished_years.keep(@season, @rival, @replaced) }
-  save_play()
-}
-
-fn save_play() {
-  save_spring()
-  other_tabs.leave_behind()
-}
-
-fn save_spring() {
-  // A spring can't be brought back without the years before it, which may have found no room.
-  finished_years.repeat_failed_save()
-  in_progress.save(@spring.bookmark)
+  saving.save_play(@spring, @rival)
 }
 
 pub fn move_or_stay() {
@@ -132,56 +74,37 @@ pub fn next_day() {
 }
 
 pub fn step_back() {
-  claim before Storage.set { last is_up_to_date() returned true }
-
   if not @can_step_back { return }
   @spring.step_back(finished_years.history)
   clock.pause()
   clock.begin_day()
-  if is_up_to_date() { save_play() }
+  saving.save_play(@spring, @rival)
 }
 
-pub fn keep_lower_replay() {
-  claim before Storage.set { last is_up_to_date() returned true }
+pub fn keep_lower_replay() { saving.save_play(@spring, @rival, even_if_lower: true) }
 
-  if not is_up_to_date() { return }
-  finished_years.keep(@season, @rival, @replaced, even_if_lower: true)
-  save_play()
-}
-
-// If another tab has gone on to that year, this one takes it up from there.
 pub fn start_next_year() {
-  if not is_up_to_date() and spring_on_opening().season.year > @past_years.size { return take_up() }
-  open(next_spring())
+  if other_tabs.have_played() {
+    other_tabs.fall_behind()
+
+    // If another tab has gone on to that year, this one takes it up from there.
+    if saving.spring_on_opening().season.year > @past_years.size { return take_up() }
+  }
+
+  open(saving.next_spring())
 }
 
 pub fn replay() {
   open(Playthrough(@season, @past_years.get(@season.year - 1)))
 }
 
-// Opening a spring isn't play, so it leaves no other tab behind.
+pub fn take_up() { show(saving.take_up()) }
+
+pub fn start_over() { show(saving.start_over()) }
+
 fn open(take next: Playthrough) {
-  claim before Storage.set { last is_up_to_date() returned true }
-
   show(next)
-  if not is_up_to_date() { return }
-  save_spring()
-  other_tabs.catch_up()
-}
-
-// Brings back what a reload would.
-pub fn take_up() {
-  other_tabs.catch_up()
-  @is_behind = false
-  finished_years.read_again()
-  show(spring_on_opening())
-}
-
-pub fn start_over() {
-  @is_behind = false
-  finished_years.forget()
-  show(next_spring())
-  save_play()
+  saving.save_opening(@spring)
 }
 
 fn show(take next: Playthrough) {

@@ -4,4 +4,3 @@ li { display: flex; align-items: baseline; gap: 0.35rem; margin: 0; font-size: 0
 .past-reckoning { margin-top: 0.3rem; padding: 0.2rem 0.5rem; border-radius: 6px; background: var(--paper); font-size: 0.84rem }
 .beaten { background: #ffe7a3; font-weight: 600 }
 button { font-size: 0.8rem }
-.fallen-behind { display: grid; gap: 0.4rem; border-color: var(--madder); color: var(--madder); font-size: 0.84rem }

@@ -52,15 +52,6 @@ view PastReckoning(year: Year) {
   </p>
 }
 
-pub view FallenBehind() {
-  <section class="sheet fallen-behind">
-    <p role="alert">
-      "This tab has fallen behind. Another tab has changed your springs, so this one can't be kept."
-    </p>
-    <button on.click={game.take_up()}>"Take up the saved spring"</button>
-  </section>
-}
-
 fn ask_to_start_over() {
   clock.pause()
   is_sure = await dialog.confirm(

@@ -1,7 +1,9 @@
-// Tells whether another tab has played. It goes by what's stored, since a tab that's frozen, or
-// waiting for the Back button, isn't told of other tabs' saves.
+// Whether this tab has fallen behind another. It goes by what's stored, since a tab that's frozen,
+// or waiting for the Back button, isn't told of other tabs' saves.
 import page
+import storage
 
+import ../clock
 import ../rules/playthrough { Bookmark }
 import ./finished_years
 import ./in_progress
@@ -14,6 +16,10 @@ data Saves { mark: Text?, years: Text?, spring: Bookmark? }
 
 var seen = stored()
 
+// Whether this tab has found that another has played. It stays behind until it catches up.
+pub var is_behind = false
+live listener = storage.watch("", on.outside_change: if have_played() { fall_behind() })
+
 fn stored() -> Saves {
   Saves {
     mark: Storage.get(:local, mark_key),
@@ -22,7 +28,9 @@ fn stored() -> Saves {
   }
 }
 
+// Whether another tab has played since this one last opened, took up or saved its spring.
 pub fn have_played() -> Bool {
+  if @is_behind { return true }
   now = stored()
   if now.mark != @seen.mark or now.years != @seen.years { return true }
 
@@ -30,9 +38,21 @@ pub fn have_played() -> Bool {
   now.spring != @seen.spring and now.spring is some(spring) and not spring.steps.is_empty()
 }
 
-// Notes that this tab has seen all that's stored now.
-pub fn catch_up() { @seen = stored() }
+// Shows the years as they're stored now. It pauses only the first time, since a tab that's behind
+// can still be played.
+pub fn fall_behind() {
+  if not @is_behind { clock.pause() }
+  @is_behind = true
+  finished_years.read_again()
+}
 
+// Notes that this tab has seen all that's stored now.
+pub fn catch_up() {
+  @seen = stored()
+  @is_behind = false
+}
+
+// Marks what this tab has saved as play, which puts every other tab behind.
 pub fn leave_behind() {
   _ = Storage.set(:local, mark_key, page.uuid())
   catch_up()

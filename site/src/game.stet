@@ -1,13 +1,10 @@
-// The state of the game.
+// The spring that's being played, and all that the player can do with it.
 import ./clock
-import ./rules/flags { ends_six, first_of_six }
 import ./rules/grandmother
 import ./rules/playthrough { Playthrough, Step }
 import ./saving/finished_years
 import ./saving/other_tabs
 import ./saving/saving
-
-pub live past_years = finished_years.history.years
 
 var spring = saving.spring_on_opening()
 pub live season = @spring.season
@@ -15,33 +12,13 @@ pub live has_begun = @spring.has_begun()
 pub live can_step_back = @spring.can_step_back()
 
 pub live can_start_over =
-  other_tabs.is_behind or not @past_years.is_empty() or not @spring.bookmark.steps.is_empty()
+  other_tabs.is_behind or not finished_years.all.is_empty() or not @spring.bookmark.steps.is_empty()
 
-live replaced = @spring.bookmark.replaces
+// In a replay, the result that this spring is to take the place of.
+pub live replaces = @spring.bookmark.replaces
+
+// Grandmother's season, in this spring and on these meadows.
 pub var rival = grandmother.herd_for(@season.year, @season.mountain.vigors())
-
-// The flags that stand in the six that this season belongs to, and Grandmother's to beat. Hers take
-// six seasons to work out, so they follow `six`, which doesn't change from day to day.
-live six = first_of_six(@season.year)
-pub live tally = finished_years.history.tally(@six)
-pub live record = grandmother.record(@six)
-
-// Whether this season's report ends a six that has a reckoning.
-pub live is_reckoning = @season.is_over() and ends_six(@season.year) and @tally.has_reckoning()
-
-// Whether this season is over, and is the result that's saved for its year.
-pub live is_recorded =
-  @season.is_over() and (@past_years.get(@season.year - 1)?.is_of(@season, @rival) else false)
-
-// After a replay with a lower score or fewer flags, the earlier result, which stands unless the
-// player says not.
-pub live better_result = if @season.is_over()
-    and not other_tabs.is_behind
-    and finished_years.history.outdoes(@season, @replaced) {
-  @replaced
-} else {
-  none
-}
 
 live is_walking = @season.herd.stage is :walking(_)
 live timekeeper = clock.timekeeper(@is_walking, on.day_over: next_day())
@@ -88,14 +65,14 @@ pub fn start_next_year() {
     other_tabs.fall_behind()
 
     // If another tab has gone on to that year, this one takes it up from there.
-    if saving.spring_on_opening().season.year > @past_years.size { return take_up() }
+    if saving.spring_on_opening().season.year > finished_years.all.size { return take_up() }
   }
 
   open(saving.next_spring())
 }
 
 pub fn replay() {
-  open(Playthrough(@season, @past_years.get(@season.year - 1)))
+  open(Playthrough(@season, finished_years.all.get(@season.year - 1)))
 }
 
 pub fn take_up() { show(saving.take_up()) }

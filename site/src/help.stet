@@ -11,6 +11,7 @@ import ./rules/mountain { safe_depth }
 import ./rules/route { Camp }
 import ./rules/strength { milk_days, strong_mark }
 import ./rules/year { Year }
+import ./standings
 
 fn aim(year: Year, record: Int) -> Text {
   if ends_six(year) {
@@ -40,7 +41,7 @@ pub view Welcome() {
         "Still thin from overgrazing: {@worn.map(camp => "{camp.title}").join(", ")}."
       }
     </p>
-    <p class="aim">{aim(game.season.year, game.record.total())}</p>
+    <p class="aim">{aim(game.season.year, standings.record.total())}</p>
     <button class="primary" autofocus on.click={game.toggle_playing()}>"Begin the season"</button>
   </section>
 }

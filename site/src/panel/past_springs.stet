@@ -7,6 +7,7 @@ import ../rules/flags { ends_six }
 import ../rules/grandmother
 import ../rules/year { Year }
 import ../saving/finished_years
+import ../standings
 import ../words
 
 pub view PastSprings() {
@@ -17,7 +18,7 @@ pub view PastSprings() {
       <button class="link" on.click={await ask_to_start_over()}>"Start over"</button>
     </header>
     <ol>
-      for i, outcome in game.past_years key i {
+      for i, outcome in finished_years.all key i {
         <li>
           <span class="badge scored" class.success={outcome.score > outcome.rival_score}>
             "Year {i + 1}: {outcome.score}%"
@@ -32,8 +33,10 @@ pub view PastSprings() {
         </li>
       }
     </ol>
-    <p class="total">"{words.six(game.season.year)}: {words.flags(game.tally.total())} in all"</p>
-    for year in reverse 1..=game.past_years.size {
+    <p class="total">
+      "{words.six(game.season.year)}: {words.flags(standings.tally.total())} in all"
+    </p>
+    for year in reverse 1..=finished_years.all.size {
       if ends_six(year) and finished_years.history.tally(year).has_reckoning() {
         <PastReckoning year={year}/>
       }

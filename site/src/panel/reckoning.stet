@@ -4,6 +4,7 @@ import extra/data_table { column }
 
 import ../game
 import ../rules/flags { Flags, Tally, first_of_six }
+import ../standings
 import ../words
 
 data Row { source: Text, yours: Text, hers: Text }
@@ -25,8 +26,8 @@ fn rows_of(first_year: Int, yours: Tally, hers: Tally) -> List<Row> {
 }
 
 pub view Reckoning() {
-  live verdict = game.tally.against(game.record)
-  live rows = rows_of(first_of_six(game.season.year), game.tally, game.record)
+  live verdict = standings.tally.against(standings.record)
+  live rows = rows_of(first_of_six(game.season.year), standings.tally, standings.record)
   live columns = [
     column("source", "Flags for", sortable: false),
     column("yours", "You", sortable: false, numeric: true),
@@ -45,13 +46,13 @@ pub view Reckoning() {
         "She ties your flags above her own, and the whole valley comes up to see."
       </p>
     }
-    <p class="count"><b>"{game.tally.total()}"</b>"Your flags"</p>
-    <p class="count hers"><b>"{game.record.total()}"</b>"Hers, when she was young"</p>
+    <p class="count"><b>"{standings.tally.total()}"</b>"Your flags"</p>
+    <p class="count hers"><b>"{standings.record.total()}"</b>"Hers, when she was young"</p>
     <data_table.Table table={@table} label="The reckoning" cards={false} class="tallies"/>
-    if game.tally.not_counted() > 0 {
-      <p class="note">{words.not_counted(game.tally.not_counted())}</p>
+    if standings.tally.not_counted() > 0 {
+      <p class="note">{words.not_counted(standings.tally.not_counted())}</p>
     }
-    if not game.is_recorded {
+    if not standings.is_recorded {
       <p class="note">"This counts the result that stands, and not the one below."</p>
     }
   </section>

@@ -6,6 +6,8 @@ import ../game
 import ../rules/flags { flags_won }
 import ../rules/history { Outcome }
 import ../rules/route { Camp }
+import ../saving/finished_years
+import ../standings
 import ../words
 import ./reckoning { Reckoning }
 import ./strength_gauge { StrengthGauge }
@@ -32,13 +34,13 @@ pub view Report() {
   live score = game.season.score()
   live rival_score = game.rival.score()
 
-  if game.is_reckoning { <Reckoning/> }
-  <section class="sheet report" class.second={game.is_reckoning}>
+  if standings.is_reckoning { <Reckoning/> }
+  <section class="sheet report" class.second={standings.is_reckoning}>
     <p class="eyebrow">"This spring, both on your meadows"</p>
-    <h2 tabindex="-1" autofocus={not game.is_reckoning}>{verdict(@score, @rival_score)}</h2>
+    <h2 tabindex="-1" autofocus={not standings.is_reckoning}>{verdict(@score, @rival_score)}</h2>
     <p class="score"><b>"{@score}%"</b>"Your herd"</p>
     <p class="score rival"><b>"{@rival_score}%"</b>"Grandmother's"</p>
-    if game.better_result is some(earlier) { <Choice earlier={earlier} score={@score}/> }
+    if standings.better_result is some(earlier) { <Choice earlier={earlier} score={@score}/> }
     <button on.click={game.replay()}>"Replay this spring"</button>
     <button class="primary" on.click={game.start_next_year()}>"On to next spring"</button>
   </section>
@@ -48,12 +50,12 @@ pub view Report() {
 
 fn winnings() -> Text {
   won = words.flags(flags_won(game.season).total())
-  so_far = "You have {game.tally.total()} in this six."
-  if not game.is_recorded {
+  so_far = "You have {standings.tally.total()} in this six."
+  if not standings.is_recorded {
     return "This spring would win {won} if it were kept. {so_far}"
   }
 
-  if game.past_years[game.season.year - 1].strong_calves is none {
+  if finished_years.all[game.season.year - 1].strong_calves is none {
     return "This spring was finished before there were flags, so it's not counted. {so_far}"
   }
 
@@ -70,7 +72,7 @@ view Raised() {
     </ul>
     <p>{winnings()}</p>
     <p>
-      "When she was young, Grandmother had {game.record.by(game.season.year).total()} by now. Her record is {game.record.total()}."
+      "When she was young, Grandmother had {standings.record.by(game.season.year).total()} by now. Her record is {standings.record.total()}."
     </p>
   </section>
 }
@@ -106,7 +108,7 @@ view Meadows() {
     }
   })
 
-  live vigor_heading = if game.is_recorded { "Vigor next year" } else { "Vigor if kept" }
+  live vigor_heading = if standings.is_recorded { "Vigor next year" } else { "Vigor if kept" }
   live columns = [
     column("meadow", "Meadow", sortable: false),
     column("eaten", "Mouthfuls eaten", sortable: false, numeric: true),

@@ -9,6 +9,7 @@ const years_key = "springs"
 // The slot only saves. Once a save has failed, it would hide what other tabs have stored.
 live slot = storage.slot(years_key, History(), from_text: readable_years)
 pub var history = stored_history()
+pub live all = @history.years
 
 fn readable_years(text: Str) -> History? { read_save(text).history }
 

@@ -19,8 +19,7 @@ pub fn spring_on_opening() -> Playthrough { saved_spring() else next_spring() }
 task tell_of_losses {
   var losses = List<Text>()
   if finished_years.is_damaged() {
-    first_lost = finished_years.history.years.size + 1
-    losses.push("Your springs from year {first_lost} on couldn't be read.")
+    losses.push("Your springs from year {finished_years.all.size + 1} on couldn't be read.")
   }
 
   if in_progress.is_unreadable {

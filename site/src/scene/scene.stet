@@ -3,6 +3,7 @@ import ../clock
 import ../game
 import ../rules/route { Camp, Ford }
 import ../rules/year { spring_of }
+import ../standings
 import ../words
 import ./geometry { phone_left }
 import ./land { Backdrop, Land }
@@ -36,11 +37,13 @@ pub view Scene() {
         <Pasture camp={camp} meadow={@mountain.meadow(camp)} is_best={camp == @best}/>
       }
       <Skies weather={game.season.today()}/>
-      <PrayerFlags count={game.tally.total()}/>
+      <PrayerFlags count={standings.tally.total()}/>
       for camp in Camp.all { <Signpost camp={camp} is_best={camp == @best}/> }
       for ford in Ford.all { <FordMarker ford={ford} mountain={@mountain}/> }
       <Yaks/>
-      if game.is_reckoning and game.tally.against(game.record) == :beat { <WindHorses/> }
+      if standings.is_reckoning and standings.tally.against(standings.record) == :beat {
+        <WindHorses/>
+      }
     </svg>
     <div class="calendar">
       <p class="date">{words.date(game.season.day())}</p>

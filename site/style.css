@@ -35,8 +35,3 @@ h1, h2, h3, p, figure { margin: 0 }
   letter-spacing: 0.08em;
   text-transform: uppercase;
 }
-
-/* The cards' height varies by the day, and a scrollbar that came and went would jog the page. */
-@media (width >= 900px) {
-  html { scrollbar-gutter: stable }
-}

@@ -1,4 +1,4 @@
-// The page's layout.
+// The page's parts, and its claims about saving. app.css has the layouts.
 import widgets/dialog
 import widgets/toasts
 
@@ -35,8 +35,9 @@ claim never uses Storage.set except [
   other_tabs.leave_behind,
 ]
 
-// On a phone, the welcome or the report may have scrolled the controls and the picture away.
-task show_the_season {
+// The welcome or the report may have scrolled the controls and the picture away. That's put right
+// in app.css's stacked layout, and on a touch screen in any layout.
+task scroll_to_top {
   run while game.has_begun and not game.season.is_over()
 
   if Window.matches_media("(width < 900px), (pointer: coarse)") { Window.scroll("html", 0, 0) }

@@ -12,8 +12,3 @@
 .aim { margin-bottom: 0.2rem; font-weight: 600 }
 .guide { display: grid; gap: 0.7rem }
 .guide h2 { outline: none }
-
-/* At these widths, the picture is too small to have the welcome on top of it. */
-@media (width < 640px), (900px <= width < 1100px), (height < 500px) and (width < 1000px) {
-  .welcome { position: static; width: auto; margin-top: 0.65rem; box-shadow: none }
-}

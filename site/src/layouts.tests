@@ -1,4 +1,4 @@
-// How the page fits each window. What's inside the picture is measured in scene/.
+// How app.css fits the page to each window. What's inside the picture is measured in scene/.
 import test_tabs { BoundingBox, BrowserTab, css, open_blank_tab, open_tab, wait }
 
 import ./testing/playing { pass_days, race_to, sparing_sixth }
@@ -165,9 +165,15 @@ test "on any phone, however a season is started and whatever the line says, it's
   }
 }
 
-test "a window is laid out sideways just if it's under 500 pixels high and 1,000 wide" {
+test "a window is laid out sideways just if it's under 500 pixels high, and 520 to 999 wide" {
   set_time_limit(120s)
-  (width, height, is_sideways) = each((999, 499, true), (999, 500, false), (1000, 499, false))
+  (width, height, is_sideways) = each(
+    (999, 499, true),
+    (999, 500, false),
+    (1000, 499, false),
+    (520, 499, true),
+    (519, 499, false),
+  )
   tab = open_tab("/")
   tab.resize(width, height)
   tab.click("Next day")

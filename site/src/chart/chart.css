@@ -28,7 +28,3 @@ polyline, .grid { fill: none; stroke-linejoin: round; vector-effect: non-scaling
 .milk div { padding: 0 0.25rem; border-radius: 3px; background: #f3dfae; color: var(--ink); line-height: 11px }
 .milk .is-strong { background: var(--leaf); color: #fff }
 .milk .is-small { background: #dcd6cb }
-
-@media (width < 360px), (height < 500px) and (width < 1000px) {
-  .milk div { padding: 0 1px; font-size: 0.56rem }
-}

@@ -21,7 +21,3 @@ b { font-size: 0.84rem }
 .unborn { align-content: center; border: 1px dashed #c9bb9f; background: none; color: var(--faint-ink) }
 .holding { background: #fae1d6 }
 .ready { color: var(--madder); font-weight: 600 }
-
-@media (width < 440px), (height < 500px) and (width < 1000px) {
-  ul { grid-template-columns: 1fr 1fr }
-}

@@ -1,6 +1,2 @@
 /* It's as wide for Play as for Pause, so that Step back stays under the pointer when it pauses. */
 .play { width: 5.7em }
-
-@media (width < 520px), (height < 500px) and (width < 1000px) {
-  .play { width: 3.4em }
-}

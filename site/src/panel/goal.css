@@ -1,6 +1,2 @@
 .goal { display: flex; flex-wrap: wrap; align-items: center; gap: 0 0.3rem; margin-right: auto; font-size: 0.9rem }
 .goal :global(svg) { color: var(--madder) }
-
-@media (width < 640px), (height < 500px) and (width < 1000px) {
-  .goal { font-size: 0.8rem }
-}

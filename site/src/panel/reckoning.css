@@ -13,9 +13,3 @@ h2 { outline: none; font-size: 1.45rem }
 .tallies :global(tbody tr:nth-last-child(-n + 2) > *) { font-weight: 700 }
 
 .won { border-color: var(--gold); background: linear-gradient(#ffdf85, var(--sheet) 11rem); box-shadow: 0 0 0 2px var(--gold) }
-
-@media (width < 440px), (height < 500px) and (width < 1000px) {
-  .reckoning { padding-inline: 0.6rem }
-  .tallies :global(th), .tallies :global(td) { padding-inline: 0.2rem }
-  .tallies :global(td:first-child) { white-space: normal }
-}

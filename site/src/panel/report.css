@@ -21,11 +21,3 @@ button { min-height: 2.6rem }
 .meadows :global(th), .meadows :global(td) { padding-inline: 0.5rem }
 .meadows :global(th) { font-size: 0.75rem; white-space: normal }
 .meadows :global(td) { white-space: nowrap }
-
-@media (width < 440px), (height < 500px) and (width < 1000px) {
-  .report { padding-inline: 0.6rem }
-  .report > button { padding-inline: 0.25rem; font-size: 0.9rem; white-space: normal }
-  .raised ul { grid-template-columns: 1fr 1fr; row-gap: 0.3rem }
-  .meadows :global(th), .meadows :global(td) { padding-inline: 0.25rem }
-  .meadows :global(td) { font-size: 0.9rem }
-}

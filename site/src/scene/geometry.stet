@@ -24,7 +24,7 @@ table x_of(camp: Camp) -> F64 {
 
 pub fn place_of(camp: Camp) -> Point { Point { x: x_of(camp), y: y_of(camp.height) } }
 
-// A phone shows only this much of the picture's width. scene.css has the same number.
+// A phone's square picture shows only this much of the width. app.css has the same number.
 pub const phone_width = 625.0
 
 // Where that part starts, so that it shows this camp and the next.

@@ -72,7 +72,7 @@ pub fn start_next_year() {
 }
 
 pub fn replay() {
-  open(Playthrough(@season, finished_years.all.get(@season.year - 1)))
+  open(Playthrough(@season.year, @spring.bookmark.vigors, finished_years.all.get(@season.year - 1)))
 }
 
 pub fn take_up() { show(saving.take_up()) }

@@ -16,12 +16,12 @@ pub live is_reckoning =
   game.season.is_over() and ends_six(game.season.year) and @tally.has_reckoning()
 
 // Whether this season is over, and is the result that's saved for its year.
-pub live is_recorded = game.season.is_over()
+pub live is_kept = game.season.is_over()
   and (finished_years.all.get(game.season.year - 1)?.is_of(game.season, game.rival) else false)
 
 // After a replay with a lower score or fewer flags, the earlier result, which stands unless the
 // player says not.
-pub live better_result = if game.season.is_over()
+pub live earlier_result = if game.season.is_over()
     and not other_tabs.is_behind
     and finished_years.history.outdoes(game.season, game.replaces) {
   game.replaces

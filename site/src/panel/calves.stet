@@ -43,12 +43,12 @@ pub view Calves() {
     </header>
     <ul>
       for calf in @season.herd.calves {
-        ready_day = holds_until(calf, @season)
-        <li class.unborn={not calf.is_born(@season.day())} class.holding={ready_day is not none}>
+        fit_day = holds_until(calf, @season)
+        <li class.unborn={not calf.is_born(@season.day())} class.holding={fit_day is not none}>
           <b>{calf.name}</b>
           <span class="age">{age(calf, @season.day())}</span>
           if calf.is_born(@season.day()) { <StrengthGauge calf={calf}/> }
-          if ready_day is some(day) { <span class="ready">"fit {words.short_date(day)}"</span> }
+          if fit_day is some(day) { <span class="ready">"fit {words.short_date(day)}"</span> }
         </li>
       }
     </ul>

@@ -52,7 +52,7 @@ pub view Reckoning() {
     if standings.tally.not_counted() > 0 {
       <p class="note">{words.not_counted(standings.tally.not_counted())}</p>
     }
-    if not standings.is_recorded {
+    if not standings.is_kept {
       <p class="note">"This counts the result that stands, and not the one below."</p>
     }
   </section>

@@ -40,7 +40,7 @@ pub view Report() {
     <h2 tabindex="-1" autofocus={not standings.is_reckoning}>{verdict(@score, @rival_score)}</h2>
     <p class="score"><b>"{@score}%"</b>"Your herd"</p>
     <p class="score rival"><b>"{@rival_score}%"</b>"Grandmother's"</p>
-    if standings.better_result is some(earlier) { <Choice earlier={earlier} score={@score}/> }
+    if standings.earlier_result is some(earlier) { <Choice earlier={earlier} score={@score}/> }
     <button on.click={game.replay()}>"Replay this spring"</button>
     <button class="primary" on.click={game.start_next_year()}>"On to next spring"</button>
   </section>
@@ -51,7 +51,7 @@ pub view Report() {
 fn winnings() -> Text {
   won = words.flags(flags_won(game.season).total())
   so_far = "You have {standings.tally.total()} in this six."
-  if not standings.is_recorded {
+  if not standings.is_kept {
     return "This spring would win {won} if it were kept. {so_far}"
   }
 
@@ -108,7 +108,7 @@ view Meadows() {
     }
   })
 
-  live vigor_heading = if standings.is_recorded { "Vigor next year" } else { "Vigor if kept" }
+  live vigor_heading = if standings.is_kept { "Vigor next year" } else { "Vigor if kept" }
   live columns = [
     column("meadow", "Meadow", sortable: false),
     column("eaten", "Mouthfuls eaten", sortable: false, numeric: true),

@@ -147,8 +147,8 @@ pub fn History.outdoes(self, season: Season, replaces: Outcome?) -> Bool {
 }
 
 // Adds the next year, or replaces the latest if that was played again, and as well or better. A
-// season that can't be kept comes from a tab that has fallen behind, and is dropped.
-pub fn History.record(
+// season that doesn't fit these years is dropped.
+pub fn History.keep(
   edit self,
   season: Season,
   rival: Season,
@@ -191,13 +191,13 @@ pub fn History.record(
   @years.push(outcome_of(season, rival))
 }
 
-test "a year from a tab that has fallen behind changes nothing" {
+test "a season that doesn't fit the saved years changes nothing" {
   var history = History {}
   for (year, days) in [(1, 0), (2, 0), (2, 1), (1, 1), (4, 1)] {
     // A season scores 0 before its first day, and 100 after it.
     var season = Season(year, full_vigor)
     for _ in 0..days { season.pass_day() }
-    history.record(season, season, history.years.get(year - 1))
+    history.keep(season, season, history.years.get(year - 1))
   }
 
   expect history.years.map(outcome => outcome.score) == [0, 100]
@@ -210,7 +210,7 @@ test "a meadow that's worn out in one year takes four years of rest to recover" 
     vigors_at_home.push(season.mountain.meadow(:home).vigor)
     if year > 1 { season.move_on() }
     while not season.is_over() { season.pass_day() }
-    history.record(season, season, none)
+    history.keep(season, season, none)
   }
 
   expect vigors_at_home == [100, 40, 55, 70, 85, 100]
@@ -222,7 +222,7 @@ test "a replay that ties replaces the earlier result, and one that's a point low
   for (score, vigor_at_home) in [(24, 40), (25, 40), (26, 100)] {
     earlier = Outcome { score, rival_score: 82, vigors: full_vigor }
     var history = History { years: [earlier] }
-    history.record(season, season, earlier)
+    history.keep(season, season, earlier)
     expect (history.years[0].score, history.years[0].vigors[0]) == (max(25, score), vigor_at_home)
   }
 }

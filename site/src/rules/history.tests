@@ -67,6 +67,6 @@ test "a replay replaces the earlier result unasked just when neither its score n
   strong_calves: CalfCount? = each(none, 0, 1, 2)
   earlier = Outcome { score: each(30, 31, 32), rival_score: 82, strong_calves, vigors: full_vigor }
   var history = History { years: [earlier] }
-  history.record(season, season, earlier)
+  history.keep(season, season, earlier)
   expect (history.years[0] == earlier) == (earlier.score == 32 or strong_calves == 2)
 }

@@ -48,14 +48,9 @@ fn after_step(take season: Season, step: Step) -> Season {
   season
 }
 
-// The first morning of a spring, on the meadows that this one started with.
-pub fn Playthrough.new(season: Season, replaces: Outcome?) -> Playthrough {
-  Playthrough.at(Bookmark {
-    year: season.year,
-    vigors: season.mountain.vigors(),
-    replaces,
-    steps: [],
-  })
+// The first morning of a spring.
+pub fn Playthrough.new(year: Year, vigors: Vigors, replaces: Outcome?) -> Playthrough {
+  Playthrough.at(Bookmark { year, vigors, replaces, steps: [] })
 }
 
 pub fn Playthrough.at(bookmark: Bookmark) -> Playthrough {
@@ -126,7 +121,8 @@ pub fn Playthrough.can_step_back(self) -> Bool {
 }
 
 // The result that this spring would replace if it were finished again. Once it has been kept,
-// that's its own. One that can't be kept names a result that isn't saved, and so stays behind.
+// that's its own. One that doesn't fit these years names a result that isn't saved, so it never
+// will.
 fn Playthrough.to_replace(self, history: History) -> Outcome? {
   if not @season.is_over() or history.outdoes(@season, @bookmark.replaces) {
     return @bookmark.replaces
@@ -162,7 +158,7 @@ pub fn Playthrough.step_back(edit self, history: History) {
       and own.is_of(old @season, grandmother.herd_for(@bookmark.year, @bookmark.vigors)))
 
   // A reload takes up the spring just if it would have before. So none is lost by stepping back,
-  // and none that had fallen behind gets to replace a result.
+  // and none that didn't fit the saved years gets to replace a result.
   claim @follows(history) == old @follows(history)
 
   day = if @has_order_today() { @season.day() } else { @season.day() - 1 }

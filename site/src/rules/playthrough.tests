@@ -4,7 +4,7 @@ import ./mountain { full_vigor }
 
 // Moves on each of these days, and stops on the morning of the last.
 fn played_to(last_day: Int, moves: [Int], replaces: Outcome? = none) -> Playthrough {
-  var spring = Playthrough(Season(1, full_vigor), replaces)
+  var spring = Playthrough(1, full_vigor, replaces)
   for day in 0..last_day {
     if moves.has(day) { spring.play(:move_or_stay) }
     spring.play(:next_day)
@@ -15,7 +15,7 @@ fn played_to(last_day: Int, moves: [Int], replaces: Outcome? = none) -> Playthro
 
 fn History.finish(edit self, spring: Playthrough) {
   rival = grandmother.herd_for(spring.season.year, spring.bookmark.vigors)
-  @record(spring.season, rival, spring.bookmark.replaces)
+  @keep(spring.season, rival, spring.bookmark.replaces)
 }
 
 test "a second press calls off a move that's waiting, and not one that has set out" {
@@ -38,7 +38,7 @@ test "a first play follows until its year is finished, and then only as that yea
     == [false, true, false]
 }
 
-test "a replay follows while it's under way, or lower, or recorded, until the next year is over" {
+test "a replay follows while it's under way, or lower, or kept, until the next year is over" {
   var history = History()
   history.finish(played_to(120, [0]))
   earlier = history.years[0]
@@ -51,7 +51,7 @@ test "a replay follows while it's under way, or lower, or recorded, until the ne
   history.finish(replays[2])
   expect replays.map(spring => spring.follows(history)) == [false, false, true]
 
-  var next = Playthrough(history.next_season(), none)
+  var next = Playthrough(2, history.years[0].vigors, none)
   while not next.season.is_over() { next.play(:next_day) }
   history.finish(next)
   expect next.follows(history) and not replays.any(spring => spring.follows(history))
@@ -89,7 +89,7 @@ test "whatever is pressed, stepping back gives the morning that a copy was kept 
   set_time_limit(120s)
   year = each(1..=6)
   var rng = random.new(year)
-  var spring = Playthrough(Season(year, [40, 55, 70, 85, 100, 61, 97]), none)
+  var spring = Playthrough(year, [40, 55, 70, 85, 100, 61, 97], none)
   var album = Album { season: spring.season, mornings: [spring.season] }, has_begun = false
 
   // Play drifts to the report, and then all the way back.

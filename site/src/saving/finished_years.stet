@@ -23,7 +23,7 @@ pub fn read_again() { @history = stored_history() }
 
 // Keeps a finished season's result if the rule for replays allows, and saves the years.
 pub fn keep(season: Season, rival: Season, replaces: Outcome?, even_if_lower: Bool) {
-  @history.record(season, rival, replaces, even_if_lower: even_if_lower)
+  @history.keep(season, rival, replaces, even_if_lower: even_if_lower)
   @slot.set(@history)
 }
 

@@ -12,7 +12,10 @@ fn saved_spring() -> Playthrough? {
   if found.follows(finished_years.history) { found } else { none }
 }
 
-pub fn next_spring() -> Playthrough { Playthrough(finished_years.history.next_season(), none) }
+pub fn next_spring() -> Playthrough {
+  next = finished_years.history.next_season()
+  Playthrough(next.year, next.mountain.vigors(), none)
+}
 
 pub fn spring_on_opening() -> Playthrough { saved_spring() else next_spring() }
 

@@ -16,8 +16,7 @@ pub live is_reckoning =
   game.season.is_over() and ends_six(game.season.year) and @tally.has_reckoning()
 
 // Whether this season is over, and is the result that's saved for its year.
-pub live is_kept = game.season.is_over()
-  and (finished_years.all.get(game.season.year - 1)?.is_of(game.season, game.rival) else false)
+pub live is_kept = finished_years.history.result_of(game.season, game.rival) is not none
 
 // After a replay with a lower score or fewer flags, the earlier result, which stands unless the
 // player says not.

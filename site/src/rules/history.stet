@@ -137,6 +137,12 @@ pub fn History.can_keep(self, season: Season, replaces: Outcome?) -> Bool {
     and @years.get(season.year - 1) == replaces
 }
 
+// The result that's saved for this season's year, if the season is over and that result is its own.
+pub fn History.result_of(self, season: Season, rival: Season) -> Outcome? {
+  saved = try @years.get(season.year - 1)
+  if season.is_over() and saved.is_of(season, rival) { saved } else { none }
+}
+
 // Whether a finished season is a replay that could be kept, but is lower than the earlier one in
 // its score or its flags.
 pub fn History.outdoes(self, season: Season, replaces: Outcome?) -> Bool {

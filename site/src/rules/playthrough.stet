@@ -129,8 +129,7 @@ fn Playthrough.to_replace(self, history: History) -> Outcome? {
   }
 
   rival = grandmother.herd_for(@bookmark.year, @bookmark.vigors)
-  if history.years.last() is some(latest) and latest.is_of(@season, rival) { return latest }
-  outcome_of(@season, rival)
+  history.result_of(@season, rival) else outcome_of(@season, rival)
 }
 
 // Takes back this morning's orders, or if there are none, yesterday and its orders.
@@ -175,8 +174,7 @@ pub proof fn a_reload_changes_nothing(played: Playthrough) {
   claim Playthrough.at(played.bookmark) == played
 }
 
-// Whether a saved spring goes with these years. If it's over, it has to be the latest year's
-// result, or a lower replay of that.
+// Whether a saved spring goes with these years.
 pub fn Playthrough.follows(self, history: History) -> Bool {
   // It's the next year or the latest, on the meadows that the year before it left.
   claim if result {
@@ -186,9 +184,16 @@ pub fn Playthrough.follows(self, history: History) -> Bool {
     }
   }
 
-  if not @season.is_over() { return history.can_keep(@season, @bookmark.replaces) }
-  if history.outdoes(@season, @bookmark.replaces) { return true }
-  latest = history.years.last() else return false
-  history.can_keep(@season, copy latest)
-    and latest.is_of(@season, grandmother.herd_for(@bookmark.year, @bookmark.vigors))
+  // If it's over, it has to be the latest year's result, or a lower replay of that.
+  claim result
+    == if @season.is_over() {
+      history.outdoes(@season, @bookmark.replaces)
+        or (history.years.last() is some(latest)
+          and history.can_keep(@season, latest)
+          and latest.is_of(@season, grandmother.herd_for(@bookmark.year, @bookmark.vigors)))
+    } else {
+      history.can_keep(@season, @bookmark.replaces)
+    }
+
+  history.can_keep(@season, @to_replace(history))
 }

@@ -30,7 +30,7 @@ fn play(step: Step) {
 }
 
 pub fn move_or_stay() {
-  if @season.is_over() or @is_walking or @season.herd.camp == :sky { return }
+  if @season.is_over() or @is_walking or @season.herd.camp.is_highest() { return }
   play(:move_or_stay)
 
   // A walk takes the whole of its first day, however late the order came.

@@ -57,6 +57,7 @@ pub fn Meadow.standing(self) -> Mouthfuls { @grown - @eaten }
 
 pub fn Meadow.pass_day(edit self, weather: Weather) {
   claim @snow == @site.snow_after(old @snow, weather) and @site == old @site
+  claim @thaw() == old @thaw().next_day(@site, weather)
   claim @eaten == old @eaten and @grown >= old @grown
 
   // Nothing grows under snow or in a frost, and on any other day the grass gets a day older.

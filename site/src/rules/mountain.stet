@@ -84,7 +84,7 @@ pub fn Mountain.pass_day(edit self, weather: Weather) {
       and after.vigor == meadow.vigor
   }
 
-  claim @meadows.sum(meadow => meadow.eaten) == old @meadows.sum(meadow => meadow.eaten)
+  claim @eaten() == old @eaten()
 
   // All the snow that melts goes into the river, with a storm's rain.
   spec melted = (old @meadows).sum(meadow => min(meadow.snow, max(0, meadow.site.warmth(weather))))
@@ -118,7 +118,7 @@ pub fn Mountain.graze(edit self, camp: Camp, appetite: Mouthfuls) -> Mouthfuls {
   @meadows[Int(camp)].graze(appetite)
 }
 
-pub fn Mountain.eaten(self) -> Int { @meadows.sum(meadow => meadow.eaten) }
+pub spec fn Mountain.eaten(self) -> Int { @meadows.sum(meadow => meadow.eaten) }
 
 // Where the grass is richest. If several meadows tie, it's the highest of them.
 pub fn Mountain.best_camp(self) -> Camp {

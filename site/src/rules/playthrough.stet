@@ -5,7 +5,6 @@ import json { Json }
 import ./grandmother
 import ./history { History, Outcome, outcome_of }
 import ./mountain { Vigors }
-import ./route { leg_from }
 import ./season { Season }
 import ./year { Year }
 
@@ -109,7 +108,7 @@ fn Playthrough.has_order_today(self) -> Bool {
     == (not @season.is_over() and @season.herd.camp != :sky and ends_in_order(@bookmark.steps))
 
   not @season.is_over()
-    and leg_from(@season.herd.camp) is not none
+    and not @season.herd.camp.is_highest()
     and @bookmark.steps[steps_before(@bookmark.steps, @season.day())..].has(:move_or_stay)
 }
 

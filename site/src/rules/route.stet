@@ -34,6 +34,8 @@ pub table leg_from(camp: Camp) -> Leg? {
   :sky     => none
 }
 
+pub fn Camp.is_highest(self) -> Bool { leg_from(self) is none }
+
 pub fn Leg.is_hard(self) -> Bool { @calf_age > 7 }
 
 // The first ford on the way up from this camp.

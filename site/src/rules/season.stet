@@ -33,7 +33,7 @@ pub type Season {
 }
   claim @diary.size <= @weather.size == season_days
   // Every mouthful in the diary came out of a meadow, and none left a meadow in any other way.
-  claim @diary.sum(entry => entry.eaten) == @mountain.meadows.sum(meadow => meadow.eaten)
+  claim @diary.sum(entry => entry.eaten) == @mountain.eaten()
   // A meadow's snow and the age of its grass follow from its height, its slope and the weather so
   // far, whatever the herd has done.
   claim every meadow in @mountain.meadows {
@@ -85,22 +85,13 @@ pub fn Season.move_on(edit self) {
   claim identical(self, Season { ..old self, herd: @herd })
   claim @herd.camp == old @herd.camp and @herd.calves == old @herd.calves
 
-  // An order is never dropped, and a walk is never restarted.
+  // An order is never dropped, the herd never waits without a reason, and no walk is restarted.
   claim if not @is_over()
       and old @herd.stage is not :walking(_)
       and leg_from(@herd.camp) is some(leg) {
     @herd.stage == stage_due(self, leg)
   } else {
     @herd.stage == old @herd.stage
-  }
-
-  // The herd never waits without a reason.
-  claim if not @is_over()
-      and old @herd.stage is not :walking(_)
-      and leg_from(@herd.camp) is some(leg) {
-    (@herd.stage == :walking(@day()))
-      == ((every calf in @herd.calves { calf.can_make(leg, @day()) })
-        and if leg.ford is some(ford) { @mountain.depth(ford) <= 60 })
   }
 
   if @is_over() { return }
@@ -248,8 +239,7 @@ fn ration(herd: Herd, day: Int) -> Int { herd.appetite(day) * ration_percent(her
 
 fn feed(edit mountain: Mountain, herd: Herd, day: Int) -> Entry {
   claim has_fed(old mountain, mountain, herd, day) and result.tells_of(old mountain, herd, day)
-  claim mountain.meadows.sum(meadow => meadow.eaten)
-    == old mountain.meadows.sum(meadow => meadow.eaten) + result.eaten
+  claim mountain.eaten() == old mountain.eaten() + result.eaten
   claim every i, meadow in old mountain.meadows {
     after = mountain.meadows[i]
     after.thaw() == meadow.thaw() and after.site == meadow.site and after.vigor == meadow.vigor

@@ -120,8 +120,8 @@ pub fn Playthrough.can_step_back(self) -> Bool {
 }
 
 // The result that this spring would replace if it were finished again. Once it has been kept,
-// that's its own. One that doesn't fit these years names a result that isn't saved, so it never
-// will.
+// that's its own. If it doesn't fit these years, that's a result that isn't saved, so it can't
+// replace any.
 fn Playthrough.to_replace(self, history: History) -> Outcome? {
   if not @season.is_over() or history.outdoes(@season, @bookmark.replaces) {
     return @bookmark.replaces
